@@ -1,0 +1,12 @@
+test "columns are found by name, as a spreadsheet writes them" {
+  text = "\u{feff}Cause ;coder; ID\r\n A1 ;ann;7\r\n;;\r\n\r\n\"B;2\";bo;8\r\n"
+  expect read(text, ["id", "cause"])
+    == [Record { line: 2, cells: ["7", "A1"] }, Record { line: 5, cells: ["8", "B;2"] }]
+}
+
+test "a file that isn't a table with those columns is refused" {
+  expect read("", ["id"]) fails Mistake { line: 1, message: "there's no column called \"id\"" }
+  expect read("id,ID\n1,2\n", ["id"]) fails Mistake { line: 1, .. }
+  expect read("id,cause\n1,A\n2\n", ["id"]) fails Mistake { line: 3, .. }
+  expect read("id,cause\n1,\"A\n", ["id"]) fails Mistake { line: 2, .. }
+}
