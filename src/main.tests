@@ -1,0 +1,86 @@
+// These tests run the real main on a simulated machine, with a study small enough to work by hand.
+import server/scenarios { CommandResult, run_command, write_file }
+
+const old_list = """
+  code,title,parent
+  R,Respiratory,
+  R1,Pneumonia,R
+  R2,Asthma,R
+  R3,Influenza,R
+  D,Dementia,
+  X,Anthrax,
+  """
+
+const new_list = """
+  code,title,parent,was
+  J,Respiratory,,
+  J1,Pneumonia,J,R1
+  J2,Other respiratory,J,R2;R3
+  F,Dementia,,D
+  A,Anthrax,,X
+  """
+
+const old_sheets =
+  "id,cause\n1,R1\n2,R1\n3,R1\n4,R1\n5,R2\n6,R2\n7,R3\n8,D\n9,D\n10,D\n11,X\n" + "12,X\n13,\n"
+
+const new_sheets =
+  "id,cause\n14,J1\n11,A\n10,F\n9,F\n8,F\n7,J1\n6,J2\n5,J2\n4,F\n3,J1\n2,J1\n1,J1\n"
+
+const pairing_note = "Sheets coded by both teams: 11. Unpaired, and left out of all proportions: 3."
+
+fn with_study(scene: fn()) {
+  scenarios.run(main, autostart: false, () => {
+    write_file("s/old-list.csv", old_list)
+    write_file("s/new-list.csv", new_list)
+    write_file("s/old-sheets.csv", old_sheets)
+    write_file("s/new-sheets.csv", new_sheets)
+    scene()
+  })
+}
+
+fn refusal(message: Str) -> CommandResult {
+  CommandResult { exit_code: 1, stderr: "causebridge: {message}\n" }
+}
+
+test "sheets that aren't coded by both teams are listed" with scenarios {
+  with_study(() => {
+    expect run_command("s --only unpaired").stdout == """
+      Unpaired sheets
+      ===============
+      {pairing_note}
+
+      id  coded by       old  new
+      12  old team only  X
+      13  neither team
+      14  new team only       J1
+
+      """
+    expect run_command("s --only unpaired --csv") == CommandResult {
+      stdout: "id,coded by,old,new\n12,old team only,X,\n13,neither team,,\n14,new team only,,J1\n",
+      stderr: "{pairing_note}\n",
+    }
+  })
+}
+
+test "an id can't run as a formula, or control the terminal" with scenarios {
+  with_study(() => {
+    write_file("s/old-sheets.csv", "id,cause\n=1+1,X\n\u{1b}[2J,X\n")
+    expect run_command("s --only unpaired --csv").stdout.lines()[1]
+      == `"'=1+1","old team only","X",""`
+    expect not run_command("s --only unpaired").stdout.contains("\u{1b}")
+  })
+}
+
+test "a mistake is named with its file and line, and nothing is printed" with scenarios {
+  with_study(() => {
+    expect run_command("t") == refusal("t/old-list.csv: no such file or folder")
+    write_file("s/new-sheets.csv", "id,cause\n1,J1\n2,R1\n")
+    expect run_command("s") == refusal("new-sheets.csv, line 3: \"R1\" isn't in the list of causes")
+  })
+}
+
+test "a wrong command line exits with 2" with scenarios {
+  with_study(() => {
+    expect run_command(each("", "s --csv", "s --only everything")).exit_code == 2
+  })
+}

@@ -1,0 +1,51 @@
+// The two teams' coding sheets, and how they're paired.
+import ./classification { Cause, Classification }
+import ./records { Mistake }
+
+// One team's sheets, by id. A sheet that the team left blank has no cause.
+pub type Sheets = Map<Text, Cause?>
+
+// A death that both teams coded.
+pub data Pair { old_cause: Cause, new_cause: Cause }
+
+// A death that at least one of the teams didn't code.
+pub data Unpaired { old_cause: Cause?, new_cause: Cause? }
+
+pub data Pairing { pairs: Map<Text, Pair>, unpaired: Map<Text, Unpaired> }
+
+// Reads the columns id and cause.
+pub fn read(text: Str, list: Classification) -> Sheets {
+  rows = records.read(text, ["id", "cause"])
+  var sheets = Map<Text, Cause?>()
+  for row in rows {
+    id = row.cells[0]
+    code = row.cells[1]
+    if id.is_empty() { fail Mistake { line: row.line, message: "the id is blank" } }
+    if sheets.has(id) {
+      first = rows.first_where(other => other.cells[0] == id) else panic("the id came from a row")
+      fail Mistake { line: row.line, message: "sheet \"{id}\" is already on line {first.line}" }
+    }
+
+    sheets[id] = if code.is_empty() { none } else { list.resolve(code, row.line) }
+  }
+
+  sheets
+}
+
+pub fn pair(old_sheets: Sheets, new_sheets: Sheets) -> Pairing {
+  var pairs = Map<Text, Pair>(), unpaired = Map<Text, Unpaired>()
+  for id, old_cause in old_sheets {
+    new_cause: Cause? = new_sheets.get(id) else none
+    if old_cause is some(source) and new_cause is some(target) {
+      pairs[id] = Pair { old_cause: source, new_cause: target }
+    } else {
+      unpaired[id] = Unpaired { old_cause, new_cause }
+    }
+  }
+
+  for id, new_cause in new_sheets {
+    if not old_sheets.has(id) { unpaired[id] = Unpaired { old_cause: none, new_cause } }
+  }
+
+  Pairing { pairs, unpaired }
+}

@@ -1,0 +1,26 @@
+// A study is a folder of CSV files with fixed names. This is the only module that reads them.
+import io
+import ./classification { Classification }
+import ./records { Mistake }
+import ./sheets { Pairing }
+
+// A file can't be read, or has a mistake in it.
+pub data BadInput { message: Text }
+
+// The two lists, and the sample that was coded under both.
+pub data Study { old_list: Classification, new_list: Classification, pairing: Pairing }
+
+pub fn load(folder: Path) -> Study {
+  old_list = parse_file(folder, "old-list.csv", text => classification.read(text))
+  new_list = parse_file(folder, "new-list.csv", text => classification.read(text))
+  old_sheets = parse_file(folder, "old-sheets.csv", text => sheets.read(text, old_list))
+  new_sheets = parse_file(folder, "new-sheets.csv", text => sheets.read(text, new_list))
+  Study { old_list, new_list, pairing: sheets.pair(old_sheets, new_sheets) }
+}
+
+fn parse_file<T: Owned>(folder: Path, name: Str, parse: fn(Str) -> T fails Mistake) -> T {
+  text = io.read_text("{folder}/{name}") catch e { fail BadInput { message: "{e.unquoted()}" } }
+  parse(text) catch e {
+    fail BadInput { message: "{name}, line {e.line}: {e.message}" }
+  }
+}
