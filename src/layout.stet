@@ -14,6 +14,20 @@ pub data Table {
 
 pub fn words(heading: Str) -> Column { Column { heading, align: :left } }
 
+pub fn numbers(heading: Str) -> Column { Column { heading, align: :right } }
+
+// How numbers are written. CSV has them plain, so that a spreadsheet or a program can use them.
+pub type Style = terminal | csv
+
+pub type Percent = Decimal(1)
+
+pub fn Style.count(self, count: Int) -> Text {
+  match self {
+    :terminal => count.with_commas()
+    :csv => "{count}"
+  }
+}
+
 pub fn Table.to_text(self) -> Text {
   var text = "{@title}\n{"=".repeat(@title.size)}\n{@notes_text()}"
   if not @rows.is_empty() {

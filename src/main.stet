@@ -1,7 +1,8 @@
 import cli
 import io
 import system
-import ./layout
+import ./bridge
+import ./layout { Style }
 import ./report
 import ./study { BadInput }
 
@@ -11,22 +12,27 @@ import ./study { BadInput }
 //   old-sheets.csv, new-sheets.csv  id, cause
 data Options {
   folder: cli.File,
-  only: Section?,  // print just this table
-  csv: Bool,       // print that table as CSV, and its notes on standard error
+  min_pairs: bridge.MinPairs = 20,  // the fewest paired cases that proportions may rest on
+  only: Section?,                   // print just this table
+  csv: Bool,                        // print that table as CSV, and its notes on standard error
 } where only is not none or not csv, "--csv needs --only, to say which table"
 
 Options is cli.Cli { folder as "STUDY", only as "--only" }
 
-type Section = unpaired
+type Section = unpaired | support | flows
 
 // Prints nothing until all the input has been read and found sound.
 fn run(options: Options) {
   sample = study.load(options.folder.path())
+  measured = bridge.measure(sample.old_list, sample.pairing.pairs, options.min_pairs)
+  style: Style = if options.csv { :csv } else { :terminal }
   var tables = List<layout.Table>()
   for section in Section.all {
     if options.only is some(only) and only != section { continue }
     tables.push(match section {
       :unpaired => report.unpaired(sample)
+      :support => report.support(sample, measured, style)
+      :flows => report.flows(sample, measured, style)
     })
   }
 

@@ -62,6 +62,36 @@ test "sheets that aren't coded by both teams are listed" with scenarios {
   })
 }
 
+test "each old category stands alone, is pooled or is unsupported" with scenarios {
+  with_study(() => {
+    expect run_command("s --min-pairs 3 --only support --csv").stdout == """
+      old,title,pairs,support,pool,pool pairs
+      R,Respiratory,0,pooled,R,3
+      R1,Pneumonia,4,own,R1,4
+      R2,Asthma,2,pooled,R,3
+      R3,Influenza,1,pooled,R,3
+      D,Dementia,3,own,D,3
+      X,Anthrax,1,unsupported,,
+
+      """
+    expect run_command("s --only support").stdout.contains("fewer than 20 pairs")
+  })
+}
+
+test "flows are measured for each pool" with scenarios {
+  with_study(() => {
+    expect run_command("s --min-pairs 3 --only flows --csv").stdout == """
+      old,old title,support,new,new title,pairs,percent
+      R,Respiratory,pooled,J1,Pneumonia,1,33.3
+      R,Respiratory,pooled,J2,Other respiratory,2,66.7
+      R1,Pneumonia,own,J1,Pneumonia,3,75.0
+      R1,Pneumonia,own,F,Dementia,1,25.0
+      D,Dementia,own,F,Dementia,3,100.0
+
+      """
+  })
+}
+
 test "an id can't run as a formula, or control the terminal" with scenarios {
   with_study(() => {
     write_file("s/old-sheets.csv", "id,cause\n=1+1,X\n\u{1b}[2J,X\n")
@@ -81,6 +111,6 @@ test "a mistake is named with its file and line, and nothing is printed" with sc
 
 test "a wrong command line exits with 2" with scenarios {
   with_study(() => {
-    expect run_command(each("", "s --csv", "s --only everything")).exit_code == 2
+    expect run_command(each("", "s --csv", "s --only everything", "s --min-pairs 0")).exit_code == 2
   })
 }

@@ -1,0 +1,78 @@
+// Measures how old categories flow into new ones, pooling those that have too few paired cases.
+import ./classification { Cause, Classification }
+import ./sheets { Pair }
+
+pub type MinPairs = Int where it >= 1, "has to be at least 1"
+
+pub data Flow { new_cause: Cause, cases: Size }
+
+// Old categories that share one set of proportions: `head`, and any thin ones that were merged into
+// it. The flows are in the new list's order, so the order of the sheets can't decide a tie.
+pub type Pool { pub readonly head: Cause, pub readonly cases: Size, pub readonly flows: List<Flow> }
+
+// What an old category's proportions rest on, from the strongest to the weakest.
+pub type Support = own | pooled | unsupported
+
+pub type Bridge {
+  pub readonly min_pairs: MinPairs,
+  pub readonly pools: List<Pool>,
+  // For each old category, the new cause of each of its own paired cases.
+  pub readonly seen: List<List<Cause>>,
+  // For each old category, its position in `pools`, or none if it's unsupported.
+  pub readonly pool_of: List<Size?>,
+}
+
+pub fn measure(old_list: Classification, pairs: Map<Text, Pair>, min_pairs: MinPairs) -> Bridge {
+  var seen = List.filled(old_list.size(), List<Cause>())
+  for _, pair in pairs { seen[pair.old_cause].push(pair.new_cause) }
+
+  held = merge_thin(old_list, seen, min_pairs)
+  var pools = List<Pool>(), pool_of = List<Size?>()
+  for cause, category in old_list.categories {
+    if held[cause].size >= min_pairs {
+      pool_of.push(pools.size)
+      pools.push(Pool(cause, held[cause]))
+    } else {
+      pool_of.push(if category.parent is some(parent) { pool_of[parent] } else { none })
+    }
+  }
+
+  Bridge { min_pairs, pools, seen, pool_of }
+}
+
+// Moves each thin category's cases to its parent. Children come later in the list, so going
+// backward lets a parent gather all of its children's cases before it's judged itself.
+fn merge_thin(
+  old_list: Classification,
+  take held: List<List<Cause>>,
+  min_pairs: MinPairs,
+) -> List<List<Cause>> {
+  for cause, category in reverse old_list.categories {
+    if held[cause].size < min_pairs and category.parent is some(parent) {
+      moved = replace(edit held[cause], [])
+      held[parent].append(moved)
+    }
+  }
+
+  held
+}
+
+fn Pool.new(head: Cause, new_causes: [Cause]) -> Pool {
+  var flows = List<Flow>()
+  for new_cause in new_causes.sorted() {
+    if flows.size > 0 and flows[flows.size - 1].new_cause == new_cause {
+      flows[flows.size - 1].cases += 1
+    } else {
+      flows.push(Flow { new_cause, cases: 1 })
+    }
+  }
+
+  Pool { head, cases: new_causes.size, flows }
+}
+
+pub fn Bridge.pool(self, old_cause: Cause) -> read Pool? { @pools[try @pool_of[old_cause]] }
+
+pub fn Bridge.support(self, old_cause: Cause) -> Support {
+  pool = @pool(old_cause) else return :unsupported
+  if pool.cases == @seen[old_cause].size { :own } else { :pooled }
+}

@@ -1,0 +1,40 @@
+// Builds a bridge with a minimum of 3. Each entry is an old code, and the new causes of its cases.
+fn bridge_of(cases: [(Str, [Cause])]) -> Bridge {
+  list = classification.read("code,title,parent\nA,,\nB,,A\nB1,,B\nB2,,B\nC,,A\n")
+  var pairs = Map<Text, Pair>()
+  for (code, new_causes) in cases {
+    for new_cause in new_causes {
+      pairs["{pairs.size}"] = Pair { old_cause: list.resolve(code, 1), new_cause }
+    }
+  }
+
+  measure(list, pairs, 3)
+}
+
+// Describes A, B, B1, B2 and C, in that order.
+fn Bridge.supports(self) -> Text { [0, 1, 2, 3, 4].map(cause => "{@support(cause)}").join(" ") }
+
+test "a category with exactly enough cases stands alone, and doesn't rescue a thin sibling" {
+  bridge = bridge_of([("B1", [7, 5, 7]), ("B2", [6, 6])])
+  expect bridge.supports() == "unsupported unsupported own unsupported unsupported"
+  flows: List<Flow> = [Flow { new_cause: 5, cases: 1 }, Flow { new_cause: 7, cases: 2 }]
+  expect bridge.pools == [Pool { head: 2, cases: 3, flows }]
+}
+
+test "thin siblings are pooled in their parent" {
+  bridge = bridge_of([("B1", [5]), ("B2", [6, 6]), ("C", [7, 7])])
+  expect bridge.supports() == "unsupported pooled pooled pooled unsupported"
+  expect bridge.pools.map(pool => (pool.head, pool.cases)) == [(1, 3)]
+}
+
+test "a pool that's still thin moves up again" {
+  bridge = bridge_of([("B1", [5, 5, 5]), ("B2", [6]), ("C", [7, 7])])
+  expect bridge.supports() == "pooled pooled own pooled pooled"
+  expect bridge.pool_of == [0, 0, 1, 0, 0]
+}
+
+test "a category with no cases borrows its parent's proportions" {
+  expect bridge_of([("B", [5, 5, 6])]).supports() == "unsupported own pooled pooled unsupported"
+}
+
+test "an empty sample supports nothing" { expect bridge_of([]).pool_of.all(pool => pool is none) }
