@@ -10,6 +10,7 @@ import ./study { BadInput }
 // STUDY is a folder with these CSV files, which have these columns:
 //   old-list.csv, new-list.csv      code, title, parent
 //   old-sheets.csv, new-sheets.csv  id, cause
+//   old-counts.csv                  year, cause, deaths
 data Options {
   folder: cli.File,
   min_pairs: bridge.MinPairs = 20,  // the fewest paired cases that proportions may rest on
@@ -19,11 +20,12 @@ data Options {
 
 Options is cli.Cli { folder as "STUDY", only as "--only" }
 
-type Section = unpaired | support | flows
+type Section = unpaired | support | flows | restated
 
 // Prints nothing until all the input has been read and found sound.
 fn run(options: Options) {
-  sample = study.load(options.folder.path())
+  folder = options.folder.path()
+  sample = study.load(folder)
   measured = bridge.measure(sample.old_list, sample.pairing.pairs, options.min_pairs)
   style: Style = if options.csv { :csv } else { :terminal }
   var tables = List<layout.Table>()
@@ -33,6 +35,7 @@ fn run(options: Options) {
       :unpaired => report.unpaired(sample)
       :support => report.support(sample, measured, style)
       :flows => report.flows(sample, measured, style)
+      :restated => report.restated(sample, measured, sample.old_years(folder), style)
     })
   }
 

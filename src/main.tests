@@ -26,6 +26,9 @@ const old_sheets =
 const new_sheets =
   "id,cause\n14,J1\n11,A\n10,F\n9,F\n8,F\n7,J1\n6,J2\n5,J2\n4,F\n3,J1\n2,J1\n1,J1\n"
 
+const old_counts =
+  "year,cause,deaths\n1998,R1,1000\n1998,R2,60\n1998,R3,40\n1998,D,200\n1998,X,7\n" + "1997,R1,10\n"
+
 const pairing_note = "Sheets coded by both teams: 11. Unpaired, and left out of all proportions: 3."
 
 fn with_study(scene: fn()) {
@@ -34,6 +37,7 @@ fn with_study(scene: fn()) {
     write_file("s/new-list.csv", new_list)
     write_file("s/old-sheets.csv", old_sheets)
     write_file("s/new-sheets.csv", new_sheets)
+    write_file("s/old-counts.csv", old_counts)
     scene()
   })
 }
@@ -89,6 +93,27 @@ test "flows are measured for each pool" with scenarios {
       D,Dementia,own,F,Dementia,3,100.0
 
       """
+  })
+}
+
+test "earlier years are restated, and keep their totals" with scenarios {
+  with_study(() => {
+    expect run_command("s --min-pairs 3 --only restated").stdout == """
+      Earlier counts, restated under the new list
+      ===========================================
+      {pairing_note}
+      Old categories whose deaths are unsupported, and not restated: X.
+
+      new  title              1997   1998
+      J1   Pneumonia             8    783
+      J2   Other respiratory     0     67
+      F    Dementia              2    450
+           (unsupported)         0      7
+           (total)              10  1,307
+
+      """
+    expect run_command("s --only restated --csv").stdout.lines()
+      == ["new,title,1997,1998", `"","(unsupported)","10","1307"`]
   })
 }
 

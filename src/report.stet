@@ -1,7 +1,9 @@
 // The tables that the command prints.
 import ./bridge { Bridge }
 import ./classification { Cause, Classification }
+import ./counts { Year }
 import ./layout { Percent, Style, Table, numbers, words }
+import ./restate { restate }
 import ./sheets { Unpaired }
 import ./study { Study }
 
@@ -90,6 +92,50 @@ pub fn flows(sample: Study, measured: Bridge, style: Style) -> Table {
     ],
     rows,
   }
+}
+
+// Has a column for each year, and a row for each new category that gets any deaths.
+pub fn restated(sample: Study, measured: Bridge, years: [Year], style: Style) -> Table {
+  results = years.map(year => restate(measured, year.deaths, sample.new_list.size()))
+  var rows = List<List<Text>>()
+  for cause, category in sample.new_list.categories {
+    deaths = results.map(each => each.deaths[cause])
+    if deaths.any(count => count > 0) {
+      rows.push(yearly_row(category.code, category.title, deaths, style))
+    }
+  }
+
+  // No category has a blank code, so these rows can't be mistaken for one. CSV has no total, which
+  // would double the sum of a column.
+  rows.push(yearly_row("", "(unsupported)", results.map(each => each.unsupported), style))
+  if style is :terminal {
+    totals = results.map(each => each.deaths.sum() + each.unsupported)
+    rows.push(yearly_row("", "(total)", totals, style))
+  }
+
+  Table {
+    title: "Earlier counts, restated under the new list",
+    notes: [pairing_note(sample)] + unsupported_notes(sample, measured, years),
+    columns: [words("new"), words("title")] + years.map(year => numbers("{year.number}")),
+    rows,
+  }
+}
+
+fn yearly_row(code: Str, title: Str, deaths: [Int], style: Style) -> List<Text> {
+  labels: List<Text> = [code, title]
+  labels + deaths.map(count => style.count(count))
+}
+
+fn unsupported_notes(sample: Study, measured: Bridge, years: [Year]) -> List<Text> {
+  var codes = List<Text>()
+  for cause, category in sample.old_list.categories {
+    if measured.support(cause) is :unsupported and years.any(year => year.deaths[cause] > 0) {
+      codes.push(category.code)
+    }
+  }
+
+  if codes.is_empty() { return [] }
+  ["Old categories whose deaths are unsupported, and not restated: {codes.join(", ")}."]
 }
 
 fn percent(part: Int, whole: Int) -> Percent {

@@ -1,6 +1,7 @@
 // A study is a folder of CSV files with fixed names. This is the only module that reads them.
 import io
 import ./classification { Classification }
+import ./counts { Year }
 import ./records { Mistake }
 import ./sheets { Pairing }
 
@@ -16,6 +17,11 @@ pub fn load(folder: Path) -> Study {
   old_sheets = parse_file(folder, "old-sheets.csv", text => sheets.read(text, old_list))
   new_sheets = parse_file(folder, "new-sheets.csv", text => sheets.read(text, new_list))
   Study { old_list, new_list, pairing: sheets.pair(old_sheets, new_sheets) }
+}
+
+// The counts are read only for the tables that need them, so a sample can be checked without any.
+pub fn Study.old_years(self, folder: Path) -> List<Year> {
+  parse_file(folder, "old-counts.csv", text => counts.read(text, @old_list))
 }
 
 fn parse_file<T: Owned>(folder: Path, name: Str, parse: fn(Str) -> T fails Mistake) -> T {

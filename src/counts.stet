@@ -1,0 +1,52 @@
+// Yearly counts of deaths, as they were published under one list.
+import ./classification { Cause, Classification }
+import ./records { Mistake, Record }
+
+// Many times the whole world's deaths. Restating counts in billionths, which have to fit in an Int.
+pub const max_deaths_a_year = 1_000_000_000
+
+// `deaths` has a count for each category of the list, which leaves out the categories under it.
+pub data Year { number: Int, deaths: List<Size> }
+
+// Reads the columns year, cause and deaths, and returns the years in order. A cause that has no row
+// in a year had no deaths.
+pub fn read(text: Str, list: Classification) -> List<Year> {
+  var rows_by_year = Map<Int, List<Record>>()
+  for row in records.read(text, ["year", "cause", "deaths"]) {
+    rows_by_year.get_or_insert(whole_number(row, 0, "the year", 9999), []).push(row)
+  }
+
+  var years = List<Year>()
+  for number, rows in rows_by_year { years.push(read_year(number, rows, list)) }
+  years.sort_by(year => year.number)
+  years
+}
+
+fn read_year(number: Int, rows: [Record], list: Classification) -> Year {
+  var deaths = List.filled(list.size(), Size(0)), lines = Map<Cause, Size>(), total = 0
+  for row in rows {
+    code = row.cells[1]
+    cause = list.resolve(code, row.line)
+    if lines.get(cause) is some(first) {
+      fail Mistake { line: row.line, message: "\"{code}\" in {number} is already on line {first}" }
+    }
+
+    lines[cause] = row.line
+    deaths[cause] = whole_number(row, 2, "the number of deaths", max_deaths_a_year)
+    total += deaths[cause]
+    if total > max_deaths_a_year {
+      fail Mistake { line: row.line, message: "{number} has more than a billion deaths" }
+    }
+  }
+
+  Year { number, deaths }
+}
+
+fn whole_number(row: Record, column: Size, what: Str, highest: Size) -> Size {
+  cell = row.cells[column]
+  if cell.parse_digits(10) is some(number) and number <= highest { return Size(number) }
+  fail Mistake {
+    line: row.line,
+    message: "{what} has to be a whole number from 0 to {highest}, not \"{cell}\"",
+  }
+}
