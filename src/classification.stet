@@ -77,3 +77,24 @@ pub fn Classification.find(self, code: Str) -> Cause? { @by_code.get(code) }
 pub fn Classification.resolve(self, code: Str, line: Size) -> Cause {
   @find(code) else fail Mistake { line, message: "\"{code}\" isn't in the list of causes" }
 }
+
+// Returns the categories that this one is under, from its parent up.
+pub fn Classification.ancestors(self, cause: Cause) -> List<Cause> {
+  var ancestors = List<Cause>(), current = cause
+  while @categories[current].parent is some(parent) {
+    ancestors.push(parent)
+    current = parent
+  }
+
+  ancestors
+}
+
+// Given a count for each category, adds to each the counts of all that are under it.
+pub fn Classification.roll_up(self, counts: [Int]) -> List<Int> {
+  var totals = copy counts
+  for cause, category in reverse @categories {
+    if category.parent is some(parent) { totals[parent] += totals[cause] }
+  }
+
+  totals
+}

@@ -23,3 +23,9 @@ test "a list that isn't an outline is refused" {
   expect list_of("A,,A\n") fails Mistake { line: 2, message: "the parents of \"A\" form a circle" }
   expect list_of("A,,\nB,,C\nC,,B\n") fails Mistake { line: 3, .. }
 }
+
+test "a heading includes every level under it" {
+  list = list_of("A,,\nA1,,A\nA1x,,A1\nA2,,A\nB,,\n")
+  expect list.ancestors(2) == [1, 0] and list.ancestors(4) == []
+  expect list.roll_up([1, 10, 100, 1000, 5]) == [1111, 110, 100, 1000, 5]
+}

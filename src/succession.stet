@@ -1,0 +1,40 @@
+// Which new categories a reader of the statistics takes to continue each old one. That goes by
+// their names, and may differ from where the sample's deaths flow.
+import ./classification { Cause, Classification }
+import ./records
+
+// For each old category, the new ones whose earlier figure includes its deaths.
+pub type Successors = List<Set<Cause>>
+
+// Reads the column `was` of the file that `new_list` came from. It has old codes, with semicolons
+// between them, and each stands for itself and all that's under it.
+pub fn read(text: Str, old_list: Classification, new_list: Classification) -> Successors {
+  var was = List.filled(new_list.size(), List<Cause>())
+  for row in records.read(text, ["code", "was"]) {
+    new_cause = new_list.resolve(row.cells[0], row.line)
+    for part in row.cells[1].split(';') {
+      if not part.is_blank() { was[new_cause].push(old_list.resolve(part.trim(), row.line)) }
+    }
+  }
+
+  var successors = List.filled(old_list.size(), Set<Cause>())
+  for new_cause, old_causes in was {
+    // A heading that names no old categories was whatever those under it were.
+    var heirs: List<Cause> = [new_cause]
+    for heading in new_list.ancestors(new_cause) {
+      if not was[heading].is_empty() { break }
+      heirs.push(heading)
+    }
+
+    for old_cause in old_causes { successors[old_cause].extend(heirs) }
+  }
+
+  for old_cause, category in old_list.categories {
+    if category.parent is some(parent) {
+      inherited = successors[parent].keys()
+      successors[old_cause].extend(inherited)
+    }
+  }
+
+  successors
+}
