@@ -28,6 +28,25 @@ pub fn Style.count(self, count: Int) -> Text {
   }
 }
 
+pub fn Style.change(self, change: Int) -> Text {
+  if self is :terminal and change > 0 { "+{@count(change)}" } else { @count(change) }
+}
+
+// A value that may only be known to lie between two ends takes one column, or two in CSV.
+pub fn Style.span_columns(self, heading: Str) -> List<Column> {
+  match self {
+    :terminal => [numbers(heading)]
+    :csv => [numbers("{heading} low"), numbers("{heading} high")]
+  }
+}
+
+pub fn Style.span_cells(self, low: Str, high: Str) -> List<Text> {
+  match self {
+    :terminal => if low == high { [low] } else { ["{low} to {high}"] }
+    :csv => [low, high]
+  }
+}
+
 pub fn Table.to_text(self) -> Text {
   var text = "{@title}\n{"=".repeat(@title.size)}\n{@notes_text()}"
   if not @rows.is_empty() {

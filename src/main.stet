@@ -8,9 +8,10 @@ import ./study { BadInput }
 
 // Separates real changes in causes of death from changes in how they're coded.
 // STUDY is a folder with these CSV files, which have these columns:
-//   old-list.csv, new-list.csv      code, title, parent
+//   old-list.csv                    code, title, parent
+//   new-list.csv                    code, title, parent, was
 //   old-sheets.csv, new-sheets.csv  id, cause
-//   old-counts.csv                  year, cause, deaths
+//   old-counts.csv, new-counts.csv  year, cause, deaths
 data Options {
   folder: cli.File,
   min_pairs: bridge.MinPairs = 20,  // the fewest paired cases that proportions may rest on
@@ -20,7 +21,7 @@ data Options {
 
 Options is cli.Cli { folder as "STUDY", only as "--only" }
 
-type Section = unpaired | support | flows | restated
+type Section = unpaired | support | flows | restated | jumps
 
 // Prints nothing until all the input has been read and found sound.
 fn run(options: Options) {
@@ -36,6 +37,10 @@ fn run(options: Options) {
       :support => report.support(sample, measured, style)
       :flows => report.flows(sample, measured, style)
       :restated => report.restated(sample, measured, sample.old_years(folder), style)
+      :jumps => {
+        successors = sample.successors(folder)
+        report.explained_jumps(sample, measured, successors, sample.changeover(folder), style)
+      }
     })
   }
 

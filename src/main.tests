@@ -1,4 +1,5 @@
 // These tests run the real main on a simulated machine, with a study small enough to work by hand.
+import csv
 import server/scenarios { CommandResult, run_command, write_file }
 
 const old_list = """
@@ -29,6 +30,8 @@ const new_sheets =
 const old_counts =
   "year,cause,deaths\n1998,R1,1000\n1998,R2,60\n1998,R3,40\n1998,D,200\n1998,X,7\n" + "1997,R1,10\n"
 
+const new_counts = "year,cause,deaths\n1999,J1,800\n1999,J2,100\n1999,F,500\n1999,A,2\n2000,F,1\n"
+
 const pairing_note = "Sheets coded by both teams: 11. Unpaired, and left out of all proportions: 3."
 
 fn with_study(scene: fn()) {
@@ -38,6 +41,7 @@ fn with_study(scene: fn()) {
     write_file("s/old-sheets.csv", old_sheets)
     write_file("s/new-sheets.csv", new_sheets)
     write_file("s/old-counts.csv", old_counts)
+    write_file("s/new-counts.csv", new_counts)
     scene()
   })
 }
@@ -114,6 +118,57 @@ test "earlier years are restated, and keep their totals" with scenarios {
       """
     expect run_command("s --only restated --csv").stdout.lines()
       == ["new,title,1997,1998", `"","(unsupported)","10","1307"`]
+  })
+}
+
+test "each jump is split into recoding and real change" with scenarios {
+  with_study(() => {
+    expect run_command("s --min-pairs 3 --only jumps").stdout == """
+      Jumps from 1998 to 1999
+      =======================
+      {pairing_note}
+      Old categories whose deaths are unsupported, and not restated: X.
+
+      new  title              parent  before  after  jump  recoding  real change   explained %  caveat
+      J    Respiratory                 1,100    900  -200      -250          +50         125.0  pooled
+      J1   Pneumonia          J        1,000    800  -200      -217          +17         108.5  pooled
+      J2   Other respiratory  J          100    100     0       -33          +33                pooled
+      F    Dementia                      200    500  +300      +250          +50          83.3
+      A    Anthrax                         7      2    -5   -7 to 0     -5 to +2  0.0 to 140.0  7 unsupported
+
+      """
+    rows = csv.rows(run_command("s --min-pairs 3 --only jumps --csv").stdout, ',')
+    lines = rows.map(cells => cells.join(","))
+    expect lines[0]
+      == "new,title,parent,before,after,jump,recoding low,recoding high,"
+        + "real change low,real change high,explained % low,explained % high,caveat"
+    expect lines[1] == "J,Respiratory,,1100,900,-200,-250,-250,50,50,125.0,125.0,pooled"
+    expect lines[5] == "A,Anthrax,,7,2,-5,-7,0,-5,2,0.0,140.0,7 unsupported"
+  })
+}
+
+test "an old category that the new list doesn't continue is pointed out" with scenarios {
+  with_study(() => {
+    write_file("s/new-list.csv", new_list.replace("R2;R3", "R2"))
+    expect run_command("s --only jumps").stdout.contains("that no new one continues: R3.\n")
+  })
+}
+
+test "a jump needs a year on each side, and the other tables don't" with scenarios {
+  with_study(() => {
+    write_file("s/new-counts.csv", "year,cause,deaths\n1997,F,1\n")
+    expect run_command("s") == refusal(
+      "a jump needs a first year in new-counts.csv, and an earlier one in old-counts.csv"
+    )
+    expect run_command("s --only restated").exit_code == 0
+  })
+}
+
+test "with no table named, all five are printed" with scenarios {
+  with_study(() => {
+    tables = ["unpaired", "support", "flows", "restated", "jumps"]
+    expected = tables.map(name => run_command("s --min-pairs 3 --only {name}").stdout).join("\n")
+    expect run_command("s --min-pairs 3") == CommandResult { stdout: expected }
   })
 }
 

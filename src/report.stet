@@ -2,10 +2,12 @@
 import ./bridge { Bridge }
 import ./classification { Cause, Classification }
 import ./counts { Year }
-import ./layout { Percent, Style, Table, numbers, words }
+import ./jumps { Changeover, Jump }
+import ./layout { Column, Percent, Style, Table, numbers, words }
 import ./restate { restate }
 import ./sheets { Unpaired }
 import ./study { Study }
+import ./succession { Successors }
 
 pub fn unpaired(sample: Study) -> Table {
   var rows = List<List<Text>>()
@@ -126,16 +128,85 @@ fn yearly_row(code: Str, title: Str, deaths: [Int], style: Style) -> List<Text> 
   labels + deaths.map(count => style.count(count))
 }
 
-fn unsupported_notes(sample: Study, measured: Bridge, years: [Year]) -> List<Text> {
-  var codes = List<Text>()
-  for cause, category in sample.old_list.categories {
-    if measured.support(cause) is :unsupported and years.any(year => year.deaths[cause] > 0) {
-      codes.push(category.code)
-    }
+// Has a row for each new category that has deaths in either year, under either list.
+pub fn explained_jumps(
+  sample: Study,
+  measured: Bridge,
+  successors: Successors,
+  years: Changeover,
+  style: Style,
+) -> Table {
+  var rows = List<List<Text>>()
+  for cause, jump in jumps.explain(measured, sample.new_list, successors, years) {
+    if jump.before == 0 and jump.restated == 0 and jump.after == 0 { continue }
+    category = sample.new_list.categories[cause]
+    parent = code_or_blank(sample.new_list, category.parent)
+    labels: List<Text> = [category.code, category.title, parent]
+    rows.push(labels + jump_cells(jump, style))
   }
 
-  if codes.is_empty() { return [] }
-  ["Old categories whose deaths are unsupported, and not restated: {codes.join(", ")}."]
+  var columns: List<Column> = [words("new"), words("title"), words("parent")]
+  columns.extend([numbers("before"), numbers("after"), numbers("jump")])
+  for heading in ["recoding", "real change", "explained %"] {
+    columns.append(style.span_columns(heading))
+  }
+
+  columns.push(words("caveat"))
+
+  Table {
+    title: "Jumps from {years.before.number} to {years.after.number}",
+    notes: [pairing_note(sample)]
+      + unsupported_notes(sample, measured, [years.before])
+      + dropped_notes(sample, successors, years.before),
+    columns,
+    rows,
+  }
+}
+
+fn jump_cells(jump: Jump, style: Style) -> List<Text> {
+  var cells: List<Text> = [style.count(jump.before), style.count(jump.after)]
+  cells.push(style.change(jump.size()))
+  for span in [jump.recoding(), jump.real_change()] {
+    cells.append(style.span_cells(style.change(span.low), style.change(span.high)))
+  }
+
+  if jump.size() == 0 {
+    cells.append(style.span_cells("", ""))
+  } else {
+    // For a fall, the low end of the recoding is the high end of its share.
+    first = percent(jump.recoding().low, jump.size())
+    second = percent(jump.recoding().high, jump.size())
+    cells.append(style.span_cells("{min(first, second)}", "{max(first, second)}"))
+  }
+
+  var caveats = List<Text>()
+  if jump.uses_pool { caveats.push("pooled") }
+  if jump.unsupported > 0 { caveats.push("{style.count(jump.unsupported)} unsupported") }
+  cells + [caveats.join(" and ")]
+}
+
+// A code that was forgotten in the `was` column would show as a jump that recoding explains.
+fn dropped_notes(sample: Study, successors: Successors, year: Year) -> List<Text> {
+  codes_note("Old categories with deaths that no new one continues", sample.old_list, cause => {
+    year.deaths[cause] > 0 and successors[cause].is_empty()
+  })
+}
+
+fn unsupported_notes(sample: Study, measured: Bridge, years: [Year]) -> List<Text> {
+  lead = "Old categories whose deaths are unsupported, and not restated"
+  codes_note(lead, sample.old_list, cause => {
+    measured.support(cause) is :unsupported and years.any(year => year.deaths[cause] > 0)
+  })
+}
+
+// Returns a note that names the categories it applies to, or no note if there are none.
+fn codes_note(lead: Str, list: Classification, applies: fn(Cause) -> Bool) -> List<Text> {
+  var codes = List<Text>()
+  for cause, category in list.categories {
+    if applies(cause) { codes.push(category.code) }
+  }
+
+  if codes.is_empty() { [] } else { ["{lead}: {codes.join(", ")}."] }
 }
 
 fn percent(part: Int, whole: Int) -> Percent {

@@ -2,8 +2,10 @@
 import io
 import ./classification { Classification }
 import ./counts { Year }
+import ./jumps { Changeover }
 import ./records { Mistake }
 import ./sheets { Pairing }
+import ./succession { Successors }
 
 // A file can't be read, or has a mistake in it.
 pub data BadInput { message: Text }
@@ -22,6 +24,18 @@ pub fn load(folder: Path) -> Study {
 // The counts are read only for the tables that need them, so a sample can be checked without any.
 pub fn Study.old_years(self, folder: Path) -> List<Year> {
   parse_file(folder, "old-counts.csv", text => counts.read(text, @old_list))
+}
+
+pub fn Study.changeover(self, folder: Path) -> Changeover {
+  old_years = @old_years(folder)
+  new_years = parse_file(folder, "new-counts.csv", text => counts.read(text, @new_list))
+  jumps.changeover(old_years, new_years) else fail BadInput {
+    message: "a jump needs a first year in new-counts.csv, and an earlier one in old-counts.csv",
+  }
+}
+
+pub fn Study.successors(self, folder: Path) -> Successors {
+  parse_file(folder, "new-list.csv", text => succession.read(text, @old_list, @new_list))
 }
 
 fn parse_file<T: Owned>(folder: Path, name: Str, parse: fn(Str) -> T fails Mistake) -> T {
