@@ -50,3 +50,19 @@ fn whole_number(row: Record, column: Size, what: Str, highest: Size) -> Size {
     message: "{what} has to be a whole number from 0 to {highest}, not \"{cell}\"",
   }
 }
+
+// A heading's count is taken as deaths coded to the heading itself. If it's as large as all that's
+// under it, it's more likely a subtotal, or from a table that's coarser than the sample's coding.
+pub fn likely_subtotals(list: Classification, years: [Year]) -> Set<Cause> {
+  headings = Set.of(list.categories.filter_map(category => category.parent))
+  var found = Set<Cause>()
+  for year in years {
+    totals = list.roll_up(year.deaths.map(count => Int(count)))
+    for heading in headings {
+      own = year.deaths[heading]
+      if own > 0 and own >= totals[heading] - own { found.add(heading) }
+    }
+  }
+
+  found
+}

@@ -26,3 +26,10 @@ test "other mistakes in the counts are refused" {
     message: "1998 has more than a billion deaths",
   }
 }
+
+test "a heading with at least as many deaths as are under it is a likely subtotal" {
+  list = classification.read("code,title,parent\nA,,\nA1,,A\nA2,,A\n")
+  expect likely_subtotals(list, [Year { number: 1998, deaths: [5, each(0, 2), 3] }]) == Set.of([0])
+  expect likely_subtotals(list, [Year { number: 1998, deaths: [4, 2, 3] }]).is_empty()
+  expect likely_subtotals(list, [Year { number: 1998, deaths: [0, 0, 0] }]).is_empty()
+}

@@ -154,6 +154,17 @@ test "an old category that the new list doesn't continue is pointed out" with sc
   })
 }
 
+test "counts that look like subtotals get a warning" with scenarios {
+  with_study(() => {
+    write_file("s/old-counts.csv", old_counts + "1998,R,1100\n")
+    write_file("s/new-counts.csv", new_counts + "1999,J,900\n")
+    warning = "headings whose counts look like subtotals, but are taken as their own deaths"
+    expect run_command("s --only restated").stdout.contains("Warning: old {warning}: R.\n")
+    expect run_command("s --only jumps --csv").stderr
+      .ends_with("Warning: old {warning}: R.\nWarning: new {warning}: J.\n")
+  })
+}
+
 test "a jump needs a year on each side, and the other tables don't" with scenarios {
   with_study(() => {
     write_file("s/new-counts.csv", "year,cause,deaths\n1997,F,1\n")

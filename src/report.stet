@@ -117,7 +117,9 @@ pub fn restated(sample: Study, measured: Bridge, years: [Year], style: Style) ->
 
   Table {
     title: "Earlier counts, restated under the new list",
-    notes: [pairing_note(sample)] + unsupported_notes(sample, measured, years),
+    notes: [pairing_note(sample)]
+      + unsupported_notes(sample, measured, years)
+      + subtotal_notes("old", sample.old_list, years),
     columns: [words("new"), words("title")] + years.map(year => numbers("{year.number}")),
     rows,
   }
@@ -157,7 +159,9 @@ pub fn explained_jumps(
     title: "Jumps from {years.before.number} to {years.after.number}",
     notes: [pairing_note(sample)]
       + unsupported_notes(sample, measured, [years.before])
-      + dropped_notes(sample, successors, years.before),
+      + dropped_notes(sample, successors, years.before)
+      + subtotal_notes("old", sample.old_list, [years.before])
+      + subtotal_notes("new", sample.new_list, [years.after]),
     columns,
     rows,
   }
@@ -197,6 +201,13 @@ fn unsupported_notes(sample: Study, measured: Bridge, years: [Year]) -> List<Tex
   codes_note(lead, sample.old_list, cause => {
     measured.support(cause) is :unsupported and years.any(year => year.deaths[cause] > 0)
   })
+}
+
+fn subtotal_notes(side: Str, list: Classification, years: [Year]) -> List<Text> {
+  headings = counts.likely_subtotals(list, years)
+  lead =
+    "Warning: {side} headings whose counts look like subtotals, but are taken as their own deaths"
+  codes_note(lead, list, cause => headings.has(cause))
 }
 
 // Returns a note that names the categories it applies to, or no note if there are none.
