@@ -1,0 +1,61 @@
+#!/usr/bin/env python3
+"""Runs the built program on a national study: a million sheets, 10,000 causes and 30 years."""
+import collections
+import csv
+import os
+import random
+import subprocess
+
+CAUSES, SHEETS, YEARS = 10_000, 1_000_000, range(1969, 1999)
+rng = random.Random(1)
+
+
+def write(name, header, rows):
+    with open(f"study/{name}.csv", "w", newline="") as file:
+        csv.writer(file).writerows([header, *rows])
+
+
+def table(name):
+    command = [os.environ["PROGRAM"], "study", "--only", name, "--csv"]
+    output = subprocess.run(command, check=True, capture_output=True, text=True).stdout
+    return list(csv.DictReader(output.splitlines()))
+
+
+def outline(side):
+    chapters = [(f"{side}c{n}", "Chapter", "") for n in range(CAUSES // 100)]
+    blocks = [(f"{side}b{n}", "Block", f"{side}c{n // 10}") for n in range(CAUSES // 10)]
+    return chapters + blocks + [(f"{side}{n}", "Cause", f"{side}b{n // 10}") for n in range(CAUSES)]
+
+
+# A few causes are common and most are rare, so some stand alone, some pool and some can't.
+weights = [1 / (n + 1) ** 1.5 for n in range(CAUSES)]
+old = rng.choices(range(CAUSES), weights, k=SHEETS)
+new = [cause if rng.random() < 0.9 else rng.randrange(CAUSES) for cause in old]
+counts = [
+    (year, f"O{n}", rng.randrange(int(weights[n] * 20_000_000) + 2))
+    for year in YEARS
+    for n in range(CAUSES)
+]
+
+os.mkdir("study")
+write("old-list", ["code", "title", "parent"], outline("O"))
+write("new-list", ["code", "title", "parent", "was"], [(*r, "O" + r[0][1:]) for r in outline("N")])
+write("old-sheets", ["id", "cause"], [(n, f"O{cause}") for n, cause in enumerate(old) if n >= 300])
+write("new-sheets", ["id", "cause"], [(n, f"N{cause}") for n, cause in enumerate(new[:-200])])
+write("old-counts", ["year", "cause", "deaths"], counts)
+write("new-counts", ["year", "cause", "deaths"], [(1999, f"N{n}", 5) for n in range(CAUSES)])
+
+assert len(table("unpaired")) == 500
+assert {row["support"] for row in table("support")} == {"own", "pooled", "unsupported"}
+
+totals = collections.Counter()
+for year, _, deaths in counts:
+    totals[year] += deaths
+restated = table("restated")
+for year in YEARS:
+    assert sum(int(row[str(year)]) for row in restated) == totals[year], year
+
+jumps = table("jumps")
+assert sum(int(row["before"]) for row in jumps if not row["parent"]) == totals[1998]
+for row in jumps:
+    assert int(row["recoding low"]) + int(row["real change high"]) == int(row["jump"]), row
