@@ -9,6 +9,7 @@ pub data Flow { new_cause: Cause, cases: Size }
 // Old categories that share one set of proportions: `head`, and any thin ones that were merged into
 // it. The flows are in the new list's order, so the order of the sheets can't decide a tie.
 pub type Pool { pub readonly head: Cause, pub readonly cases: Size, pub readonly flows: List<Flow> }
+  claim @cases == @flows.sum(flow => flow.cases)
 
 // What an old category's proportions rest on, from the strongest to the weakest.
 pub type Support = own | pooled | unsupported
@@ -21,14 +22,33 @@ pub type Bridge {
   // For each old category, its position in `pools`, or none if it's unsupported.
   pub readonly pool_of: List<Size?>,
 }
+  // No proportion rests on too few paired cases.
+  claim every pool in @pools { pool.cases >= @min_pairs }
+
+spec fn heads_a_pool(pools: [Pool], pool_of: [Size?], cause: Int) -> Bool {
+  pool_of.get(cause) is some(some(at)) and at < pools.size and pools[at].head == cause
+}
 
 pub fn measure(old_list: Classification, pairs: Map<Text, Pair>, min_pairs: MinPairs) -> Bridge {
+  claim result.min_pairs == min_pairs
+
+  // A category that has enough cases is never merged into another, or left unsupported.
+  claim result.seen.size == old_list.categories.size and result.pool_of.size == result.seen.size
+  claim every cause, cases in result.seen {
+    if cases.size >= min_pairs { heads_a_pool(result.pools, result.pool_of, cause) }
+  }
+
   var seen = List.filled(old_list.size(), List<Cause>())
   for _, pair in pairs { seen[pair.old_cause].push(pair.new_cause) }
 
   held = merge_thin(old_list, seen, min_pairs)
   var pools = List<Pool>(), pool_of = List<Size?>()
   for cause, category in old_list.categories {
+    invariant pool_of.size == cause
+    invariant every done in 0..cause {
+      if held[done].size >= min_pairs { heads_a_pool(pools, pool_of, done) }
+    }
+
     if held[cause].size >= min_pairs {
       pool_of.push(pools.size)
       pools.push(Pool(cause, held[cause]))
@@ -47,6 +67,13 @@ fn merge_thin(
   take held: List<List<Cause>>,
   min_pairs: MinPairs,
 ) -> List<List<Cause>> {
+  // No case is lost or counted twice, and a category that has enough keeps them.
+  claim result.size == (old held).size
+  claim result.sum(cases => cases.size) == (old held).sum(cases => cases.size)
+  claim every cause, cases in old held {
+    if cases.size >= min_pairs { result[cause].size >= min_pairs }
+  }
+
   for cause, category in reverse old_list.categories {
     if held[cause].size < min_pairs and category.parent is some(parent) {
       moved = replace(edit held[cause], [])
@@ -58,6 +85,8 @@ fn merge_thin(
 }
 
 fn Pool.new(head: Cause, new_causes: [Cause]) -> Pool {
+  claim result.head == head and result.cases == new_causes.size
+
   var flows = List<Flow>()
   for new_cause in new_causes.sorted() {
     if flows.size > 0 and flows[flows.size - 1].new_cause == new_cause {

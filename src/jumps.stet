@@ -37,6 +37,14 @@ pub fn Jump.real_change(self) -> Span {
   Span { low: @after - @restated - @unsupported, high: @after - @restated }
 }
 
+// However many of the unsupported deaths belong to a cause, the two parts add up to its jump. So
+// the answer is a single number only if there are none.
+pub proof fn parts_add_up(jump: Jump) {
+  claim jump.recoding().low + jump.real_change().high == jump.after - jump.before
+  claim jump.recoding().high + jump.real_change().low == jump.after - jump.before
+  claim jump.real_change().high - jump.real_change().low == jump.unsupported
+}
+
 // Returns a Jump for each new category.
 pub fn explain(
   measured: Bridge,

@@ -32,9 +32,32 @@ pub fn read(text: Str, list: Classification) -> Sheets {
   sheets
 }
 
+spec fn coded(sheets: Sheets, id: Text) -> Cause? { sheets.get(id) else none }
+
 pub fn pair(old_sheets: Sheets, new_sheets: Sheets) -> Pairing {
+  // The pairs are exactly the sheets that both teams coded, with the causes that they gave.
+  claim every id: Text {
+    result.pairs.has(id)
+      == (coded(old_sheets, id) is not none and coded(new_sheets, id) is not none)
+  }
+
+  claim every id, found in result.pairs {
+    coded(old_sheets, id) == found.old_cause and coded(new_sheets, id) == found.new_cause
+  }
+
+  // Every other sheet is set apart to be listed.
+  claim every id: Text {
+    result.unpaired.has(id)
+      == ((old_sheets.has(id) or new_sheets.has(id)) and not result.pairs.has(id))
+  }
+
   var pairs = Map<Text, Pair>(), unpaired = Map<Text, Unpaired>()
   for id, old_cause in old_sheets {
+    invariant every done, _ in pairs { old_sheets.has(done) and not _rest.has(done) }
+    invariant every done, _ in unpaired {
+      old_sheets.has(done) and not _rest.has(done) and not pairs.has(done)
+    }
+
     new_cause: Cause? = new_sheets.get(id) else none
     if old_cause is some(source) and new_cause is some(target) {
       pairs[id] = Pair { old_cause: source, new_cause: target }
@@ -44,6 +67,8 @@ pub fn pair(old_sheets: Sheets, new_sheets: Sheets) -> Pairing {
   }
 
   for id, new_cause in new_sheets {
+    invariant every done, _ in unpaired { not pairs.has(done) }
+
     if not old_sheets.has(id) { unpaired[id] = Unpaired { old_cause: none, new_cause } }
   }
 
