@@ -32,6 +32,13 @@ spec fn heads_a_pool(pools: [Pool], pool_of: [Size?], cause: Int) -> Bool {
 pub fn measure(old_list: Classification, pairs: Map<Text, Pair>, min_pairs: MinPairs) -> Bridge {
   claim result.min_pairs == min_pairs
 
+  // A category's cases are the pairs that have it as their old cause, and no pool makes any up.
+  claim every cause, cases in result.seen {
+    cases.size == pairs.values().count(pair => pair.old_cause == cause)
+  }
+
+  claim result.pools.sum(pool => pool.cases) <= pairs.size
+
   // A category that has enough cases is never merged into another, or left unsupported.
   claim result.seen.size == old_list.categories.size and result.pool_of.size == result.seen.size
   claim every cause, cases in result.seen {
@@ -39,12 +46,21 @@ pub fn measure(old_list: Classification, pairs: Map<Text, Pair>, min_pairs: MinP
   }
 
   var seen = List.filled(old_list.size(), List<Cause>())
-  for _, pair in pairs { seen[pair.old_cause].push(pair.new_cause) }
+  sample = pairs.values()
+  for at, pair in sample {
+    invariant seen.sum(cases => cases.size) == at
+    invariant every cause, cases in seen {
+      cases.size == sample[..at].count(done => done.old_cause == cause)
+    }
+
+    seen[pair.old_cause].push(pair.new_cause)
+  }
 
   held = merge_thin(old_list, seen, min_pairs)
   var pools = List<Pool>(), pool_of = List<Size?>()
   for cause, category in old_list.categories {
     invariant pool_of.size == cause
+    invariant pools.sum(pool => pool.cases) <= held[..cause].sum(cases => cases.size)
     invariant every done in 0..cause {
       if held[done].size >= min_pairs { heads_a_pool(pools, pool_of, done) }
     }
