@@ -23,3 +23,25 @@
 5. The part of a jump that recoding explains and the real change add up to the jump, and deaths
    that couldn't be restated are never passed off as either one.
 6. A mistake in an input stops the run and is named. No row is skipped or counted twice in silence.
+
+## Other rules
+
+- Cells may be separated by commas, semicolons, tabs or bars, and are trimmed. Column names ignore
+  case, and other columns are ignored. Codes and ids have to match exactly, so `007` isn't `7`.
+- A repeated id, code or count, or a code that isn't in its list, stops the run, even on an unpaired
+  sheet. Nothing is printed but the first mistake.
+- A sheet that neither team coded is listed with the unpaired ones.
+- A year is from 0 to 9999, and has at most a billion deaths. A blank or suppressed count, such as
+  `<5`, is refused.
+- A count for a heading is deaths coded to the heading itself. If it's at least as large as all
+  that's under it, a warning says that it looks like a subtotal.
+- Shares are worked out in billionths of a death. A tie in rounding goes to the cause that comes
+  first in the new list's outline.
+- Unsupported deaths may belong to the causes that continue their category, to those where its few
+  paired cases went, and to the headings above those. If there are none, they may belong to any.
+- A jump is marked `pooled` if the cause continues a pooled category that had deaths, or such a
+  category's pool flows into it. So are the headings above it.
+- A cause with no deaths has no row in `restated` or `jumps`, and a jump of 0 has no percentage.
+- An old category with deaths that no new one continues has no jump, and is named in a note.
+- CSV has no total row, has two columns for each range, and puts `'` before a cell that a spreadsheet
+  would run as a formula.
