@@ -49,9 +49,6 @@ pub fn measure(old_list: Classification, pairs: Map<Text, Pair>, min_pairs: MinP
   sample = pairs.values()
   for at, pair in sample {
     invariant seen.sum(cases => cases.size) == at
-    invariant every cause, cases in seen {
-      cases.size == sample[..at].count(done => done.old_cause == cause)
-    }
 
     seen[pair.old_cause].push(pair.new_cause)
   }

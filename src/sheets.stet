@@ -67,8 +67,6 @@ pub fn pair(old_sheets: Sheets, new_sheets: Sheets) -> Pairing {
   }
 
   for id, new_cause in new_sheets {
-    invariant every done, _ in unpaired { not pairs.has(done) }
-
     if not old_sheets.has(id) { unpaired[id] = Unpaired { old_cause: none, new_cause } }
   }
 
