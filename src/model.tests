@@ -4,77 +4,143 @@ import csv
 import server/scenarios { run_command, write_file }
 import ./main
 
+// Old category n is called On, and new category n is called Nn.
 type Code = Int where 0 <= it < 5
+
 type Minimum = Int where 1 <= it <= 4
 type Copies = Int where 1 <= it <= 3
 
-// Several deaths that were coded alike. A team that has no code here has no sheet for them.
-data Batch { old_code: Code?, new_code: Code?, copies: Copies }
+const codes: List<Int> = [0, 1, 2, 3, 4]
+
+// A category's entry is its parent, if that's a higher number than its own. The files go by number,
+// so they aren't in outline order.
+data Outline { parents: [Code; 5] }
+
+// What one team has for a death.
+type Coding = coded(Code) | blank | no_sheet
+
+data Death { old_team: Coding, new_team: Coding }
+
+// Several deaths that both teams coded, and alike.
+data Batch { old_code: Code, new_code: Code, copies: Copies }
 
 data World {
-  parents: [Code; 5],  // An old category's parent, if that's a higher number than its own.
+  old_list: Outline,
+  new_list: Outline,
   batches: List<Batch>,
+  others: List<Death>,  // Most of these are unpaired.
   before: [u16; 5],
   after: [u16; 5],
   minimum: Minimum,
 }
 
-fn World.parent(self, code: Int) -> Int? {
+fn Outline.parent(self, code: Int) -> Int? {
   if @parents[code] > code { @parents[code] } else { none }
 }
 
-fn World.is_within(self, code: Int, heading: Int) -> Bool {
+fn Outline.is_within(self, code: Int, heading: Int) -> Bool {
   code == heading or (@parent(code) is some(parent) and @is_within(parent, heading))
 }
 
-// The paired cases of an old category that went to a new one, with those of its thin children.
-fn World.gathered(self, code: Int, target: Int) -> Int {
-  var cases = 0
-  for batch in @batches {
-    if batch.old_code == Code(code) and batch.new_code == Code(target) { cases += batch.copies }
+// Lists what's under a heading, or with none the whole list, in outline order.
+fn Outline.order(self, heading: Int? = none) -> List<Int> {
+  var order = List<Int>()
+  for code in codes {
+    if @parent(code) == heading {
+      order.push(code)
+      order.append(@order(code))
+    }
   }
 
-  for child in 0..5 {
-    if @parent(child) == code and @pool_size(child) < @minimum { cases += @gathered(child, target) }
+  order
+}
+
+fn Coding.code(self) -> Int? {
+  if self is :coded(code) { code } else { none }
+}
+
+fn Death.is_paired(self) -> Bool { @old_team is :coded(_) and @new_team is :coded(_) }
+
+// A death's id is its position here.
+fn World.deaths(self) -> List<Death> {
+  var deaths = copy @others
+  for batch in @batches {
+    death = Death { old_team: :coded(batch.old_code), new_team: :coded(batch.new_code) }
+    deaths.grow_by(batch.copies, death)
+  }
+
+  deaths
+}
+
+// The new code of each paired case of an old category.
+fn World.own_cases(self, code: Int) -> List<Int> {
+  @deaths().filter(death => death.old_team.code() == code).filter_map(each => each.new_team.code())
+}
+
+// The same, with those of its thin children.
+fn World.gathered(self, code: Int) -> List<Int> {
+  var cases = @own_cases(code)
+  for child in codes.filter(each => @old_list.parent(each) == code) {
+    below = @gathered(child)
+    if below.size < @minimum { cases.append(below) }
   }
 
   cases
 }
 
-fn World.pool_size(self, code: Int) -> Int { [0, 1, 2, 3, 4].sum(to => @gathered(code, to)) }
-
 fn World.pool(self, code: Int) -> Int? {
-  if @pool_size(code) >= @minimum { code } else { @pool(try @parent(code)) }
+  if @gathered(code).size >= @minimum { code } else { @pool(try @old_list.parent(code)) }
+}
+
+// A category stands alone if its proportions come from its own cases and no others.
+fn World.support(self, code: Int) -> Str {
+  pool = @pool(code) else return "unsupported"
+  if pool == code and @gathered(code) == @own_cases(code) { "own" } else { "pooled" }
 }
 
 // The deaths that a new category should get, as a numerator and a denominator.
 fn World.exact(self, target: Int) -> (i128, i128) {
   var top = i128(0), bottom = i128(1)
-  for code in 0..5 {
+  for code in codes {
     pool = @pool(code) else continue
-    top = top * @pool_size(pool) + bottom * @before[code] * @gathered(pool, target)
-    bottom *= @pool_size(pool)
+    cases = @gathered(pool)
+    top = top * cases.size + bottom * @before[code] * cases.count(to => to == target)
+    bottom *= cases.size
   }
 
   (top, bottom)
 }
 
-// Old category n is called On, and new category Nn continues it and all that's under it.
+fn named(side: Str, code: Int?) -> Text { code.map(number => "{side}{number}") else "" }
+
+// To one decimal place, with a half going away from 0.
+fn percent(part: Int, whole: Int) -> Text {
+  tenths = (2000 * part.abs() + whole.abs()) / (2 * whole.abs())
+  sign = if tenths > 0 and (part < 0) != (whole < 0) { "-" } else { "" }
+  "{sign}{tenths / 10}.{tenths % 10}"
+}
+
+// New category Nn continues On and all that's under it.
 fn World.write(self) {
   var old_list = "code,title,parent\n", new_list = "code,title,parent,was\n"
   var old_counts = "year,cause,deaths\n", new_counts = "year,cause,deaths\n"
-  for code in 0..5 {
-    old_list.add("O{code},,{@parent(code).map(parent => "O{parent}") else ""}\n")
-    new_list.add("N{code},,,O{code}\n")
+  for code in codes {
+    old_list.add("O{code},Old {code},{named("O", @old_list.parent(code))}\n")
+    new_list.add("N{code},New {code},{named("N", @new_list.parent(code))},O{code}\n")
     old_counts.add("1998,O{code},{@before[code]}\n")
     new_counts.add("1999,N{code},{@after[code]}\n")
   }
 
   var old_sheets = "id,cause\n", new_sheets = "id,cause\n"
-  for at, batch in @batches {
-    for n in 0..batch.copies {
-      if batch.old_code is some(code) { old_sheets.add("{at}.{n},O{code}\n") }
-      if batch.new_code is some(code) { new_sheets.add("{at}.{n},N{code}\n") }
+  for id, death in @deaths() {
+    if death.old_team is not :no_sheet {
+      old_sheets.add("{id},{named("O", death.old_team.code())}\n")
+    }
+  }
+
+  for id, death in reverse @deaths() {
+    if death.new_team is not :no_sheet {
+      new_sheets.add("{id},{named("N", death.new_team.code())}\n")
     }
   }
 
@@ -106,12 +172,57 @@ fn with_world(world: World, scene: fn()) {
   })
 }
 
+test "every sheet that isn't paired is listed, with what each team gave" (world: World)
+    with scenarios {
+  var rows = List<List<Text>>()
+  for id, death in world.deaths() {
+    team = match (death.old_team, death.new_team) {
+      (:coded(_), :coded(_)) | (:no_sheet, :no_sheet) => continue
+      (:coded(_), _) => "old team only"
+      (_, :coded(_)) => "new team only"
+      else => "neither team"
+    }
+
+    rows.push(["{id}", team, named("O", death.old_team.code()), named("N", death.new_team.code())])
+  }
+
+  with_world(world, () => { expect world.printed("unpaired").sorted() == rows.sorted() })
+}
+
+test "the support and flows tables are the model's" (world: World) with scenarios {
+  var support = List<List<Text>>(), flows = List<List<Text>>()
+  for code in world.old_list.order() {
+    labels: List<Text> = ["O{code}", "Old {code}"]
+    pool = world.pool(code)
+    support.push(
+      labels + [
+        "{world.own_cases(code).size}",
+        world.support(code),
+        named("O", pool),
+        pool.map(head => "{world.gathered(head).size}") else "",
+      ]
+    )
+    if pool != code { continue }
+    cases = world.gathered(code)
+    for to in world.new_list.order().filter(each => cases.has(each)) {
+      count = cases.count(each => each == to)
+      share = percent(count, cases.size)
+      flows.push(labels + [world.support(code), "N{to}", "New {to}", "{count}", share])
+    }
+  }
+
+  with_world(world, () => {
+    expect world.printed("support") == support
+    expect world.printed("flows") == flows
+  })
+}
+
 test "restated counts are the exact ones rounded, and keep the total" (world: World)
     with scenarios {
   with_world(world, () => {
     rows = world.printed("restated")
     var unsupported = 0, total = 0, restated = 0
-    for code in 0..5 {
+    for code in codes {
       total += world.before[code]
       if world.pool(code) is none { unsupported += world.before[code] }
       (top, bottom) = world.exact(code)
@@ -129,19 +240,18 @@ test "jumps agree with the restated counts" (world: World) with scenarios {
   with_world(world, () => {
     restated = world.printed("restated")
     rows = world.printed("jumps")
-    for code in 0..5 {
+    for code in codes {
+      within = codes.filter(each => world.new_list.is_within(each, code))
       var before = 0, doubtful = 0
-      for source in 0..5 {
-        if world.is_within(source, code) { before += world.before[source] }
-        is_linked = world.is_within(source, code)
-          or world.batches.any(
-            each => each.old_code == Code(source) and each.new_code == Code(code)
-          )
+      for source in codes {
+        if world.old_list.is_within(source, code) { before += world.before[source] }
+        is_linked =
+          within.any(to => world.old_list.is_within(source, to) or world.own_cases(source).has(to))
         if world.pool(source) is none and is_linked { doubtful += world.before[source] }
       }
 
-      after = Int(world.after[code])
-      low = figure(restated, "N{code}", 2)
+      after = within.sum(each => Int(world.after[each]))
+      low = within.sum(each => figure(restated, "N{each}", 2))
       high = low + doubtful
       if before == 0 and after == 0 and low == 0 {
         expect not rows.any(cells => cells[0] == "N{code}")
@@ -154,16 +264,13 @@ test "jumps agree with the restated counts" (world: World) with scenarios {
   })
 }
 
-test "unpaired sheets are listed, and neither they nor the order of sheets changes a figure" (
-  world: World,
-) with scenarios {
-  paired = world.batches.filter(each => each.old_code is not none and each.new_code is not none)
-  lone = world.batches.filter(each => (each.old_code is none) != (each.new_code is none))
+test "neither unpaired sheets nor the order of sheets changes a figure" (world: World)
+    with scenarios {
+  others = world.others.filter(death => death.is_paired())
   sections = ["support", "flows", "restated", "jumps"]
   with_world(world, () => {
-    expect world.printed("unpaired").size == lone.sum(each => Int(each.copies))
     tables = sections.map(section => world.printed(section))
-    World { ..world, batches: paired.reversed() }.write()
+    World { ..world, batches: world.batches.reversed(), others: others.reversed() }.write()
     expect sections.map(section => world.printed(section)) == tables
   })
 }
