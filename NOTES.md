@@ -10,6 +10,9 @@
   among well-sampled siblings moves further up, and may end as unsupported.
 - **Which old cause does a new one seem to jump from?** The spec doesn't say, and equal codes may
   mean different things in two lists. So the new list says it, in a column called `was`.
+- **Does a tie in rounding have to be judged in exact fractions?** Here it's judged in billionths of
+  a death. So 2/3 (0.666666667) beats 1/3 + 1/3 (0.666666666) wherever it is in the list, and one
+  death goes to the other of two causes that are equally due it. Exact ties would need big numbers.
 
 ## Rules that must always hold
 
@@ -35,8 +38,8 @@
   `<5`, is refused.
 - A count for a heading is deaths coded to the heading itself. If it's at least as large as all
   that's under it, a warning says that it looks like a subtotal.
-- Shares are worked out in billionths of a death. A tie in rounding goes to the cause that comes
-  first in the new list's outline.
+- Each pool's shares are worked out in billionths of a death, and then added up. Of causes with the
+  same number of billionths left over, the first in the new list's outline is rounded up first.
 - Unsupported deaths may belong to the causes that continue their category, to those where its few
   paired cases went, and to the headings above those. If there are none, they may belong to any.
 - A jump is marked `pooled` if the cause continues a pooled category that had deaths, or such a

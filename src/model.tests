@@ -10,7 +10,16 @@ type Code = Int where 0 <= it < 5
 type Minimum = Int where 1 <= it <= 4
 type Copies = Int where 1 <= it <= 3
 
+// Five of these make the most deaths that a year may have.
+type Count = Int where 0 <= it <= 200_000_000
+
+type Yearly = [Count; 5]
+type FirstNewYear = Int where 1997 <= it <= 2000
+
 const codes: List<Int> = [0, 1, 2, 3, 4]
+
+// These are out of order, and some may be as late as the new list's first year.
+const old_years: List<Int> = [1998, 1999, 1996]
 
 // A category's entry is its parent, if that's a higher number than its own. The files go by number,
 // so they aren't in outline order.
@@ -28,9 +37,11 @@ data World {
   old_list: Outline,
   new_list: Outline,
   batches: List<Batch>,
-  others: List<Death>,  // Most of these are unpaired.
-  before: [u16; 5],
-  after: [u16; 5],
+  others: List<Death>,      // Most of these are unpaired.
+  old_counts: [Yearly; 3],  // For each of `old_years`.
+  first_new_year: FirstNewYear,
+  after: Yearly,
+  later: Yearly,  // For the year after that, which no table uses.
   minimum: Minimum,
 }
 
@@ -98,17 +109,60 @@ fn World.support(self, code: Int) -> Str {
   if pool == code and @gathered(code) == @own_cases(code) { "own" } else { "pooled" }
 }
 
-// The deaths that a new category should get, as a numerator and a denominator.
-fn World.exact(self, target: Int) -> (i128, i128) {
-  var top = i128(0), bottom = i128(1)
+fn World.counts(self, year: Int) -> Yearly {
+  @old_counts[old_years.find(year) else panic("it's one of the old years")]
+}
+
+// The last old year before the change.
+fn World.year_before(self) -> Int {
+  old_years.filter(year => year < @first_new_year).max() else panic("1996 is before them all")
+}
+
+fn World.unsupported(self, year: Int) -> Int {
+  codes.filter(code => @pool(code) is none).sum(code => Int(@counts(year)[code]))
+}
+
+// Returns each new category's exact share of a year's deaths, in parts of which `whole` make a
+// death.
+fn World.exact(self, year: Int) -> (List<i128>, i128) {
+  var whole = i128(1)
+  for code in codes.filter(each => @pool(each) == each) { whole *= @gathered(code).size }
+  var shares = List.filled(5, i128(0))
   for code in codes {
     pool = @pool(code) else continue
     cases = @gathered(pool)
-    top = top * cases.size + bottom * @before[code] * cases.count(to => to == target)
-    bottom *= cases.size
+    for to in cases { shares[to] += whole / cases.size * @counts(year)[code] }
   }
 
-  (top, bottom)
+  (shares, whole)
+}
+
+// The same in billionths, as NOTES.md has it. These only decide between equal remainders.
+fn World.billionths(self, year: Int) -> List<Int> {
+  var totals = List.filled(5, 0)
+  for pool in codes.filter(each => @pool(each) == each) {
+    deaths = codes.filter(code => @pool(code) == pool).sum(code => Int(@counts(year)[code]))
+    cases = @gathered(pool)
+    shares = codes.map(to => i128(deaths) * 1_000_000_000 * cases.count(each => each == to))
+    for to, part in @rounded(shares, cases.size, [0; 5]) { totals[to] += part }
+  }
+
+  totals
+}
+
+// Rounds each new category's `share / whole` down, and hands out what's left by largest remainder.
+// A tie goes to the higher `edge`, and then to the category that's first in the outline.
+fn World.rounded(self, shares: [i128], whole: i128, edge: [Int]) -> List<Int> {
+  var counts = shares.map(share => Int(share / whole))
+  left = Int(shares.sum() / whole) - counts.sum()
+  ranked = @new_list.order().sorted_by(to => (-Int(shares[to] % whole), -edge[to]))
+  for to in ranked[..left] { counts[to] += 1 }
+  counts
+}
+
+fn World.restated(self, year: Int) -> List<Int> {
+  (shares, whole) = @exact(year)
+  @rounded(shares, whole, @billionths(year).map(parts => parts % 1_000_000_000))
 }
 
 fn named(side: Str, code: Int?) -> Text { code.map(number => "{side}{number}") else "" }
@@ -120,16 +174,25 @@ fn percent(part: Int, whole: Int) -> Text {
   "{sign}{tenths / 10}.{tenths % 10}"
 }
 
+// A count of 0 is left out, apart from the first, without which the year might have no row.
+fn count_rows(year: Int, side: Str, counts: Yearly) -> Text {
+  listed = codes.filter(code => code == 0 or counts[code] > 0)
+  listed.map(code => "{year},{side}{code},{counts[code]}\n").join("")
+}
+
 // New category Nn continues On and all that's under it.
 fn World.write(self) {
   var old_list = "code,title,parent\n", new_list = "code,title,parent,was\n"
-  var old_counts = "year,cause,deaths\n", new_counts = "year,cause,deaths\n"
   for code in codes {
     old_list.add("O{code},Old {code},{named("O", @old_list.parent(code))}\n")
     new_list.add("N{code},New {code},{named("N", @new_list.parent(code))},O{code}\n")
-    old_counts.add("1998,O{code},{@before[code]}\n")
-    new_counts.add("1999,N{code},{@after[code]}\n")
   }
+
+  var old_counts = "year,cause,deaths\n"
+  for year in old_years { old_counts.add(count_rows(year, "O", @counts(year))) }
+  new_counts = "year,cause,deaths\n"
+    + count_rows(@first_new_year + 1, "N", @later)
+    + count_rows(@first_new_year, "N", @after)
 
   var old_sheets = "id,cause\n", new_sheets = "id,cause\n"
   for id, death in @deaths() {
@@ -221,37 +284,46 @@ test "restated counts are the exact ones rounded, and keep the total" (world: Wo
     with scenarios {
   with_world(world, () => {
     rows = world.printed("restated")
-    var unsupported = 0, total = 0, restated = 0
-    for code in codes {
-      total += world.before[code]
-      if world.pool(code) is none { unsupported += world.before[code] }
-      (top, bottom) = world.exact(code)
-      count = figure(rows, "N{code}", 2)
-      expect top - bottom < bottom * count < top + bottom
-      restated += count
+    for at, year in old_years.sorted() {
+      counts = codes.map(code => figure(rows, "N{code}", 2 + at))
+      (shares, whole) = world.exact(year)
+      expect codes.all(to => shares[to] - whole < whole * counts[to] < shares[to] + whole)
+      expect counts.sum() + figure(rows, "", 2 + at) == world.counts(year).sum(each => Int(each))
     }
-
-    expect figure(rows, "", 2) == unsupported
-    expect restated + unsupported == total
   })
+}
+
+test "the restated table is the model's, by largest remainder" (world: World) with scenarios {
+  years = old_years.sorted()
+  restated = years.map(year => world.restated(year))
+  var rows = List<List<Text>>()
+  for code in world.new_list.order().filter(to => restated.any(counts => counts[to] > 0)) {
+    labels: List<Text> = ["N{code}", "New {code}"]
+    rows.push(labels + restated.map(counts => "{counts[code]}"))
+  }
+
+  last_labels: List<Text> = ["", "(unsupported)"]
+  rows.push(last_labels + years.map(year => "{world.unsupported(year)}"))
+  with_world(world, () => { expect world.printed("restated") == rows })
 }
 
 test "jumps agree with the restated counts" (world: World) with scenarios {
   with_world(world, () => {
-    restated = world.printed("restated")
+    restated = world.restated(world.year_before())
+    counts = world.counts(world.year_before())
     rows = world.printed("jumps")
     for code in codes {
       within = codes.filter(each => world.new_list.is_within(each, code))
       var before = 0, doubtful = 0
       for source in codes {
-        if world.old_list.is_within(source, code) { before += world.before[source] }
+        if world.old_list.is_within(source, code) { before += counts[source] }
         is_linked =
           within.any(to => world.old_list.is_within(source, to) or world.own_cases(source).has(to))
-        if world.pool(source) is none and is_linked { doubtful += world.before[source] }
+        if world.pool(source) is none and is_linked { doubtful += counts[source] }
       }
 
       after = within.sum(each => Int(world.after[each]))
-      low = within.sum(each => figure(restated, "N{each}", 2))
+      low = within.sum(each => restated[each])
       high = low + doubtful
       if before == 0 and after == 0 and low == 0 {
         expect not rows.any(cells => cells[0] == "N{code}")

@@ -33,3 +33,11 @@ test "a year may have nothing to restate, or a billion deaths" {
   expect restated([(0, 0), (0, 1), (0, 2)], [1_000_000_000, 0, 0]).deaths
     == [333_333_334, 333_333_333, 333_333_333]
 }
+
+// Both of the first two causes are due 2/3 of a death, but one gets it as two thirds that were each
+// rounded down, and the other as 0.666666667. See the open question in NOTES.md.
+test "a tie is judged in billionths, and not in exact fractions" {
+  var cases: List<(Size, Size)> = [(0, 0), (0, 2), (0, 2), (1, 0), (1, 2), (1, 2)]
+  cases.extend([(2, 1), (2, 1), (2, 2)])
+  expect restated(cases, [1, 1, 1]).deaths == [0, 1, 2]
+}
