@@ -1,5 +1,5 @@
-// Runs the whole command on generated studies, and compares it with a slow model of README.md's
-// rules. The model counts in exact fractions, and calls none of the program's code.
+// Runs the whole command on generated studies, and compares it with a slow model of the rules in
+// README.md and NOTES.md. It counts in exact fractions, and calls none of the program's code.
 import csv
 import server/scenarios { run_command, write_file }
 import ./main
@@ -15,6 +15,8 @@ type Count = Int where 0 <= it <= 200_000_000
 
 type Yearly = [Count; 5]
 type FirstNewYear = Int where 1997 <= it <= 2000
+
+type Was = List<Code> where it.size <= 3
 
 const codes: List<Int> = [0, 1, 2, 3, 4]
 
@@ -36,6 +38,7 @@ data Batch { old_code: Code, new_code: Code, copies: Copies }
 data World {
   old_list: Outline,
   new_list: Outline,
+  was: [Was; 5],
   batches: List<Batch>,
   others: List<Death>,      // Most of these are unpaired.
   old_counts: [Yearly; 3],  // For each of `old_years`.
@@ -165,6 +168,97 @@ fn World.restated(self, year: Int) -> List<Int> {
   @rounded(shares, whole, @billionths(year).map(parts => parts % 1_000_000_000))
 }
 
+// Whether a new category's earlier figure includes an old one's deaths.
+fn World.continues(self, to: Int, code: Int) -> Bool {
+  if @was[to].is_empty() {
+    codes.any(child => @new_list.parent(child) == to and @continues(child, code))
+  } else {
+    @was[to].any(heading => @old_list.is_within(code, heading))
+  }
+}
+
+// Whether the list or the sample points from an unsupported category to a new one.
+fn World.points_to(self, code: Int, to: Int) -> Bool {
+  @continues(to, code) or @own_cases(code).has(to)
+}
+
+fn World.may_belong(self, code: Int, heading: Int) -> Bool {
+  targets = codes.filter(to => @points_to(code, to))
+  targets.is_empty() or targets.any(to => @new_list.is_within(to, heading))
+}
+
+// Whether an old category is pooled, and a new one continues it or gets a flow from its pool.
+fn World.pools_into(self, code: Int, to: Int) -> Bool {
+  pool = @pool(code) else return false
+  @support(code) == "pooled" and (@continues(to, code) or @gathered(pool).has(to))
+}
+
+// Returns a new category's row in the table of jumps, if it has one.
+fn World.jump_row(self, code: Int) -> List<Text>? {
+  counts = @counts(@year_before())
+  sources = codes.filter(source => counts[source] > 0)
+  within = codes.filter(each => @new_list.is_within(each, code))
+  restated = @restated(@year_before())
+
+  before = sources.filter(source => @continues(code, source)).sum(source => Int(counts[source]))
+  after = within.sum(each => Int(@after[each]))
+  low = within.sum(each => restated[each])
+  if before == 0 and after == 0 and low == 0 { return none }
+  doubtful = sources
+    .filter(source => @pool(source) is none and @may_belong(source, code))
+    .sum(source => Int(counts[source]))
+  high = low + doubtful
+
+  var row: List<Text> = ["N{code}", "New {code}", named("N", @new_list.parent(code))]
+  jump = after - before
+  for number in [before, after, jump, low - before, high - before, after - high, after - low] {
+    row.push("{number}")
+  }
+
+  for end in if jump > 0 { [low, high] } else { [high, low] } {
+    row.push(if jump == 0 { "" } else { percent(end - before, jump) })
+  }
+
+  var caveats = List<Text>()
+  if sources.any(source => within.any(to => @pools_into(source, to))) { caveats.push("pooled") }
+  if doubtful > 0 { caveats.push("{doubtful} unsupported") }
+  row.push(caveats.join(" and "))
+  row
+}
+
+fn Outline.looks_like_subtotal(self, counts: Yearly, heading: Int) -> Bool {
+  under = codes.filter(code => code != heading and @is_within(code, heading))
+  not under.is_empty() and counts[heading] >= max(1, under.sum(code => Int(counts[code])))
+}
+
+// Returns a line that names the categories it applies to, or nothing if there are none.
+fn Outline.note(self, lead: Str, side: Str, applies: fn(Int) -> Bool) -> Text {
+  found = @order().filter(code => applies(code)).map(code => named(side, code))
+  if found.is_empty() { "" } else { "{lead}: {found.join(", ")}.\n" }
+}
+
+fn World.pairing_note(self) -> Text {
+  paired = @deaths().count(death => death.is_paired())
+  sheets = @deaths().count(death => death != Death { old_team: :no_sheet, new_team: :no_sheet })
+  "Sheets coded by both teams: {paired}. "
+    + "Unpaired, and left out of all proportions: {sheets - paired}.\n"
+}
+
+fn World.unsupported_note(self, years: [Int]) -> Text {
+  @old_list.note("Old categories whose deaths are unsupported, and not restated", "O", code => {
+    @pool(code) is none and years.any(year => @counts(year)[code] > 0)
+  })
+}
+
+fn World.old_subtotal_note(self, years: [Int]) -> Text {
+  @old_list.note("Warning: old {subtotal_words}", "O", code => {
+    years.any(year => @old_list.looks_like_subtotal(@counts(year), code))
+  })
+}
+
+const subtotal_words =
+  "headings whose counts look like subtotals, but are taken as their own deaths"
+
 fn named(side: Str, code: Int?) -> Text { code.map(number => "{side}{number}") else "" }
 
 // To one decimal place, with a half going away from 0.
@@ -180,12 +274,12 @@ fn count_rows(year: Int, side: Str, counts: Yearly) -> Text {
   listed.map(code => "{year},{side}{code},{counts[code]}\n").join("")
 }
 
-// New category Nn continues On and all that's under it.
 fn World.write(self) {
   var old_list = "code,title,parent\n", new_list = "code,title,parent,was\n"
   for code in codes {
     old_list.add("O{code},Old {code},{named("O", @old_list.parent(code))}\n")
-    new_list.add("N{code},New {code},{named("N", @new_list.parent(code))},O{code}\n")
+    was = @was[code].map(source => "O{source}").join(";")
+    new_list.add("N{code},New {code},{named("N", @new_list.parent(code))},{was}\n")
   }
 
   var old_counts = "year,cause,deaths\n"
@@ -220,6 +314,10 @@ fn World.printed(self, section: Str) -> List<List<Text>> {
   outcome = run_command("s --min-pairs {@minimum} --only {section} --csv")
   expect outcome.exit_code == 0
   copy csv.rows(outcome.stdout, ',')[1..]
+}
+
+fn World.printed_notes(self, section: Str) -> Text {
+  run_command("s --min-pairs {@minimum} --only {section} --csv").stderr
 }
 
 // A table has no row for a cause whose figures are all 0.
@@ -307,32 +405,36 @@ test "the restated table is the model's, by largest remainder" (world: World) wi
   with_world(world, () => { expect world.printed("restated") == rows })
 }
 
-test "jumps agree with the restated counts" (world: World) with scenarios {
+test "the jumps table is the model's" (world: World) with scenarios {
+  rows = world.new_list.order().filter_map(code => world.jump_row(code))
+  with_world(world, () => { expect world.printed("jumps") == rows })
+}
+
+test "the notes name each category that a reader should know about" (world: World) with scenarios {
+  year = world.year_before()
+  dropped = world.old_list.note(
+    "Old categories with deaths that no new one continues",
+    "O",
+    code => {
+      world.counts(year)[code] > 0 and not codes.any(to => world.continues(to, code))
+    },
+  )
+
+  new_subtotals = world.new_list.note("Warning: new {subtotal_words}", "N", code => {
+    world.new_list.looks_like_subtotal(world.after, code)
+  })
+
   with_world(world, () => {
-    restated = world.restated(world.year_before())
-    counts = world.counts(world.year_before())
-    rows = world.printed("jumps")
-    for code in codes {
-      within = codes.filter(each => world.new_list.is_within(each, code))
-      var before = 0, doubtful = 0
-      for source in codes {
-        if world.old_list.is_within(source, code) { before += counts[source] }
-        is_linked =
-          within.any(to => world.old_list.is_within(source, to) or world.own_cases(source).has(to))
-        if world.pool(source) is none and is_linked { doubtful += counts[source] }
-      }
-
-      after = within.sum(each => Int(world.after[each]))
-      low = within.sum(each => restated[each])
-      high = low + doubtful
-      if before == 0 and after == 0 and low == 0 {
-        expect not rows.any(cells => cells[0] == "N{code}")
-        continue
-      }
-
-      expect [3, 4, 5, 6, 7, 8, 9].map(column => figure(rows, "N{code}", column))
-        == [before, after, after - before, low - before, high - before, after - high, after - low]
-    }
+    expect world.printed_notes("restated")
+      == world.pairing_note()
+        + world.unsupported_note(old_years)
+        + world.old_subtotal_note(old_years)
+    expect world.printed_notes("jumps")
+      == world.pairing_note()
+        + world.unsupported_note([year])
+        + dropped
+        + world.old_subtotal_note([year])
+        + new_subtotals
   })
 }
 
