@@ -10,6 +10,10 @@
   among well-sampled siblings moves further up, and may end as unsupported.
 - **Which old cause does a new one seem to jump from?** The spec doesn't say, and equal codes may
   mean different things in two lists. So the new list says it, in a column called `was`.
+- **Where may an unsupported category's deaths belong?** Nothing measures that, so a range is only
+  given to the causes that the list or its few cases point to (see "Other rules"). That includes the
+  parts of a heading that it was split into. A new cause elsewhere in the list gets no range, though
+  it could have taken some of them. A range on every cause would be safe, but would say little.
 - **Does a tie in rounding have to be judged in exact fractions?** Here it's judged in billionths of
   a death. So 2/3 (0.666666667) beats 1/3 + 1/3 (0.666666666) wherever it is in the list, and one
   death goes to the other of two causes that are equally due it. Exact ties would need big numbers.
@@ -41,7 +45,9 @@
 - Each pool's shares are worked out in billionths of a death, and then added up. Of causes with the
   same number of billionths left over, the first in the new list's outline is rounded up first.
 - Unsupported deaths may belong to the causes that continue their category, to those where its few
-  paired cases went, and to the headings above those. If there are none, they may belong to any.
+  paired cases went, and to the headings above those. If a heading continues the category and
+  nothing under it does, they may belong to anything under it too. If nothing points anywhere, they
+  may belong to any cause.
 - A jump is marked `pooled` if the cause continues a pooled category that had deaths, or such a
   category's pool flows into it. So are the headings above it.
 - A cause with no deaths has no row in `restated` or `jumps`, and a jump of 0 has no percentage.

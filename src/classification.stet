@@ -89,6 +89,16 @@ pub fn Classification.ancestors(self, cause: Cause) -> List<Cause> {
   ancestors
 }
 
+// For each category, lists all that are under it, at any depth.
+pub fn Classification.descendants(self) -> List<List<Cause>> {
+  var under = List.filled(@size(), List<Cause>())
+  for cause in 0..@size() {
+    for heading in @ancestors(cause) { under[heading].push(cause) }
+  }
+
+  under
+}
+
 // Given a count for each category, adds to each the counts of all that are under it.
 pub fn Classification.roll_up(self, counts: [Int]) -> List<Int> {
   var totals = copy counts

@@ -27,5 +27,6 @@ test "a list that isn't an outline is refused" {
 test "a heading includes every level under it" {
   list = list_of("A,,\nA1,,A\nA1x,,A1\nA2,,A\nB,,\n")
   expect list.ancestors(2) == [1, 0] and list.ancestors(4) == []
+  expect list.descendants() == [[1, 2, 3], [2], [], [], []]
   expect list.roll_up([1, 10, 100, 1000, 5]) == [1111, 110, 100, 1000, 5]
 }

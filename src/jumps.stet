@@ -62,6 +62,7 @@ pub fn explain(
     uses_pool: false,
   })
 
+  under = new_list.descendants()
   var pooled_into = Set<Cause>(), pools_used = Set<Size>(), untraced = 0
   for old_cause, deaths in years.before.deaths {
     if deaths == 0 { continue }
@@ -73,9 +74,8 @@ pub fn explain(
         pools_used.add(pool)
       }
     } else {
-      // These deaths may belong wherever the list or their few paired cases point. If nothing
-      // points anywhere, they may belong to any cause.
-      candidates = with_headings(new_list, heirs + measured.seen[old_cause])
+      // If nothing points anywhere, these deaths may belong to any cause.
+      candidates = pointed_to(new_list, under, successors[old_cause], measured.seen[old_cause])
       for cause in candidates { jumps[cause].unsupported += deaths }
       if candidates.is_empty() { untraced += deaths }
     }
@@ -88,6 +88,22 @@ pub fn explain(
   for cause in with_headings(new_list, pooled_into.keys()) { jumps[cause].uses_pool = true }
   for edit jump in jumps { jump.unsupported += untraced }
   jumps
+}
+
+// Returns where the list, or its few paired cases, suggest that an unsupported category belongs.
+fn pointed_to(
+  new_list: Classification,
+  under: [List<Cause>],
+  heirs: Set<Cause>,
+  seen: [Cause],
+) -> Set<Cause> {
+  var found = with_headings(new_list, heirs.keys() + seen)
+  for heir in heirs {
+    // A heading's deaths are in the causes under it, and here the list doesn't say which.
+    if not under[heir].any(cause => heirs.has(cause)) { found.extend(under[heir]) }
+  }
+
+  found
 }
 
 fn with_headings(list: Classification, causes: [Cause]) -> Set<Cause> {

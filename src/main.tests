@@ -147,6 +147,20 @@ test "each jump is split into recoding and real change" with scenarios {
   })
 }
 
+test "an unsupported category that was split isn't taken for a real rise in its parts"
+    with scenarios {
+  with_study(() => {
+    write_file("s/new-list.csv", new_list + "\nA1,Skin anthrax,A,\nA2,Lung anthrax,A,\n")
+    write_file("s/new-counts.csv", "year,cause,deaths\n1999,A1,4\n1999,A2,3\n")
+    rows = csv.rows(run_command("s --min-pairs 3 --only jumps --csv").stdout, ',')
+    expect rows.last_items(3).map(cells => cells.join(",")) == [
+      "A,Anthrax,,7,7,0,-7,0,0,7,,,7 unsupported",
+      "A1,Skin anthrax,A,0,4,4,0,7,-3,4,0.0,175.0,7 unsupported",
+      "A2,Lung anthrax,A,0,3,3,0,7,-4,3,0.0,233.3,7 unsupported",
+    ]
+  })
+}
+
 test "an old category that the new list doesn't continue is pointed out" with scenarios {
   with_study(() => {
     write_file("s/new-list.csv", new_list.replace("R2;R3", "R2"))

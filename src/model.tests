@@ -179,7 +179,9 @@ fn World.continues(self, to: Int, code: Int) -> Bool {
 
 // Whether the list or the sample points from an unsupported category to a new one.
 fn World.points_to(self, code: Int, to: Int) -> Bool {
-  @continues(to, code) or @own_cases(code).has(to)
+  heirs = codes.filter(each => @continues(each, code))
+  lowest = heirs.filter(heir => heirs.count(other => @new_list.is_within(other, heir)) == 1)
+  heirs.has(to) or lowest.any(heir => @new_list.is_within(to, heir)) or @own_cases(code).has(to)
 }
 
 fn World.may_belong(self, code: Int, heading: Int) -> Bool {
