@@ -1,6 +1,8 @@
 // A list of causes of death, in which a category may be under a broader one.
 import ./records { Mistake, Record }
 
+part proofs/classification
+
 // A category's position in its list.
 pub type Cause = Size
 
@@ -8,15 +10,42 @@ pub data Category { code: Text, title: Text, parent: Cause? }
 
 // The categories are in outline order: each is followed by those that are under it.
 pub type Classification { pub readonly categories: List<Category>, by_code: Map<Text, Cause> }
+  // A heading comes before what's under it. The loops that pool and add up rely on that.
+  claim every cause, category in @categories {
+    if category.parent is some(parent) { parent < cause }
+  }
+
+pub spec fn Classification.parent(self, cause: Int) -> Cause? {
+  claim if result is some(parent) { parent < cause < @categories.size }
+
+  if 0 <= cause < @categories.size { @categories[cause].parent } else { none }
+}
+
+// Whether a category is the heading itself, or is under it at any depth.
+pub spec fn Classification.is_within(self, cause: Int, heading: Int) -> Bool {
+  decreases cause
+  claim if result { heading <= cause }
+
+  cause == heading or (@parent(cause) is some(parent) and @is_within(parent, heading))
+}
+
+// The counts of a heading and all that's under it, added up.
+pub spec fn Classification.total_within(self, counts: [Int], heading: Int) -> Int {
+  range_list(0, counts.size)
+    .sum(cause => if @is_within(cause, heading) { counts[cause] } else { 0 })
+}
 
 // Reads the columns code, title and parent. A parent may be on any line.
 pub fn read(text: Str) -> Classification {
   rows = records.read(text, ["code", "title", "parent"])
   var list = Classification { categories: [], by_code: Map() }
   for at in outline_order(rows) {
+    invariant every _, cause in list.by_code { cause < list.categories.size }
+
     cells = rows[at].cells
+    parent = list.find(cells[2])
     list.by_code[cells[0]] = list.categories.size
-    list.categories.push(Category { code: cells[0], title: cells[1], parent: list.find(cells[2]) })
+    list.categories.push(Category { code: cells[0], title: cells[1], parent })
   }
 
   // A walk down from the top reaches every category, unless some parents go round in a circle.
@@ -80,8 +109,18 @@ pub fn Classification.resolve(self, code: Str, line: Size) -> Cause {
 
 // Returns the categories that this one is under, from its parent up.
 pub fn Classification.ancestors(self, cause: Cause) -> List<Cause> {
+  claim every heading: Cause {
+    result.has(heading) == (heading != cause and @is_within(cause, heading))
+  }
+
   var ancestors = List<Cause>(), current = cause
   while @categories[current].parent is some(parent) {
+    invariant current <= cause
+    invariant every heading: Cause {
+      (heading != cause and @is_within(cause, heading))
+        == (ancestors.has(heading) or (heading != current and @is_within(current, heading)))
+    }
+
     ancestors.push(parent)
     current = parent
   }
@@ -91,9 +130,33 @@ pub fn Classification.ancestors(self, cause: Cause) -> List<Cause> {
 
 // For each category, lists all that are under it, at any depth.
 pub fn Classification.descendants(self) -> List<List<Cause>> {
+  claim result.size == @categories.size
+  claim every heading, causes in result {
+    every cause: Cause {
+      causes.has(cause) == (cause != heading and @is_within(cause, heading))
+    }
+  }
+
   var under = List.filled(@size(), List<Cause>())
   for cause in 0..@size() {
-    for heading in @ancestors(cause) { under[heading].push(cause) }
+    invariant every heading, causes in under {
+      every each: Cause {
+        causes.has(each) == (each < cause and each != heading and @is_within(each, heading))
+      }
+    }
+
+    spec before = under
+    headings = @ancestors(cause)
+    for at, heading in headings {
+      invariant every other, causes in under {
+        every each: Cause {
+          causes.has(each)
+            == (before[other].has(each) or (each == cause and headings[..at].has(other)))
+        }
+      }
+
+      under[heading].push(cause)
+    }
   }
 
   under
@@ -101,8 +164,27 @@ pub fn Classification.descendants(self) -> List<List<Cause>> {
 
 // Given a count for each category, adds to each the counts of all that are under it.
 pub fn Classification.roll_up(self, counts: [Int]) -> List<Int> {
+  require counts.size == @categories.size
+  claim result.size == counts.size
+  claim every heading, total in result { total == @total_within(counts, heading) }
+
   var totals = copy counts
+  prove every heading in 0..counts.size {
+    counts[heading] == @added(counts, counts.size, heading)
+  } by {
+    nothing_is_added_at_first(self, counts, heading)
+  }
+
   for cause, category in reverse @categories {
+    invariant every heading, total in totals { total == @added(counts, cause, heading) }
+
+    prove every heading in 0..counts.size {
+      @added(counts, cause, heading)
+        == totals[heading] + if category.parent == heading { totals[cause] } else { 0 }
+    } by {
+      step_adds_count(self, counts, cause, heading)
+    }
+
     if category.parent is some(parent) { totals[parent] += totals[cause] }
   }
 
