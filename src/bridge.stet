@@ -1,6 +1,9 @@
 // Measures how old categories flow into new ones, pooling those that have too few paired cases.
 import ./classification { Cause, Classification }
+import ./pooling { Pooling }
 import ./sheets { Pair }
+
+part proofs/bridge
 
 pub type MinPairs = Int where it >= 1, "has to be at least 1"
 
@@ -10,6 +13,17 @@ pub data Flow { new_cause: Cause, cases: Size }
 // it. The flows are in the new list's order, so the order of the sheets can't decide a tie.
 pub type Pool { pub readonly head: Cause, pub readonly cases: Size, pub readonly flows: List<Flow> }
   claim @cases == @flows.sum(flow => flow.cases)
+  claim every flow in @flows { flow.cases > 0 }
+  claim every i in 0..@flows.size {
+    every j in 0..i { @flows[j].new_cause < @flows[i].new_cause }
+  }
+
+spec fn cases_to(flows: [Flow], new_cause: Int) -> Int {
+  flows.sum(flow => if flow.new_cause == new_cause { flow.cases } else { 0 })
+}
+
+// How many of a pool's cases the new team coded to this cause.
+pub spec fn Pool.cases_to(self, new_cause: Int) -> Int { cases_to(@flows, new_cause) }
 
 // What an old category's proportions rest on, from the strongest to the weakest.
 pub type Support = own | pooled | unsupported
@@ -29,12 +43,40 @@ spec fn heads_a_pool(pools: [Pool], pool_of: [Size?], cause: Int) -> Bool {
   pool_of.get(cause) is some(some(at)) and at < pools.size and pools[at].head == cause
 }
 
+spec fn follows(pools: [Pool], pool_of: [Size?], rule: Pooling) -> Bool {
+  every cause, position in pool_of {
+    if position is some(at) {
+      at < pools.size and rule.head(cause) == pools[at].head
+    } else {
+      rule.head(cause) is none
+    }
+  }
+}
+
+spec fn is_as_paired(pool: Pool, rule: Pooling) -> Bool {
+  pool.cases == rule.gathered(pool.head)
+    and every to: Cause { pool.cases_to(to) == rule.flow(pool.head, to) }
+}
+
 pub fn measure(old_list: Classification, pairs: Map<Text, Pair>, min_pairs: MinPairs) -> Bridge {
+  spec rule = Pooling { list: old_list, pairs: pairs.values(), min_pairs }
   claim result.min_pairs == min_pairs
+
+  // Each category is in the pool that the rule gives it, and unsupported only if it gives none.
+  claim follows(result.pools, result.pool_of, rule)
+
+  // A pool's flow to a new cause is the number of its categories' pairs that have that new cause.
+  claim every pool in result.pools { is_as_paired(pool, rule) }
 
   // A category's cases are the pairs that have it as their old cause, and no pool makes any up.
   claim every cause, cases in result.seen {
     cases.size == pairs.values().count(pair => pair.old_cause == cause)
+  }
+
+  claim every cause, cases in result.seen {
+    every to: Cause {
+      cases.has(to) == pairs.values().any(pair => pair.old_cause == cause and pair.new_cause == to)
+    }
   }
 
   claim result.pools.sum(pool => pool.cases) <= pairs.size
@@ -49,11 +91,24 @@ pub fn measure(old_list: Classification, pairs: Map<Text, Pair>, min_pairs: MinP
   sample = pairs.values()
   for at, pair in sample {
     invariant seen.sum(cases => cases.size) == at
+    invariant every cause, cases in seen {
+      every to: Cause {
+        cases.has(to) == sample[..at].any(each => each.old_cause == cause and each.new_cause == to)
+      }
+    }
+
+    invariant every cause, cases in seen {
+      every wanted: Cause? {
+        tally(cases, wanted) == sample[..at].count(
+          each => each.old_cause == cause and is_wanted(each.new_cause, wanted)
+        )
+      }
+    }
 
     seen[pair.old_cause].push(pair.new_cause)
   }
 
-  held = merge_thin(old_list, seen, min_pairs)
+  held = merge_thin(old_list, seen, min_pairs, proof_only(rule))
   var pools = List<Pool>(), pool_of = List<Size?>()
   for cause, category in old_list.categories {
     invariant pool_of.size == cause
@@ -61,6 +116,9 @@ pub fn measure(old_list: Classification, pairs: Map<Text, Pair>, min_pairs: MinP
     invariant every done in 0..cause {
       if held[done].size >= min_pairs { heads_a_pool(pools, pool_of, done) }
     }
+
+    invariant every pool in pools { is_as_paired(pool, rule) }
+    invariant follows(pools, pool_of, rule)
 
     if held[cause].size >= min_pairs {
       pool_of.push(pools.size)
@@ -79,7 +137,12 @@ fn merge_thin(
   old_list: Classification,
   take held: List<List<Cause>>,
   min_pairs: MinPairs,
+  rule: ProofOnly<Pooling>,
 ) -> List<List<Cause>> {
+  proved require identical(rule.list, old_list) and rule.min_pairs == min_pairs
+  proved require held.size == old_list.categories.size and holds(rule, held.size, held)
+  claim is_merged(rule, result)
+
   // No case is lost or counted twice, and a category that has enough keeps them.
   claim result.size == (old held).size
   claim result.sum(cases => cases.size) == (old held).sum(cases => cases.size)
@@ -88,20 +151,42 @@ fn merge_thin(
   }
 
   for cause, category in reverse old_list.categories {
+    invariant holds(rule, cause, held)
+
+    proof is_judged_on_all(rule, cause, held)
     if held[cause].size < min_pairs and category.parent is some(parent) {
       moved = replace(edit held[cause], [])
       held[parent].append(moved)
     }
+
+    proof step_moves_all(rule, cause)
   }
 
+  proof all_is_gathered(rule, held)
   held
 }
 
 fn Pool.new(head: Cause, new_causes: [Cause]) -> Pool {
   claim result.head == head and result.cases == new_causes.size
+  claim every to: Cause { result.cases_to(to) == new_causes.count(each => each == to) }
 
   var flows = List<Flow>()
-  for new_cause in new_causes.sorted() {
+  sorted = new_causes.sorted()
+  for at, new_cause in sorted {
+    invariant every to: Cause {
+      cases_to(flows, to) == sorted[..at].count(each => each == to)
+    }
+
+    invariant if at == 0 {
+      flows.size == 0
+    } else {
+      flows.size > 0 and flows[flows.size - 1].new_cause == sorted[at - 1]
+    }
+
+    invariant every i in 0..flows.size {
+      every j in 0..i { flows[j].new_cause < flows[i].new_cause }
+    }
+
     if flows.size > 0 and flows[flows.size - 1].new_cause == new_cause {
       flows[flows.size - 1].cases += 1
     } else {

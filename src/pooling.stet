@@ -1,0 +1,91 @@
+// The rule for pooling, in terms of the pairs alone. Only claims use it, and bridge.stet is proved
+// to follow it.
+import ./classification { Cause, Classification }
+import ./sheets { Pair }
+
+pub spec data Pooling { list: Classification, pairs: [Pair], min_pairs: Int }
+
+// Whether a category's cases count toward a heading, because all on the way up to it are thin.
+pub spec fn Pooling.climbs(self, cause: Int, heading: Int) -> Bool {
+  decreases (@list.categories.size - heading, 0, cause)
+
+  if cause <= heading { return cause == heading }
+  @list.parent(cause) is some(parent) and @gathered(cause) < @min_pairs and @climbs(parent, heading)
+}
+
+// A category's own cases, and those that its thin children pass up to it.
+pub spec fn Pooling.gathered(self, heading: Int) -> Int {
+  decreases (@list.categories.size - heading, 1, 0)
+
+  @pairs.count(pair => @climbs(pair.old_cause, heading))
+}
+
+// The nearest category, from this one up, that gathers enough cases.
+pub spec fn Pooling.head(self, cause: Cause) -> Cause? {
+  decreases cause
+  claim if result is some(head) { head <= cause }
+
+  if @gathered(cause) >= @min_pairs { return cause }
+  if @list.parent(cause) is some(parent) { @head(parent) } else { none }
+}
+
+// The pairs whose old cause is in the pool that this category heads, and that went to a new cause.
+pub spec fn Pooling.flow(self, head: Cause, new_cause: Cause) -> Int {
+  @pairs.count(pair => @head(pair.old_cause) == head and pair.new_cause == new_cause)
+}
+
+// A pool is made of just the categories that climb to its head.
+pub proof fn members_climb(rule: Pooling, cause: Cause, head: Cause) {
+  decreases cause
+  claim (rule.head(cause) == head)
+    == (rule.climbs(cause, head) and rule.gathered(head) >= rule.min_pairs)
+
+  if rule.list.parent(cause) is some(parent) { members_climb(rule, parent, head) }
+}
+
+// No category takes its proportions from another branch of the list, or from a sibling.
+pub proof fn head_is_own_or_above(rule: Pooling, cause: Cause) {
+  decreases cause
+  claim if rule.head(cause) is some(head) { rule.list.is_within(cause, head) }
+
+  if rule.list.parent(cause) is some(parent) { head_is_own_or_above(rule, parent) }
+}
+
+proof fn unsupported_climbs(rule: Pooling, cause: Cause, heading: Cause) {
+  decreases cause
+  claim if rule.head(cause) is none and rule.list.is_within(cause, heading) {
+    rule.climbs(cause, heading) and rule.head(heading) is none
+  }
+
+  if rule.list.parent(cause) is some(parent) { unsupported_climbs(rule, parent, heading) }
+}
+
+// No category is given up on while a pool could be made for it. Everything above an unsupported
+// category is unsupported too, and has too few cases under it that aren't in some other pool.
+pub proof fn no_pool_is_missed(rule: Pooling, cause: Cause, heading: Cause) {
+  require rule.head(cause) is none, rule.list.is_within(cause, heading)
+  claim rule.head(heading) is none
+  claim rule.pairs.count(pair => {
+    rule.list.is_within(pair.old_cause, heading) and rule.head(pair.old_cause) is none
+  }) < rule.min_pairs
+
+  unsupported_climbs(rule, cause, heading)
+  prove every pair in rule.pairs {
+    if rule.list.is_within(pair.old_cause, heading) and rule.head(pair.old_cause) is none {
+      rule.climbs(pair.old_cause, heading)
+    }
+  } by {
+    unsupported_climbs(rule, pair.old_cause, heading)
+  }
+
+  count_at_most(
+    rule.pairs,
+    pair => rule.list.is_within(pair.old_cause, heading) and rule.head(pair.old_cause) is none,
+    pair => rule.climbs(pair.old_cause, heading),
+  )
+}
+
+proof fn count_at_most(pairs: [Pair], f: fn(Pair) -> Bool, g: fn(Pair) -> Bool) {
+  require every pair in pairs { not f(pair) or g(pair) }
+  claim pairs.count(f) <= pairs.count(g)
+}

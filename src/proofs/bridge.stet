@@ -1,0 +1,150 @@
+// What `merge_thin` holds for each category, once it has been through those from `done` on.
+part of bridge
+
+// With no new cause to look for, every case counts.
+spec fn is_wanted(new_cause: Cause, wanted: Cause?) -> Bool {
+  wanted is none or wanted == new_cause
+}
+
+spec fn tally(cases: [Cause], wanted: Cause?) -> Int {
+  claim if wanted is none { result == cases.size }
+
+  cases.count(new_cause => is_wanted(new_cause, wanted))
+}
+
+spec fn moves_up(rule: Pooling, cause: Int) -> Bool {
+  rule.gathered(cause) < rule.min_pairs and rule.list.parent(cause) is not none
+}
+
+spec fn has_climbed(rule: Pooling, done: Int, cause: Int, heading: Int) -> Bool {
+  decreases cause
+  claim if result { heading <= cause }
+  claim if done <= heading + 1 { result == rule.climbs(cause, heading) }
+
+  if cause == heading { return true }
+  cause >= done
+    and rule.gathered(cause) < rule.min_pairs
+    and rule.list.parent(cause) is some(parent)
+    and has_climbed(rule, done, parent, heading)
+}
+
+spec fn arrived(rule: Pooling, done: Int, heading: Int, wanted: Cause?) -> Int {
+  rule.pairs.count(pair => {
+    has_climbed(rule, done, pair.old_cause, heading) and is_wanted(pair.new_cause, wanted)
+  })
+}
+
+spec fn due(rule: Pooling, done: Int, heading: Int, wanted: Cause?) -> Int {
+  if heading >= done and moves_up(rule, heading) { 0 } else { arrived(rule, done, heading, wanted) }
+}
+
+spec fn holds(rule: Pooling, done: Int, held: [List<Cause>]) -> Bool {
+  every heading, cases in held {
+    every wanted: Cause? { tally(cases, wanted) == due(rule, done, heading, wanted) }
+  }
+}
+
+proof fn step_moves_cause(rule: Pooling, at: Int, cause: Int, heading: Int) {
+  decreases cause
+
+  spec is_target = moves_up(rule, at) and rule.list.parent(at) is some(parent) and parent == heading
+  claim Int(has_climbed(rule, at, cause, heading))
+    == Int(has_climbed(rule, at + 1, cause, heading))
+      + Int(is_target and has_climbed(rule, at + 1, cause, at))
+
+  if rule.list.parent(cause) is some(parent) { step_moves_cause(rule, at, parent, heading) }
+}
+
+proof fn step_moves_cases(rule: Pooling, at: Int, heading: Int, wanted: Cause?) {
+  spec is_target = moves_up(rule, at) and rule.list.parent(at) is some(parent) and parent == heading
+  claim arrived(rule, at, heading, wanted)
+    == arrived(rule, at + 1, heading, wanted)
+      + if is_target { arrived(rule, at + 1, at, wanted) } else { 0 }
+
+  prove every pair in rule.pairs {
+    Int(has_climbed(rule, at, pair.old_cause, heading))
+      == Int(has_climbed(rule, at + 1, pair.old_cause, heading))
+        + Int(is_target and has_climbed(rule, at + 1, pair.old_cause, at))
+  } by {
+    step_moves_cause(rule, at, pair.old_cause, heading)
+  }
+}
+
+proof fn all_have_arrived(rule: Pooling, done: Int, heading: Int) {
+  require done <= heading + 1
+  claim arrived(rule, done, heading, none) == rule.gathered(heading)
+
+  count_same(
+    rule.pairs,
+    pair => has_climbed(rule, done, pair.old_cause, heading) and is_wanted(pair.new_cause, none),
+    pair => rule.climbs(pair.old_cause, heading),
+  )
+}
+
+proof fn flows_have_arrived(rule: Pooling, head: Cause, to: Cause) {
+  require rule.gathered(head) >= rule.min_pairs
+  claim arrived(rule, 0, head, to) == rule.flow(head, to)
+
+  prove every pair in rule.pairs {
+    (rule.head(pair.old_cause) == head) == rule.climbs(pair.old_cause, head)
+  } by {
+    pooling.members_climb(rule, pair.old_cause, head)
+  }
+}
+
+proof fn step_moves_all(rule: Pooling, at: Int) {
+  claim every heading in 0..rule.list.categories.size {
+    every wanted: Cause? {
+      arrived(rule, at, heading, wanted)
+        == arrived(rule, at + 1, heading, wanted)
+          + if moves_up(rule, at) and rule.list.parent(at) == heading {
+            arrived(rule, at + 1, at, wanted)
+          } else {
+            0
+          }
+    }
+  } by {
+    step_moves_cases(rule, at, heading, wanted)
+  }
+}
+
+proof fn is_judged_on_all(rule: Pooling, at: Int, held: [List<Cause>]) {
+  require 0 <= at < held.size, holds(rule, at + 1, held)
+  claim held[at].size == rule.gathered(at)
+
+  all_have_arrived(rule, at + 1, at)
+  prove tally(held[at], none) == rule.gathered(at)
+}
+
+spec fn is_merged(rule: Pooling, held: [List<Cause>]) -> Bool {
+  every cause, cases in held {
+    if rule.gathered(cause) >= rule.min_pairs {
+      cases.size == rule.gathered(cause)
+        and every to: Cause { cases.count(each => each == to) == rule.flow(cause, to) }
+    } else {
+      cases.size < rule.min_pairs
+    }
+  }
+}
+
+proof fn all_is_gathered(rule: Pooling, held: [List<Cause>]) {
+  require holds(rule, 0, held), rule.min_pairs >= 1, held.size == rule.list.categories.size
+  claim is_merged(rule, held)
+
+  prove every cause, cases in held {
+    tally(cases, none) == if moves_up(rule, cause) { 0 } else { rule.gathered(cause) }
+  } by {
+    all_have_arrived(rule, 0, cause)
+  }
+
+  prove every cause, cases in held {
+    every to: Cause {
+      if rule.gathered(cause) >= rule.min_pairs {
+        cases.count(each => each == to) == rule.flow(cause, to)
+      }
+    }
+  } by {
+    flows_have_arrived(rule, cause, to)
+    prove tally(cases, to) == cases.count(each => each == to)
+  }
+}
