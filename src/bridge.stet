@@ -1,7 +1,7 @@
 // Measures how old categories flow into new ones, pooling those that have too few paired cases.
 import ./classification { Cause, Classification }
 import ./pooling { Pooling }
-import ./sheets { Pair }
+import ./sheets { Pair, Sheets, both_coded }
 
 part proofs/bridge
 
@@ -129,6 +129,47 @@ pub fn measure(old_list: Classification, pairs: Map<Text, Pair>, min_pairs: MinP
   }
 
   Bridge { min_pairs, pools, seen, pool_of }
+}
+
+// The pool behind an old category's proportion for a new cause, and its numerator and denominator.
+spec fn Bridge.proportion(self, old_cause: Cause, new_cause: Cause) -> (Cause, Int, Int)? {
+  at = try (@pool_of.get(old_cause) else none)
+  pool = try @pools.get(at)
+  (pool.head, pool.cases_to(new_cause), pool.cases)
+}
+
+// Take two samples that agree on the sheets that both teams coded. Whatever other sheets either
+// has, and in whatever order, every category gets the same pool and the same proportions from both.
+pub proof fn unpaired_sheets_change_no_proportion(
+  old_list: Classification,
+  min_pairs: MinPairs,
+  one: (Sheets, Sheets),
+  other: (Sheets, Sheets),
+  old_cause: Cause,
+  new_cause: Cause,
+) {
+  require every id: Text {
+    both_coded(one.0, one.1, id) == both_coded(other.0, other.1, id)
+  }
+
+  claim if sheets.pair(one.0, one.1) returns first
+      and sheets.pair(other.0, other.1) returns second
+      and measure(old_list, first.pairs, min_pairs) returns a
+      and measure(old_list, second.pairs, min_pairs) returns b {
+    a.proportion(old_cause, new_cause) == b.proportion(old_cause, new_cause)
+  }
+
+  if sheets.pair(one.0, one.1) returns first and sheets.pair(other.0, other.1) returns second {
+    prove every id: Text { first.pairs.get(id) == both_coded(one.0, one.1, id) }
+    prove every id: Text { second.pairs.get(id) == both_coded(other.0, other.1, id) }
+    permutation_of_equal_maps(first.pairs, second.pairs)
+    rule = Pooling { list: old_list, pairs: first.pairs.values(), min_pairs }
+    reordered = Pooling { list: old_list, pairs: second.pairs.values(), min_pairs }
+    pooling.order_is_ignored(rule, reordered, old_cause, new_cause)
+    if rule.head(old_cause) is some(head) {
+      pooling.order_is_ignored(rule, reordered, head, new_cause)
+    }
+  }
 }
 
 // Moves each thin category's cases to its parent. Children come later in the list, so going

@@ -89,3 +89,71 @@ proof fn count_at_most(pairs: [Pair], f: fn(Pair) -> Bool, g: fn(Pair) -> Bool) 
   require every pair in pairs { not f(pair) or g(pair) }
   claim pairs.count(f) <= pairs.count(g)
 }
+
+// The rule gives the same pools and flows for the same pairs in any order.
+pub proof fn order_is_ignored(a: Pooling, b: Pooling, cause: Cause, to: Cause) {
+  require is_reordered(a, b)
+  claim a.head(cause) == b.head(cause)
+  claim a.gathered(cause) == b.gathered(cause) and a.flow(cause, to) == b.flow(cause, to)
+
+  gathers_alike(a, b, cause)
+  prove every each: Cause { a.head(each) == b.head(each) } by { heads_alike(a, b, each) }
+  counts_alike(
+    a.pairs,
+    b.pairs,
+    pair => a.head(pair.old_cause) == cause and pair.new_cause == to,
+    pair => b.head(pair.old_cause) == cause and pair.new_cause == to,
+  )
+}
+
+pub spec fn is_reordered(a: Pooling, b: Pooling) -> Bool {
+  identical(a.list, b.list) and a.min_pairs == b.min_pairs and is_permutation(a.pairs, b.pairs)
+}
+
+proof fn counts_alike(xs: [Pair], ys: [Pair], f: fn(Pair) -> Bool, g: fn(Pair) -> Bool) {
+  require is_permutation(xs, ys), every x in xs { f(x) == g(x) }
+  claim xs.count(f) == ys.count(g)
+
+  count_same(xs, f, g)
+  permutation_filter(xs, ys, g)
+  permutation_size(xs.filter(g), ys.filter(g))
+}
+
+proof fn climbs_alike(a: Pooling, b: Pooling, cause: Int, heading: Int) {
+  require is_reordered(a, b)
+  decreases (a.list.categories.size - heading, 0, cause)
+  claim a.climbs(cause, heading) == b.climbs(cause, heading)
+
+  if cause > heading and a.list.parent(cause) is some(parent) {
+    gathers_alike(a, b, cause)
+    climbs_alike(a, b, parent, heading)
+  }
+}
+
+proof fn gathers_alike(a: Pooling, b: Pooling, heading: Int) {
+  require is_reordered(a, b)
+  decreases (a.list.categories.size - heading, 1, 0)
+  claim a.gathered(heading) == b.gathered(heading)
+
+  prove every pair in a.pairs {
+    a.climbs(pair.old_cause, heading) == b.climbs(pair.old_cause, heading)
+  } by {
+    climbs_alike(a, b, pair.old_cause, heading)
+  }
+
+  counts_alike(
+    a.pairs,
+    b.pairs,
+    pair => a.climbs(pair.old_cause, heading),
+    pair => b.climbs(pair.old_cause, heading),
+  )
+}
+
+proof fn heads_alike(a: Pooling, b: Pooling, cause: Cause) {
+  require is_reordered(a, b)
+  decreases cause
+  claim a.head(cause) == b.head(cause)
+
+  gathers_alike(a, b, cause)
+  if a.list.parent(cause) is some(parent) { heads_alike(a, b, parent) }
+}

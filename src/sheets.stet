@@ -34,6 +34,11 @@ pub fn read(text: Str, list: Classification) -> Sheets {
 
 spec fn coded(sheets: Sheets, id: Text) -> Cause? { sheets.get(id) else none }
 
+// What the two teams gave for a sheet, if they both coded it.
+pub spec fn both_coded(old_sheets: Sheets, new_sheets: Sheets, id: Text) -> Pair? {
+  Pair { old_cause: try coded(old_sheets, id), new_cause: try coded(new_sheets, id) }
+}
+
 pub fn pair(old_sheets: Sheets, new_sheets: Sheets) -> Pairing {
   // The pairs are exactly the sheets that both teams coded, with the causes that they gave.
   claim every id: Text {
@@ -49,6 +54,10 @@ pub fn pair(old_sheets: Sheets, new_sheets: Sheets) -> Pairing {
   claim every id: Text {
     result.unpaired.has(id)
       == ((old_sheets.has(id) or new_sheets.has(id)) and not result.pairs.has(id))
+  }
+
+  claim every id, sheet in result.unpaired {
+    sheet.old_cause == coded(old_sheets, id) and sheet.new_cause == coded(new_sheets, id)
   }
 
   var pairs = Map<Text, Pair>(), unpaired = Map<Text, Unpaired>()
