@@ -25,6 +25,19 @@ spec fn cases_to(flows: [Flow], new_cause: Int) -> Int {
 // How many of a pool's cases the new team coded to this cause.
 pub spec fn Pool.cases_to(self, new_cause: Int) -> Int { cases_to(@flows, new_cause) }
 
+// A flow has all of its pool's cases for its new cause, and a cause with no flow has none.
+pub proof fn flow_is_whole(pool: Pool, at: Int) {
+  require 0 <= at < pool.flows.size
+  claim pool.cases_to(pool.flows[at].new_cause) == pool.flows[at].cases
+
+  to = pool.flows[at].new_cause
+  sum_differs_at(pool.flows, at, flow => if flow.new_cause == to { flow.cases } else { 0 }, _ => 0)
+}
+
+pub proof fn no_flow_no_cases(pool: Pool, to: Int) {
+  claim pool.flows.any(flow => flow.new_cause == to) or pool.cases_to(to) == 0
+}
+
 // What an old category's proportions rest on, from the strongest to the weakest.
 pub type Support = own | pooled | unsupported
 

@@ -1,15 +1,46 @@
 // Restates a year's deaths under the new list.
 import decimal
-import ./bridge { Bridge }
+import ./bridge { Bridge, Pool }
+import ./classification { Cause }
+
+part proofs/restate
 
 const parts_per_death = 1_000_000_000
 
 // `deaths` has a count for each new category. `unsupported` is those that couldn't be restated.
 pub data Restated { deaths: List<Int>, unsupported: Int }
 
-spec fn is_reached(measured: Bridge, cause: Int) -> Bool {
-  any pool in measured.pools {
-    any flow in pool.flows { flow.new_cause == cause }
+// The claims have their own unit, so that coarser arithmetic in the code can't loosen them.
+const billion = 1_000_000_000
+
+// The deaths of the old categories that take their proportions from this pool.
+spec fn deaths_in(measured: Bridge, deaths: [Size], pool: Int) -> Int {
+  range_list(0, deaths.size).sum(cause => {
+    if measured.pool_of.get(cause) is some(some(at)) and at == pool { deaths[cause] } else { 0 }
+  })
+}
+
+// A new cause's exact share of a pool's deaths, in billionths, rounded down and up.
+spec fn share_below(pool: Pool, deaths: Int, to: Int) -> Int {
+  (deaths * billion * pool.cases_to(to)).floor_div(max(pool.cases, 1))
+}
+
+spec fn share_above(pool: Pool, deaths: Int, to: Int) -> Int {
+  (deaths * billion * pool.cases_to(to)).ceil_div(max(pool.cases, 1))
+}
+
+// Whether a count is less than one death from a cause's exact share of all the pools' deaths, give
+// or take a billionth for each pool.
+spec fn is_fair(measured: Bridge, deaths: [Size], to: Int, count: Int) -> Bool {
+  pools = range_list(0, measured.pools.size)
+  below = pools.sum(at => share_below(measured.pools[at], deaths_in(measured, deaths, at), to))
+  above = pools.sum(at => share_above(measured.pools[at], deaths_in(measured, deaths, at), to))
+  below - billion < count * billion < above + billion
+}
+
+spec fn is_reached(measured: Bridge, deaths: [Size], cause: Int) -> Bool {
+  any at, pool in measured.pools {
+    deaths_in(measured, deaths, at) > 0 and pool.cases_to(cause) > 0
   }
 }
 
@@ -25,12 +56,20 @@ pub fn restate(measured: Bridge, deaths: [Size], new_categories: Size) -> Restat
     if measured.pool_of.get(cause) is some(some(_)) { 0 } else { deaths[cause] }
   })
 
-  // No cause is given deaths unless the sample saw some flow into it.
-  claim every cause, count in result.deaths { count == 0 or is_reached(measured, cause) }
+  // Each cause gets its share, in the sample's proportions.
+  claim every cause, count in result.deaths { is_fair(measured, deaths, cause, count) }
+
+  // No cause is given deaths unless the sample saw a flow into it from a pool that had some.
+  claim every cause, count in result.deaths { count == 0 or is_reached(measured, deaths, cause) }
 
   var by_pool = List.filled(measured.pools.size, Size(0)), unsupported = 0
   for cause, count in deaths {
     invariant by_pool.sum() + unsupported == deaths[..cause].sum()
+    invariant every pool, total in by_pool {
+      total == range_list(0, cause).sum(each => {
+        if measured.pool_of.get(each) is some(some(at)) and at == pool { deaths[each] } else { 0 }
+      })
+    }
 
     if measured.pool_of[cause] is some(pool) {
       by_pool[pool] += count
@@ -42,27 +81,73 @@ pub fn restate(measured: Bridge, deaths: [Size], new_categories: Size) -> Restat
   // Fractions of a death are added up over all the pools, and rounded once. Rounding each pool by
   // itself would lose, every time, a cause that gets a little from each of many.
   parts = expected_parts(measured, by_pool, new_categories)
-  supported = by_pool.sum()
-  if supported == 0 {
-    return Restated { deaths: List.filled(new_categories, 0), unsupported }
+  whole = round_to_deaths(parts, by_pool.sum())
+  prove every cause, count in whole { is_fair(measured, deaths, cause, count) } by {
+    fair_from_parts(measured, deaths, by_pool, cause, count)
   }
 
-  whole = decimal.split_by_weights(supported, parts) else panic("every death went somewhere")
   Restated { deaths: whole, unsupported }
 }
 
 // Shares out each pool's deaths in its proportions, and returns what each new category gets.
 fn expected_parts(measured: Bridge, by_pool: [Size], new_categories: Size) -> List<Int> {
-  claim result.size == new_categories
-  claim every cause, part in result { part == 0 or is_reached(measured, cause) }
+  proved require by_pool.size == measured.pools.size
+  claim result.size == new_categories and result.sum() == by_pool.sum() * billion
+  claim every cause, part in result { is_due(measured.pools, by_pool, by_pool.size, cause, part) }
 
   var parts = List.filled(new_categories, 0)
   for at, pool in measured.pools {
-    weights = pool.flows.map(flow => Int(flow.cases))
-    shares = decimal.split_by_weights(by_pool[at] * parts_per_death, weights)
-      else panic("a pool has cases")
-    for index, flow in pool.flows { parts[flow.new_cause] += shares[index] }
+    invariant parts.size == new_categories and parts.sum() == by_pool[..at].sum() * billion
+    invariant every cause, part in parts { is_due(measured.pools, by_pool, at, cause, part) }
+
+    add_shares(edit parts, pool, by_pool[at])
   }
 
   parts
+}
+
+fn add_shares(edit parts: List<Int>, pool: Pool, deaths: Size) {
+  claim parts.size == (old parts).size and parts.sum() == (old parts).sum() + deaths * billion
+  claim every cause, part in parts { is_share(pool, deaths, cause, part - (old parts)[cause]) }
+
+  weights = pool.flows.map(flow => Int(flow.cases))
+  shares =
+    decimal.split_by_weights(deaths * parts_per_death, weights) else panic("a pool has cases")
+  prove weights.sum() == pool.cases
+  prove every index, flow in pool.flows {
+    is_share(pool, deaths, flow.new_cause, shares[index])
+  } by {
+    bridge.flow_is_whole(pool, index)
+    share_is_rounded(pool, deaths, flow.new_cause, shares[index])
+  }
+
+  for index, flow in pool.flows {
+    invariant parts.size == (old parts).size
+      and parts.sum() == (old parts).sum() + shares[..index].sum()
+    invariant every cause, part in parts {
+      if pool.flows[..index].any(each => each.new_cause == cause) {
+        is_share(pool, deaths, cause, part - (old parts)[cause])
+      } else {
+        part == (old parts)[cause]
+      }
+    }
+
+    parts[flow.new_cause] += shares[index]
+  }
+
+  prove every cause, part in parts { is_share(pool, deaths, cause, part - (old parts)[cause]) } by {
+    bridge.no_flow_no_cases(pool, cause)
+  }
+}
+
+// Rounds by largest remainder.
+fn round_to_deaths(parts: [Int], deaths: Int) -> List<Int> {
+  proved require parts.sum() == deaths * billion, every part in parts { part >= 0 }
+  claim result.size == parts.size and result.sum() == deaths
+  claim every cause, count in result {
+    parts[cause] - billion < count * billion < parts[cause] + billion
+  }
+
+  if deaths == 0 { return List.filled(parts.size, 0) }
+  decimal.split_by_weights(deaths, parts) else panic("every death went somewhere")
 }
