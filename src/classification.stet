@@ -128,14 +128,36 @@ pub fn Classification.ancestors(self, cause: Cause) -> List<Cause> {
   ancestors
 }
 
-// For each category, lists all that are under it, at any depth.
-pub fn Classification.descendants(self) -> List<List<Cause>> {
-  claim result.size == @categories.size
-  claim every heading, causes in result {
+// Returns these categories, and all the headings above them.
+pub fn Classification.with_headings(self, causes: [Cause]) -> Set<Cause> {
+  claim every heading: Cause {
+    result.has(heading) == any cause in causes { @is_within(cause, heading) }
+  }
+
+  var found = Set.of(causes)
+  for at, cause in causes {
+    invariant every heading: Cause {
+      found.has(heading)
+        == (causes.has(heading) or any done in causes[..at] { @is_within(done, heading) })
+    }
+
+    found.extend(@ancestors(cause))
+  }
+
+  found
+}
+
+pub spec fn Classification.are_descendants(self, under: [List<Cause>]) -> Bool {
+  under.size == @categories.size and every heading, causes in under {
     every cause: Cause {
       causes.has(cause) == (cause != heading and @is_within(cause, heading))
     }
   }
+}
+
+// For each category, lists all that are under it, at any depth.
+pub fn Classification.descendants(self) -> List<List<Cause>> {
+  claim @are_descendants(result)
 
   var under = List.filled(@size(), List<Cause>())
   for cause in 0..@size() {
@@ -189,4 +211,20 @@ pub fn Classification.roll_up(self, counts: [Int]) -> List<Int> {
   }
 
   totals
+}
+
+// Given a total for each category, adds a count to those of some.
+pub fn add_to_each(edit totals: List<Int>, causes: Set<Cause>, count: Size) {
+  claim totals.size == (old totals).size
+  claim every cause, total in totals {
+    total == (old totals)[cause] + if causes.has(cause) { count } else { 0 }
+  }
+
+  for cause in causes {
+    invariant every each, total in totals {
+      total == (old totals)[each] + if causes.has(each) and not _rest.has(each) { count } else { 0 }
+    }
+
+    totals[cause] += count
+  }
 }

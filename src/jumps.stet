@@ -1,7 +1,8 @@
 // Splits each cause's jump at the change of list into recoding and real change.
 import ./bridge { Bridge }
-import ./classification { Cause, Classification }
+import ./classification { Cause, Classification, add_to_each }
 import ./counts { Year }
+import ./doubt { doubtful, doubtful_deaths }
 import ./restate { restate }
 import ./succession { Successors }
 
@@ -10,6 +11,18 @@ pub data Changeover { before: Year, after: Year }
 
 // Returns the first year under the new list, and the last one before it under the old list.
 pub fn changeover(old_years: [Year], new_years: [Year]) -> Changeover? {
+  claim (result is not none) == any earlier in old_years {
+    new_years.size > 0 and every year in new_years { earlier.number < year.number }
+  }
+
+  claim if result is some(found) {
+    old_years.has(found.before)
+      and new_years.has(found.after)
+      and found.before.number < found.after.number
+      and (every year in new_years { found.after.number <= year.number })
+      and every year in old_years { not (found.before.number < year.number < found.after.number) }
+  }
+
   after = try new_years.min_by(year => year.number)
   earlier = old_years.filter(year => year.number < after.number)
   Changeover { before: try earlier.max_by(year => year.number), after }
@@ -45,6 +58,23 @@ pub proof fn parts_add_up(jump: Jump) {
   claim jump.real_change().high - jump.real_change().low == jump.unsupported
 }
 
+// A range is exactly the answers for every number of the unsupported deaths that could belong here.
+pub proof fn range_is_exact(jump: Jump, belonging: Int) {
+  spec recoding = jump.restated + belonging - jump.before
+  spec real_change = jump.after - (jump.restated + belonging)
+  claim (jump.recoding().low <= recoding <= jump.recoding().high)
+    == (0 <= belonging <= jump.unsupported)
+  claim (jump.real_change().low <= real_change <= jump.real_change().high)
+    == (0 <= belonging <= jump.unsupported)
+}
+
+// The deaths of the old categories that a new cause continues.
+spec fn continued(successors: Successors, deaths: [Size], cause: Cause) -> Int {
+  range_list(0, deaths.size).sum(source => {
+    if successors.get(source) is some(heirs) and heirs.has(cause) { deaths[source] } else { 0 }
+  })
+}
+
 // Returns a Jump for each new category.
 pub fn explain(
   measured: Bridge,
@@ -52,62 +82,73 @@ pub fn explain(
   successors: Successors,
   years: Changeover,
 ) -> List<Jump> {
-  restated = new_list.roll_up(restate(measured, years.before.deaths, new_list.size()).deaths)
-  after = new_list.roll_up(years.after.deaths.map(count => Int(count)))
-  var jumps = List.filled_by(new_list.size(), cause => Jump {
-    before: 0,
-    restated: restated[cause],
-    unsupported: 0,
-    after: after[cause],
-    uses_pool: false,
-  })
+  claim result.size == new_list.categories.size
+  claim every cause, jump in result {
+    jump.before == continued(successors, years.before.deaths, cause)
+      and jump.after == new_list.total_within(years.after.deaths.map(count => Int(count)), cause)
+      and jump.unsupported == doubtful(measured, new_list, successors, years.before.deaths, cause)
+  }
 
-  under = new_list.descendants()
-  var pooled_into = Set<Cause>(), pools_used = Set<Size>(), untraced = 0
-  for old_cause, deaths in years.before.deaths {
-    if deaths == 0 { continue }
-    heirs = successors[old_cause].keys()
-    for cause in heirs { jumps[cause].before += deaths }
-    if measured.pool_of[old_cause] is some(pool) {
-      if measured.support(old_cause) is :pooled {
-        pooled_into.extend(heirs)
-        pools_used.add(pool)
-      }
-    } else {
-      // If nothing points anywhere, these deaths may belong to any cause.
-      candidates = pointed_to(new_list, under, successors[old_cause], measured.seen[old_cause])
-      for cause in candidates { jumps[cause].unsupported += deaths }
-      if candidates.is_empty() { untraced += deaths }
+  claim every cause, jump in result {
+    jump.restated == new_list.total_within(
+      restate(measured, years.before.deaths, new_list.size()).deaths,
+      cause,
+    )
+  }
+
+  deaths = years.before.deaths
+  before = continued_deaths(successors, deaths, new_list.size())
+  restated = new_list.roll_up(restate(measured, deaths, new_list.size()).deaths)
+  unsupported = doubtful_deaths(measured, new_list, successors, deaths)
+  after = new_list.roll_up(years.after.deaths.map(count => Int(count)))
+  pooled = pooled_causes(measured, new_list, successors, deaths)
+  List.filled_by(new_list.size(), cause => Jump {
+    before: before[cause],
+    restated: restated[cause],
+    unsupported: unsupported[cause],
+    after: after[cause],
+    uses_pool: pooled.has(cause),
+  })
+}
+
+fn continued_deaths(successors: Successors, deaths: [Size], new_categories: Size) -> List<Int> {
+  claim result.size == new_categories
+  claim every cause, total in result { total == continued(successors, deaths, cause) }
+
+  var totals = List.filled(new_categories, 0)
+  for source, count in deaths {
+    invariant every cause, total in totals {
+      total == range_list(0, source).sum(each => {
+        if successors.get(each) is some(heirs) and heirs.has(cause) { deaths[each] } else { 0 }
+      })
+    }
+
+    add_to_each(edit totals, successors[source], count)
+  }
+
+  totals
+}
+
+// Returns the new causes that have a pooled category behind their earlier or restated figure.
+fn pooled_causes(
+  measured: Bridge,
+  new_list: Classification,
+  successors: Successors,
+  deaths: [Size],
+) -> Set<Cause> {
+  var causes = Set<Cause>(), pools_used = Set<Size>()
+  for source, count in deaths {
+    if count > 0
+        and measured.support(source) is :pooled
+        and measured.pool_of[source] is some(pool) {
+      causes.add_all(successors[source])
+      pools_used.add(pool)
     }
   }
 
   for pool in pools_used {
-    pooled_into.extend(measured.pools[pool].flows.map(f => f.new_cause))
+    causes.extend(measured.pools[pool].flows.map(flow => flow.new_cause))
   }
 
-  for cause in with_headings(new_list, pooled_into.keys()) { jumps[cause].uses_pool = true }
-  for edit jump in jumps { jump.unsupported += untraced }
-  jumps
-}
-
-// Returns where the list, or its few paired cases, suggest that an unsupported category belongs.
-fn pointed_to(
-  new_list: Classification,
-  under: [List<Cause>],
-  heirs: Set<Cause>,
-  seen: [Cause],
-) -> Set<Cause> {
-  var found = with_headings(new_list, heirs.keys() + seen)
-  for heir in heirs {
-    // A heading's deaths are in the causes under it, and here the list doesn't say which.
-    if not under[heir].any(cause => heirs.has(cause)) { found.extend(under[heir]) }
-  }
-
-  found
-}
-
-fn with_headings(list: Classification, causes: [Cause]) -> Set<Cause> {
-  var found = Set.of(causes)
-  for cause in causes { found.extend(list.ancestors(cause)) }
-  found
+  new_list.with_headings(causes.keys())
 }

@@ -1,0 +1,140 @@
+// Which new causes may have the deaths that couldn't be restated.
+import ./bridge { Bridge }
+import ./classification { Cause, Classification, add_to_each }
+import ./succession { Successors }
+
+// Whether nothing under a heading continues the old category, so the list doesn't say which of its
+// causes that went to.
+spec fn is_lowest(list: Classification, heirs: Set<Cause>, heading: Cause) -> Bool {
+  every heir in heirs { heir == heading or not list.is_within(heir, heading) }
+}
+
+spec fn is_pointed_to(list: Classification, heirs: Set<Cause>, seen: [Cause], cause: Int) -> Bool {
+  (any heir in heirs { list.is_within(heir, cause) })
+    or (any target in seen { list.is_within(target, cause) })
+    or any heir in heirs { list.is_within(cause, heir) and is_lowest(list, heirs, heir) }
+}
+
+// Whether a new cause may have the deaths of an unsupported category, which `heirs` continue, and
+// whose few paired cases went to `seen`.
+spec fn may_belong(list: Classification, heirs: Set<Cause>, seen: [Cause], cause: Int) -> Bool {
+  (heirs.size == 0 and seen.size == 0) or is_pointed_to(list, heirs, seen, cause)
+}
+
+// Unsupported deaths don't drop out of sight. Those in a cause's earlier figure are in its range,
+// and in its headings' ranges. If there are causes under it, one of those has them in its range
+// too.
+pub proof fn no_death_is_passed_off(
+  list: Classification,
+  heirs: Set<Cause>,
+  seen: [Cause],
+  heir: Cause,
+  other: Cause,
+) {
+  require heirs.has(heir)
+  claim may_belong(list, heirs, seen, heir)
+  claim if list.is_within(heir, other) { may_belong(list, heirs, seen, other) }
+  claim if other != heir and list.is_within(other, heir) {
+    any part: Cause {
+      part != heir and list.is_within(part, heir) and may_belong(list, heirs, seen, part)
+    }
+  }
+
+  prove every each in heirs { may_belong(list, heirs, seen, each) }
+  prove if is_lowest(list, heirs, heir) and list.is_within(other, heir) {
+    may_belong(list, heirs, seen, other)
+  }
+}
+
+spec fn is_in_doubt(
+  measured: Bridge,
+  list: Classification,
+  successors: Successors,
+  source: Int,
+  cause: Cause,
+) -> Bool {
+  measured.pool_of.get(source) is some(none)
+    and successors.get(source) is some(heirs)
+    and measured.seen.get(source) is some(seen)
+    and may_belong(list, heirs, seen, cause)
+}
+
+// The deaths of the unsupported categories that may belong to a new cause.
+pub spec fn doubtful(
+  measured: Bridge,
+  list: Classification,
+  successors: Successors,
+  deaths: [Size],
+  cause: Cause,
+) -> Int {
+  range_list(0, deaths.size).sum(source => {
+    if is_in_doubt(measured, list, successors, source, cause) { deaths[source] } else { 0 }
+  })
+}
+
+pub fn doubtful_deaths(
+  measured: Bridge,
+  new_list: Classification,
+  successors: Successors,
+  deaths: [Size],
+) -> List<Int> {
+  claim result.size == new_list.categories.size
+  claim every cause, total in result {
+    total == doubtful(measured, new_list, successors, deaths, cause)
+  }
+
+  under = new_list.descendants()
+  var totals = List.filled(new_list.size(), 0), untraced = 0
+  for source, count in deaths {
+    invariant every cause, total in totals {
+      total + untraced == range_list(0, source).sum(each => {
+        if is_in_doubt(measured, new_list, successors, each, cause) { deaths[each] } else { 0 }
+      })
+    }
+
+    if count == 0 or measured.pool_of[source] is not none { continue }
+
+    // If nothing points anywhere, these deaths may belong to any cause.
+    candidates = pointed_to(new_list, under, successors[source], measured.seen[source])
+    if candidates.is_empty() {
+      untraced += count
+    } else {
+      add_to_each(edit totals, candidates, count)
+    }
+  }
+
+  totals.map(total => total + untraced)
+}
+
+// Returns where the list, or its few paired cases, suggest that an unsupported category belongs.
+fn pointed_to(
+  new_list: Classification,
+  under: [List<Cause>],
+  heirs: Set<Cause>,
+  seen: [Cause],
+) -> Set<Cause> {
+  proved require new_list.are_descendants(under)
+  claim every cause: Cause {
+    result.has(cause) == is_pointed_to(new_list, heirs, seen, cause)
+  }
+
+  claim (result.size == 0) == (heirs.size == 0 and seen.size == 0)
+
+  var found = new_list.with_headings(heirs.keys() + seen)
+  spec start = found
+  for heir in heirs {
+    invariant every cause: Cause {
+      found.has(cause)
+        == (start.has(cause) or any done in heirs {
+          not _rest.has(done)
+            and new_list.is_within(cause, done)
+            and is_lowest(new_list, heirs, done)
+        })
+    }
+
+    // A heading's deaths are in the causes under it, and here the list doesn't say which.
+    if not under[heir].any(cause => heirs.has(cause)) { found.extend(under[heir]) }
+  }
+
+  found
+}
