@@ -102,6 +102,8 @@ pub fn Classification.size(self) -> Size { @categories.size }
 
 pub fn Classification.find(self, code: Str) -> Cause? { @by_code.get(code) }
 
+pub spec fn Classification.position(self, code: Str) -> Cause? { @by_code.get(code) }
+
 // Looks up a code that another file has on this line.
 pub fn Classification.resolve(self, code: Str, line: Size) -> Cause {
   @find(code) else fail Mistake { line, message: "\"{code}\" isn't in the list of causes" }

@@ -22,9 +22,23 @@ pub fn read(text: Str, list: Classification) -> List<Year> {
   years
 }
 
+spec fn deaths_on(row: Record) -> Int {
+  if row.cells.get(2) is some(cell) and cell.parse_digits(10) is some(count) { count } else { 0 }
+}
+
 fn read_year(number: Int, rows: [Record], list: Classification) -> Year {
+  // Each row is counted once, and none replaces another.
+  claim if succeeds {
+    result.number == number
+      and result.deaths.sum() == rows.sum(row => deaths_on(row))
+      and result.deaths.sum() <= max_deaths_a_year
+  }
+
   var deaths = List.filled(list.size(), Size(0)), lines = Map<Cause, Size>(), total = 0
-  for row in rows {
+  for at, row in rows {
+    invariant total == deaths.sum() and total == rows[..at].sum(done => deaths_on(done))
+    invariant every cause, count in deaths { count == 0 or lines.has(cause) }
+
     code = row.cells[1]
     cause = list.resolve(code, row.line)
     if lines.get(cause) is some(first) {

@@ -10,3 +10,10 @@ test "a file that isn't a table with those columns is refused" {
   expect read("id,cause\n1,A\n2\n", ["id"]) fails Mistake { line: 3, .. }
   expect read("id,cause\n1,\"A\n", ["id"]) fails Mistake { line: 2, .. }
 }
+
+test "a row isn't dropped or cut short because of what's in its other cells" {
+  expect read("id,cause,note\n,,lost?\n#1,A,\n", ["id", "cause"])
+    == [Record { line: 2, cells: ["", ""] }, Record { line: 3, cells: ["#1", "A"] }]
+  expect read("year,deaths\n1998,1,200\n", ["deaths"]) fails Mistake { line: 2, .. }
+  expect read("code,was\nA,B;C;D;E\n", ["was"]) == [Record { line: 2, cells: ["B;C;D;E"] }]
+}

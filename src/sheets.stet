@@ -1,6 +1,6 @@
 // The two teams' coding sheets, and how they're paired.
 import ./classification { Cause, Classification }
-import ./records { Mistake }
+import ./records { Mistake, Record }
 
 // One team's sheets, by id. A sheet that the team left blank has no cause.
 pub type Sheets = Map<Text, Cause?>
@@ -15,9 +15,30 @@ pub data Pairing { pairs: Map<Text, Pair>, unpaired: Map<Text, Unpaired> }
 
 // Reads the columns id and cause.
 pub fn read(text: Str, list: Classification) -> Sheets {
-  rows = records.read(text, ["id", "cause"])
+  from_rows(records.read(text, ["id", "cause"]), list)
+}
+
+spec fn is_kept(row: Record, sheets: Sheets, list: Classification) -> Bool {
+  row.cells.get(0) is some(id)
+    and row.cells.get(1) is some(code)
+    and sheets.get(id) is some(cause)
+    and if code.size == 0 {
+      cause is none
+    } else {
+      cause is not none and cause == list.position(code)
+    }
+}
+
+fn from_rows(rows: [Record], list: Classification) -> Sheets {
+  // Each row is a sheet of its own, with the cause that the row gives.
+  claim if succeeds {
+    result.size == rows.size and every row in rows { is_kept(row, result, list) }
+  }
+
   var sheets = Map<Text, Cause?>()
-  for row in rows {
+  for at, row in rows {
+    invariant sheets.size == at and every done in rows[..at] { is_kept(done, sheets, list) }
+
     id = row.cells[0]
     code = row.cells[1]
     if id.is_empty() { fail Mistake { line: row.line, message: "the id is blank" } }
