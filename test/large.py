@@ -2,6 +2,7 @@
 """Runs the built program on a national study: a million sheets, 10,000 causes and 30 years."""
 import collections
 import csv
+import fractions
 import os
 import random
 import subprocess
@@ -46,7 +47,16 @@ write("old-counts", ["year", "cause", "deaths"], counts)
 write("new-counts", ["year", "cause", "deaths"], [(1999, f"N{n}", 5) for n in range(CAUSES)])
 
 assert len(table("unpaired")) == 500
-assert {row["support"] for row in table("support")} == {"own", "pooled", "unsupported"}
+support = table("support")
+assert {row["support"] for row in support} == {"own", "pooled", "unsupported"}
+
+# The flows are the paired sheets, counted by the pool of their old cause.
+pool_of = {row["old"]: row["pool"] for row in support if row["pool"]}
+pairs = [(f"O{a}", f"N{b}") for a, b in list(zip(old, new))[300:-200]]
+flows = collections.Counter((pool_of[a], b) for a, b in pairs if a in pool_of)
+assert {(row["old"], row["new"]): int(row["pairs"]) for row in table("flows")} == flows
+pool_sizes = collections.Counter(pool for pool, _ in flows.elements())
+assert min(pool_sizes.values()) == 20
 
 totals = collections.Counter()
 for year, _, deaths in counts:
@@ -54,6 +64,17 @@ for year, _, deaths in counts:
 restated = table("restated")
 for year in YEARS:
     assert sum(int(row[str(year)]) for row in restated) == totals[year], year
+
+# With hundreds of pools, each count is still its share rounded up or down.
+pool_deaths, shares = collections.Counter(), collections.Counter()
+for year, code, deaths in counts:
+    if year == 1998 and code in pool_of:
+        pool_deaths[pool_of[code]] += deaths
+for (pool, code), cases in flows.items():
+    shares[code] += fractions.Fraction(pool_deaths[pool] * cases, pool_sizes[pool])
+printed = collections.Counter({row["new"]: int(row["1998"]) for row in restated if row["new"]})
+for code in shares.keys() | printed.keys():
+    assert abs(printed[code] - shares[code]) < 1, code
 
 jumps = table("jumps")
 assert sum(int(row["before"]) for row in jumps if not row["parent"]) == totals[1998]
