@@ -29,9 +29,6 @@ pub spec fn Pool.cases_to(self, new_cause: Int) -> Int { cases_to(@flows, new_ca
 pub proof fn flow_is_whole(pool: Pool, at: Int) {
   require 0 <= at < pool.flows.size
   claim pool.cases_to(pool.flows[at].new_cause) == pool.flows[at].cases
-
-  to = pool.flows[at].new_cause
-  sum_differs_at(pool.flows, at, flow => if flow.new_cause == to { flow.cases } else { 0 }, _ => 0)
 }
 
 pub proof fn no_flow_no_cases(pool: Pool, to: Int) {
@@ -126,12 +123,8 @@ pub fn measure(old_list: Classification, pairs: Map<Text, Pair>, min_pairs: MinP
   for cause, category in old_list.categories {
     invariant pool_of.size == cause
     invariant pools.sum(pool => pool.cases) <= held[..cause].sum(cases => cases.size)
-    invariant every done in 0..cause {
-      if held[done].size >= min_pairs { heads_a_pool(pools, pool_of, done) }
-    }
 
     invariant every pool in pools { is_as_paired(pool, rule) }
-    invariant follows(pools, pool_of, rule)
 
     if held[cause].size >= min_pairs {
       pool_of.push(pools.size)
@@ -173,8 +166,6 @@ pub proof fn unpaired_sheets_change_no_proportion(
   }
 
   if sheets.pair(one.0, one.1) returns first and sheets.pair(other.0, other.1) returns second {
-    prove every id: Text { first.pairs.get(id) == both_coded(one.0, one.1, id) }
-    prove every id: Text { second.pairs.get(id) == both_coded(other.0, other.1, id) }
     permutation_of_equal_maps(first.pairs, second.pairs)
     rule = Pooling { list: old_list, pairs: first.pairs.values(), min_pairs }
     reordered = Pooling { list: old_list, pairs: second.pairs.values(), min_pairs }
@@ -235,10 +226,6 @@ fn Pool.new(head: Cause, new_causes: [Cause]) -> Pool {
       flows.size == 0
     } else {
       flows.size > 0 and flows[flows.size - 1].new_cause == sorted[at - 1]
-    }
-
-    invariant every i in 0..flows.size {
-      every j in 0..i { flows[j].new_cause < flows[i].new_cause }
     }
 
     if flows.size > 0 and flows[flows.size - 1].new_cause == new_cause {

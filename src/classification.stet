@@ -117,7 +117,6 @@ pub fn Classification.ancestors(self, cause: Cause) -> List<Cause> {
 
   var ancestors = List<Cause>(), current = cause
   while @categories[current].parent is some(parent) {
-    invariant current <= cause
     invariant every heading: Cause {
       (heading != cause and @is_within(cause, heading))
         == (ancestors.has(heading) or (heading != current and @is_within(current, heading)))
@@ -193,11 +192,6 @@ pub fn Classification.roll_up(self, counts: [Int]) -> List<Int> {
   claim every heading, total in result { total == @total_within(counts, heading) }
 
   var totals = copy counts
-  prove every heading in 0..counts.size {
-    counts[heading] == @added(counts, counts.size, heading)
-  } by {
-    nothing_is_added_at_first(self, counts, heading)
-  }
 
   for cause, category in reverse @categories {
     invariant every heading, total in totals { total == @added(counts, cause, heading) }

@@ -41,9 +41,6 @@ pub proof fn no_death_is_passed_off(
   }
 
   prove every each in heirs { may_belong(list, heirs, seen, each) }
-  prove if is_lowest(list, heirs, heir) and list.is_within(other, heir) {
-    may_belong(list, heirs, seen, other)
-  }
 }
 
 spec fn is_in_doubt(

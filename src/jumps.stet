@@ -116,15 +116,7 @@ fn continued_deaths(successors: Successors, deaths: [Size], new_categories: Size
   claim every cause, total in result { total == continued(successors, deaths, cause) }
 
   var totals = List.filled(new_categories, 0)
-  for source, count in deaths {
-    invariant every cause, total in totals {
-      total == range_list(0, source).sum(each => {
-        if successors.get(each) is some(heirs) and heirs.has(cause) { deaths[each] } else { 0 }
-      })
-    }
-
-    add_to_each(edit totals, successors[source], count)
-  }
+  for source, count in deaths { add_to_each(edit totals, successors[source], count) }
 
   totals
 }

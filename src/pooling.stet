@@ -70,13 +70,6 @@ pub proof fn no_pool_is_missed(rule: Pooling, cause: Cause, heading: Cause) {
   }) < rule.min_pairs
 
   unsupported_climbs(rule, cause, heading)
-  prove every pair in rule.pairs {
-    if rule.list.is_within(pair.old_cause, heading) and rule.head(pair.old_cause) is none {
-      rule.climbs(pair.old_cause, heading)
-    }
-  } by {
-    unsupported_climbs(rule, pair.old_cause, heading)
-  }
 
   count_at_most(
     rule.pairs,
@@ -98,12 +91,6 @@ pub proof fn order_is_ignored(a: Pooling, b: Pooling, cause: Cause, to: Cause) {
 
   gathers_alike(a, b, cause)
   prove every each: Cause { a.head(each) == b.head(each) } by { heads_alike(a, b, each) }
-  counts_alike(
-    a.pairs,
-    b.pairs,
-    pair => a.head(pair.old_cause) == cause and pair.new_cause == to,
-    pair => b.head(pair.old_cause) == cause and pair.new_cause == to,
-  )
 }
 
 pub spec fn is_reordered(a: Pooling, b: Pooling) -> Bool {

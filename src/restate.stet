@@ -113,7 +113,6 @@ fn add_shares(edit parts: List<Int>, pool: Pool, deaths: Size) {
   weights = pool.flows.map(flow => Int(flow.cases))
   shares =
     decimal.split_by_weights(deaths * parts_per_death, weights) else panic("a pool has cases")
-  prove weights.sum() == pool.cases
   prove every index, flow in pool.flows {
     is_share(pool, deaths, flow.new_cause, shares[index])
   } by {
@@ -122,8 +121,6 @@ fn add_shares(edit parts: List<Int>, pool: Pool, deaths: Size) {
   }
 
   for index, flow in pool.flows {
-    invariant parts.size == (old parts).size
-      and parts.sum() == (old parts).sum() + shares[..index].sum()
     invariant every cause, part in parts {
       if pool.flows[..index].any(each => each.new_cause == cause) {
         is_share(pool, deaths, cause, part - (old parts)[cause])

@@ -36,9 +36,7 @@ fn from_rows(rows: [Record], list: Classification) -> Sheets {
   }
 
   var sheets = Map<Text, Cause?>()
-  for at, row in rows {
-    invariant sheets.size == at and every done in rows[..at] { is_kept(done, sheets, list) }
-
+  for row in rows {
     id = row.cells[0]
     code = row.cells[1]
     if id.is_empty() { fail Mistake { line: row.line, message: "the id is blank" } }

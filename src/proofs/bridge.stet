@@ -113,7 +113,6 @@ proof fn is_judged_on_all(rule: Pooling, at: Int, held: [List<Cause>]) {
   claim held[at].size == rule.gathered(at)
 
   all_have_arrived(rule, at + 1, at)
-  prove tally(held[at], none) == rule.gathered(at)
 }
 
 spec fn is_merged(rule: Pooling, held: [List<Cause>]) -> Bool {

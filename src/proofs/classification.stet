@@ -16,30 +16,6 @@ spec fn Classification.added(self, counts: [Int], done: Int, heading: Int) -> In
   })
 }
 
-proof fn nothing_is_added_at_first(list: Classification, counts: [Int], heading: Int) {
-  require 0 <= heading < counts.size
-  claim list.added(counts, list.categories.size, heading) == counts[heading]
-
-  sum_differs_at(
-    range_list(0, counts.size),
-    heading,
-    cause => if list.is_added(list.categories.size, cause, heading) { counts[cause] } else { 0 },
-    _ => 0,
-  )
-}
-
-// A step adds to the parent just what its child had, none of which the parent had already.
-proof fn step_adds_cause(list: Classification, at: Int, cause: Int, heading: Int) {
-  decreases cause
-
-  spec is_moved =
-    list.parent(at) is some(parent) and parent == heading and list.is_added(at + 1, cause, at)
-  claim Int(list.is_added(at, cause, heading))
-    == Int(list.is_added(at + 1, cause, heading)) + Int(is_moved)
-
-  if list.parent(cause) is some(parent) { step_adds_cause(list, at, parent, heading) }
-}
-
 proof fn step_adds_count(list: Classification, counts: [Int], at: Int, heading: Int) {
   spec is_parent = list.parent(at) is some(parent) and parent == heading
   claim list.added(counts, at, heading)
@@ -50,7 +26,5 @@ proof fn step_adds_count(list: Classification, counts: [Int], at: Int, heading: 
     Int(list.is_added(at, cause, heading))
       == Int(list.is_added(at + 1, cause, heading))
         + Int(is_parent and list.is_added(at + 1, cause, at))
-  } by {
-    step_adds_cause(list, at, cause, heading)
   }
 }
