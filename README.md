@@ -56,20 +56,41 @@ earlier years. No sampling error is given, and "real change" isn't adjusted for 
 
 Proved, for every input on which the calculation finishes:
 
-- The pairs are exactly the sheets that both teams coded, with the causes that they gave. Every other
-  sheet is set apart as unpaired.
-- Every pool, or category that stands alone, has at least the minimum number of cases, and together
-  they have no more cases than there are pairs. A category with enough pairs of its own is never
-  merged upward or left unsupported.
-- A year's restated counts are whole numbers, none is negative, and with the unsupported deaths they
-  add up to the original total. The unsupported deaths are exactly those of unsupported categories.
-- A cause gets no restated deaths unless one of the measured flows leads to it.
-- Recoding and real change add up to the jump, at both ends of a range.
+- **Pairing.** Each row of a team's file is a sheet of its own. The pairs are exactly the sheets that
+  both teams coded, with the causes that they gave. Every other sheet is set apart as unpaired.
+- **Unpaired sheets.** Two samples with the same paired sheets give every category the same pool and
+  the same proportions, whatever other sheets they have, and in whatever order.
+- **Pooling.** A category's pool is the nearest one, from itself upward, that gathers the minimum
+  number of cases, so one with enough pairs of its own is never merged upward. It's unsupported only
+  if no heading above it has that many cases that aren't in another pool.
+- **Flows.** A pool's flow to a new cause is the number of pairs that have their old cause in that
+  pool, and that new cause. Every pool has at least the minimum number of cases.
+- **Totals.** A year's total is the sum of its rows. Its restated counts are whole numbers, none is
+  negative, and with the unsupported deaths they add up to that total. The unsupported deaths are
+  exactly those of unsupported categories.
+- **Shares.** Each restated count is less than one death from its exact share, give or take a
+  billionth for each pool. A cause gets none unless a pool that had deaths that year flows into it.
+- **Jumps.** The years compared are the first new one and the last old one before it. *Before* is the
+  deaths of the old categories that a cause continues. The restated count and *after* are those of
+  the cause and all that's under it. Recoding and real change add up to the jump.
+- **Ranges.** A cause's range is as wide as the unsupported deaths that may belong to it, by the rule
+  in NOTES.md, and holds the answer for any number of them. That covers all the unsupported deaths
+  in its *before*, and if there are causes under it, one of those has them in its range too.
 
-Only tested: reading the files and printing the tables, which pool a thin category joins, the
-proportions themselves, that each restated count is its exact share rounded up or down, the figures
-that go into a jump, and that neither unpaired sheets nor the order of sheets changes a figure. The
-tests have cases worked by hand, and compare the whole command with a model on generated studies.
-A script runs a million sheets, 10,000 causes and 30 years, which take about a second.
+The proofs begin after the CSV has been split into rows, and end before the tables are made. Each is
+about one stage, and takes the two lists as they were read. These are only tested:
+
+- reading CSV and the lists, which year and cause a row of counts is filed under, and the messages
+  for mistakes
+- which old categories a cause continues, as worked out from `was`
+- that each stage is given the right inputs, and that the tables print what was worked out
+- that rounding goes by largest remainder, how it breaks a tie, and that the order of sheets doesn't
+  change it
+- the words *own* and *pooled* in the tables, the percentages, and the notes and warnings
+
+The tests have cases worked by hand. They also compare the rows of all five tables, and the notes on
+the last two, with a model. Its generated studies have five nested causes on each side, blank and
+missing sheets, several years, and up to a billion deaths. A script checks the flows, shares and
+totals of a million sheets, 10,000 causes and 30 years, which take about a second.
 
 Indexes and overflow are checked at run time.
