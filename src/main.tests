@@ -147,6 +147,21 @@ test "each jump is split into recoding and real change" with scenarios {
   })
 }
 
+test "rounding isn't taken for recoding between headings that no sheet crosses" with scenarios {
+  with_study(() => {
+    write_file("s/new-list.csv", new_list + "\nF1,Alzheimer,F,\nF2,Vascular,F,\n")
+    write_file("s/old-sheets.csv", "id,cause\n1,R1\n2,R1\n3,D\n4,D\n")
+    write_file("s/new-sheets.csv", "id,cause\n1,J1\n2,J2\n3,F1\n4,F2\n")
+    write_file("s/old-counts.csv", "year,cause,deaths\n1998,R1,3\n1998,D,3\n")
+    write_file("s/new-counts.csv", "year,cause,deaths\n1999,J1,4\n1999,F1,2\n")
+    rows = csv.rows(run_command("s --min-pairs 2 --only jumps --csv").stdout, ',')
+    expect rows.filter(cells => cells[2].is_empty()).map(cells => cells.join(",")) == [
+      "J,Respiratory,,3,4,1,0,0,1,1,0.0,0.0,",
+      "F,Dementia,,3,2,-1,0,0,-1,-1,0.0,0.0,",
+    ]
+  })
+}
+
 test "an unsupported category that was split isn't taken for a real rise in its parts"
     with scenarios {
   with_study(() => {
