@@ -3,7 +3,7 @@ import ./bridge { Bridge }
 import ./classification { Cause, Classification, add_to_each }
 import ./counts { Year }
 import ./doubt { doubtful, doubtful_deaths }
-import ./restate { restate }
+import ./restate { is_fair_within, restate }
 import ./succession { Successors }
 
 // The years on each side of the change.
@@ -94,6 +94,11 @@ pub fn explain(
       restate(measured, years.before.deaths, new_list.size()).deaths,
       cause,
     )
+  }
+
+  // Rounding isn't passed off as recoding, in a cause's row or a heading's.
+  claim every cause, jump in result {
+    is_fair_within(measured, years.before.deaths, new_list, cause, jump.restated)
   }
 
   deaths = years.before.deaths

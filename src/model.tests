@@ -393,6 +393,19 @@ test "restated counts are the exact ones rounded, and keep the total" (world: Wo
   })
 }
 
+test "rounding moves no row of the jumps by a whole death, even a heading's" (world: World)
+    with scenarios {
+  (shares, whole) = world.exact(world.year_before())
+  with_world(world, () => {
+    rows = world.printed("jumps")
+    for heading in codes {
+      share = codes.filter(to => world.new_list.is_within(to, heading)).sum(to => shares[to])
+      before_and_recoding = figure(rows, "N{heading}", 3) + figure(rows, "N{heading}", 6)
+      expect share - whole < whole * before_and_recoding < share + whole
+    }
+  })
+}
+
 test "the restated table is the model's, by largest remainder" (world: World) with scenarios {
   years = old_years.sorted()
   restated = years.map(year => world.restated(year))

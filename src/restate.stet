@@ -1,7 +1,7 @@
 // Restates a year's deaths under the new list.
 import decimal
 import ./bridge { Bridge, Pool }
-import ./classification { Cause }
+import ./classification { Cause, Classification }
 
 part proofs/restate
 
@@ -29,13 +29,37 @@ spec fn share_above(pool: Pool, deaths: Int, to: Int) -> Int {
   (deaths * billion * pool.cases_to(to)).ceil_div(max(pool.cases, 1))
 }
 
-// Whether a count is less than one death from a cause's exact share of all the pools' deaths, give
-// or take a billionth for each pool.
+// A new cause's share of all the pools' deaths is between these, which are at most a billionth
+// apart for each flow into it.
+spec fn least_due(measured: Bridge, deaths: [Size], to: Int) -> Int {
+  range_list(0, measured.pools.size)
+    .sum(at => share_below(measured.pools[at], deaths_in(measured, deaths, at), to))
+}
+
+spec fn most_due(measured: Bridge, deaths: [Size], to: Int) -> Int {
+  range_list(0, measured.pools.size)
+    .sum(at => share_above(measured.pools[at], deaths_in(measured, deaths, at), to))
+}
+
+// Whether a count is less than one death from a cause's share.
 spec fn is_fair(measured: Bridge, deaths: [Size], to: Int, count: Int) -> Bool {
-  pools = range_list(0, measured.pools.size)
-  below = pools.sum(at => share_below(measured.pools[at], deaths_in(measured, deaths, at), to))
-  above = pools.sum(at => share_above(measured.pools[at], deaths_in(measured, deaths, at), to))
-  below - billion < count * billion < above + billion
+  least_due(measured, deaths, to) - billion
+    < count * billion
+    < most_due(measured, deaths, to) + billion
+}
+
+// The same for a heading and all that's under it, however many causes that is.
+pub spec fn is_fair_within(
+  measured: Bridge,
+  deaths: [Size],
+  new_list: Classification,
+  heading: Int,
+  count: Int,
+) -> Bool {
+  causes = range_list(0, new_list.categories.size)
+  least = new_list.total_within(causes.map(to => least_due(measured, deaths, to)), heading)
+  most = new_list.total_within(causes.map(to => most_due(measured, deaths, to)), heading)
+  least - billion < count * billion < most + billion
 }
 
 spec fn is_reached(measured: Bridge, deaths: [Size], cause: Int) -> Bool {
