@@ -26,7 +26,8 @@
 3. No proportion that is used rests on too few paired cases. A thin category is pooled with a
    category above it, or marked unsupported.
 4. Deaths are restated only into causes that the sample saw them flow into, in the sample's
-   proportions. Those of an unsupported category are shown as unsupported, and never guessed at.
+   proportions, to within one death for each cause and each heading. Those of an unsupported
+   category are shown as unsupported, and never guessed at.
 5. The part of a jump that recoding explains and the real change add up to the jump, and deaths
    that couldn't be restated are never passed off as either one.
 6. A mistake in an input stops the run and is named. No row is skipped or counted twice in silence.
@@ -42,8 +43,10 @@
   `<5`, is refused.
 - A count for a heading is deaths coded to the heading itself. If it's at least as large as all
   that's under it, a warning says that it looks like a subtotal.
-- Each pool's shares are worked out in billionths of a death, and then added up. Of causes with the
-  same number of billionths left over, the first in the new list's outline is rounded up first.
+- Each pool's shares are worked out in billionths of a death, and then added up. The totals at the
+  top of the new list are rounded first, and each heading's is then divided between itself and its
+  children. Of those with the same number of billionths left over, the first in the outline is
+  rounded up first.
 - Unsupported deaths may belong to the causes that continue their category, to those where its few
   paired cases went, and to the headings above those. If a heading continues the category and
   nothing under it does, they may belong to anything under it too. If nothing points anywhere, they

@@ -41,8 +41,9 @@ needs new-counts.csv and the `was` column.
   are enough. It's then *pooled*, and takes the pool's proportions. If there never are enough, it's
   *unsupported*.
 - **flows** has those proportions, for each category that stands alone and each pool.
-- **restated** shares out each earlier year's deaths in those proportions, and rounds once, by
-  largest remainder. Unsupported deaths stay in a row of their own, so the total is kept.
+- **restated** shares out each earlier year's deaths in those proportions, and rounds by largest
+  remainder, from the top of the new list down. Unsupported deaths stay in a row of their own, so
+  the total is kept.
 - **jumps** compares the first year under the new list with the last one before it. *Before* is the
   published count of the codes in `was`. *Recoding* is the restated count minus that, and *real
   change* is the rest of the jump. The explained share is above 100% or below 0 when those two pull
@@ -69,7 +70,8 @@ Proved, for every input on which the calculation finishes:
   negative, and with the unsupported deaths they add up to that total. The unsupported deaths are
   exactly those of unsupported categories.
 - **Shares.** Each restated count is less than one death from its exact share, give or take a
-  billionth for each pool. A cause gets none unless a pool that had deaths that year flows into it.
+  billionth for each flow. So is the total under each heading. A cause gets none unless a pool that
+  had deaths that year flows into it.
 - **Jumps.** The years compared are the first new one and the last old one before it. *Before* is the
   deaths of the old categories that a cause continues. The restated count and *after* are those of
   the cause and all that's under it. Recoding and real change add up to the jump.

@@ -35,6 +35,11 @@ pub spec fn Classification.total_within(self, counts: [Int], heading: Int) -> In
     .sum(cause => if @is_within(cause, heading) { counts[cause] } else { 0 })
 }
 
+// The categories that are directly under a heading, or with none those at the top.
+pub spec fn Classification.children_of(self, heading: Cause?) -> [Int] {
+  range_list(0, @categories.size).filter(cause => @parent(cause) == heading)
+}
+
 // Reads the columns code, title and parent. A parent may be on any line.
 pub fn read(text: Str) -> Classification {
   rows = records.read(text, ["code", "title", "parent"])
@@ -107,6 +112,37 @@ pub spec fn Classification.position(self, code: Str) -> Cause? { @by_code.get(co
 // Looks up a code that another file has on this line.
 pub fn Classification.resolve(self, code: Str, line: Size) -> Cause {
   @find(code) else fail Mistake { line, message: "\"{code}\" isn't in the list of causes" }
+}
+
+// Returns the categories that have no parent.
+pub fn Classification.top(self) -> List<Cause> {
+  claim result == @children_of(none)
+
+  var top = List<Cause>()
+  for cause, category in @categories {
+    invariant top == range_list(0, cause).filter(each => @parent(each) is none)
+
+    if category.parent is none { top.push(cause) }
+  }
+
+  top
+}
+
+// For each category, lists those that are directly under it.
+pub fn Classification.children(self) -> List<List<Cause>> {
+  claim result.size == @categories.size
+  claim every heading, children in result { children == @children_of(heading) }
+
+  var children = List.filled(@size(), List<Cause>())
+  for cause, category in @categories {
+    invariant every heading, found in children {
+      found == range_list(0, cause).filter(each => @parent(each) == heading)
+    }
+
+    if category.parent is some(parent) { children[parent].push(cause) }
+  }
+
+  children
 }
 
 // Returns the categories that this one is under, from its parent up.

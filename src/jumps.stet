@@ -90,10 +90,8 @@ pub fn explain(
   }
 
   claim every cause, jump in result {
-    jump.restated == new_list.total_within(
-      restate(measured, years.before.deaths, new_list.size()).deaths,
-      cause,
-    )
+    jump.restated
+      == new_list.total_within(restate(measured, years.before.deaths, new_list).deaths, cause)
   }
 
   // Rounding isn't passed off as recoding, in a cause's row or a heading's.
@@ -103,7 +101,7 @@ pub fn explain(
 
   deaths = years.before.deaths
   before = continued_deaths(successors, deaths, new_list.size())
-  restated = new_list.roll_up(restate(measured, deaths, new_list.size()).deaths)
+  restated = new_list.roll_up(restate(measured, deaths, new_list).deaths)
   unsupported = doubtful_deaths(measured, new_list, successors, deaths)
   after = new_list.roll_up(years.after.deaths.map(count => Int(count)))
   pooled = pooled_causes(measured, new_list, successors, deaths)

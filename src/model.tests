@@ -147,25 +147,49 @@ fn World.billionths(self, year: Int) -> List<Int> {
     deaths = codes.filter(code => @pool(code) == pool).sum(code => Int(@counts(year)[code]))
     cases = @gathered(pool)
     shares = codes.map(to => i128(deaths) * 1_000_000_000 * cases.count(each => each == to))
-    for to, part in @rounded(shares, cases.size, [0; 5]) { totals[to] += part }
+    parts = @rounded(shares, cases.size, deaths * 1_000_000_000, [0; 5])
+    for to, part in parts { totals[to] += part }
   }
 
   totals
 }
 
-// Rounds each new category's `share / whole` down, and hands out what's left by largest remainder.
-// A tie goes to the higher `edge`, and then to the category that's first in the outline.
-fn World.rounded(self, shares: [i128], whole: i128, edge: [Int]) -> List<Int> {
+// Rounds each new category's `share / whole` down, and hands out the rest of the total by largest
+// remainder. A tie goes to the higher `edge`, and then to the category that's first in the outline.
+fn World.rounded(self, shares: [i128], whole: i128, total: Int, edge: [Int]) -> List<Int> {
   var counts = shares.map(share => Int(share / whole))
-  left = Int(shares.sum() / whole) - counts.sum()
+  left = total - counts.sum()
   ranked = @new_list.order().sorted_by(to => (-Int(shares[to] % whole), -edge[to]))
   for to in ranked[..left] { counts[to] += 1 }
   counts
 }
 
 fn World.restated(self, year: Int) -> List<Int> {
+  deaths = @counts(year).sum(each => Int(each)) - @unsupported(year)
+  var counts = List.filled(5, 0)
+  @share_down(year, none, deaths, edit counts)
+  counts
+}
+
+// Shares a heading's deaths between itself and its children, and then theirs likewise. With none,
+// it shares the year's deaths among the categories at the top.
+fn World.share_down(self, year: Int, heading: Int?, deaths: Int, edit counts: List<Int>) {
   (shares, whole) = @exact(year)
-  @rounded(shares, whole, @billionths(year).map(parts => parts % 1_000_000_000))
+  billionths = @billionths(year)
+  parts = codes.map(to => codes.filter(each => {
+    if to == heading { return each == to }
+    @new_list.parent(to) == heading and @new_list.is_within(each, to)
+  }))
+
+  exact = parts.map(part => part.sum(each => shares[each]))
+  edge = parts.map(part => part.sum(each => billionths[each]) % 1_000_000_000)
+  for to, count in @rounded(exact, whole, deaths, edge) {
+    if to == heading {
+      counts[to] = count
+    } else if @new_list.parent(to) == heading {
+      @share_down(year, to, count, edit counts)
+    }
+  }
 }
 
 // Whether a new category's earlier figure includes an old one's deaths.

@@ -98,7 +98,7 @@ pub fn flows(sample: Study, measured: Bridge, style: Style) -> Table {
 
 // Has a column for each year, and a row for each new category that gets any deaths.
 pub fn restated(sample: Study, measured: Bridge, years: [Year], style: Style) -> Table {
-  results = years.map(year => restate(measured, year.deaths, sample.new_list.size()))
+  results = years.map(year => restate(measured, year.deaths, sample.new_list))
   var rows = List<List<Text>>()
   for cause, category in sample.new_list.categories {
     deaths = results.map(each => each.deaths[cause])

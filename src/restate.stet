@@ -2,10 +2,9 @@
 import decimal
 import ./bridge { Bridge, Pool }
 import ./classification { Cause, Classification }
+import ./rounding { parts_per_death, round_to_deaths }
 
 part proofs/restate
-
-const parts_per_death = 1_000_000_000
 
 // `deaths` has a count for each new category. `unsupported` is those that couldn't be restated.
 pub data Restated { deaths: List<Int>, unsupported: Int }
@@ -69,10 +68,10 @@ spec fn is_reached(measured: Bridge, deaths: [Size], cause: Int) -> Bool {
 }
 
 // `deaths` has a count for each old category.
-pub fn restate(measured: Bridge, deaths: [Size], new_categories: Size) -> Restated {
+pub fn restate(measured: Bridge, deaths: [Size], new_list: Classification) -> Restated {
   // No death is lost or invented.
   claim result.deaths.sum() + result.unsupported == deaths.sum()
-  claim result.deaths.size == new_categories and result.unsupported >= 0
+  claim result.deaths.size == new_list.categories.size and result.unsupported >= 0
   claim every count in result.deaths { count >= 0 }
 
   // The deaths that are left out are exactly those of the unsupported categories.
@@ -82,6 +81,15 @@ pub fn restate(measured: Bridge, deaths: [Size], new_categories: Size) -> Restat
 
   // Each cause gets its share, in the sample's proportions.
   claim every cause, count in result.deaths { is_fair(measured, deaths, cause, count) }
+  claim every heading in 0..result.deaths.size {
+    is_fair_within(
+      measured,
+      deaths,
+      new_list,
+      heading,
+      new_list.total_within(result.deaths, heading),
+    )
+  }
 
   // No cause is given deaths unless the sample saw a flow into it from a pool that had some.
   claim every cause, count in result.deaths { count == 0 or is_reached(measured, deaths, cause) }
@@ -104,10 +112,25 @@ pub fn restate(measured: Bridge, deaths: [Size], new_categories: Size) -> Restat
 
   // Fractions of a death are added up over all the pools, and rounded once. Rounding each pool by
   // itself would lose, every time, a cause that gets a little from each of many.
-  parts = expected_parts(measured, by_pool, new_categories)
-  whole = round_to_deaths(parts, by_pool.sum())
-  prove every cause, count in whole { is_fair(measured, deaths, cause, count) } by {
-    fair_from_parts(measured, deaths, by_pool, cause, count)
+  parts = expected_parts(measured, by_pool, new_list.size())
+  prove every cause, part in parts {
+    least_due(measured, deaths, cause) <= part <= most_due(measured, deaths, cause)
+  } by {
+    due_from_pools(measured, deaths, by_pool, cause, part)
+  }
+
+  whole = round_to_deaths(new_list, parts, by_pool.sum())
+  prove every heading in 0..whole.size {
+    is_fair_within(measured, deaths, new_list, heading, new_list.total_within(whole, heading))
+  } by {
+    fair_within_from_parts(
+      measured,
+      deaths,
+      new_list,
+      parts,
+      heading,
+      new_list.total_within(whole, heading),
+    )
   }
 
   Restated { deaths: whole, unsupported }
@@ -159,16 +182,4 @@ fn add_shares(edit parts: List<Int>, pool: Pool, deaths: Size) {
   prove every cause, part in parts { is_share(pool, deaths, cause, part - (old parts)[cause]) } by {
     bridge.no_flow_no_cases(pool, cause)
   }
-}
-
-// Rounds by largest remainder.
-fn round_to_deaths(parts: [Int], deaths: Int) -> List<Int> {
-  proved require parts.sum() == deaths * billion, every part in parts { part >= 0 }
-  claim result.size == parts.size and result.sum() == deaths
-  claim every cause, count in result {
-    parts[cause] - billion < count * billion < parts[cause] + billion
-  }
-
-  if deaths == 0 { return List.filled(parts.size, 0) }
-  decimal.split_by_weights(deaths, parts) else panic("every death went somewhere")
 }

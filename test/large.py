@@ -76,6 +76,12 @@ printed = collections.Counter({row["new"]: int(row["1998"]) for row in restated 
 for code in shares.keys() | printed.keys():
     assert abs(printed[code] - shares[code]) < 1, code
 
+# So is each heading's total. Going backward, a category's is complete before it's passed up.
+for code, _, parent in reversed(outline("N")):
+    assert abs(printed[code] - shares[code]) < 1, code
+    printed[parent] += printed[code]
+    shares[parent] += shares[code]
+
 jumps = table("jumps")
 assert sum(int(row["before"]) for row in jumps if not row["parent"]) == totals[1998]
 for row in jumps:

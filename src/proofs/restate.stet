@@ -22,16 +22,35 @@ proof fn share_is_rounded(pool: Pool, deaths: Int, to: Int, part: Int) {
   claim is_share(pool, deaths, to, part)
 }
 
-proof fn fair_from_parts(measured: Bridge, deaths: [Size], by_pool: [Size], to: Int, count: Int) {
+proof fn due_from_pools(measured: Bridge, deaths: [Size], by_pool: [Size], to: Int, part: Int) {
   require by_pool.size == measured.pools.size
   require every at, total in by_pool { total == deaths_in(measured, deaths, at) }
+  require is_due(measured.pools, by_pool, by_pool.size, to, part)
+  claim least_due(measured, deaths, to) <= part <= most_due(measured, deaths, to)
+}
 
-  spec pools = range_list(0, by_pool.size)
+proof fn fair_within_from_parts(
+  measured: Bridge,
+  deaths: [Size],
+  list: Classification,
+  parts: [Int],
+  heading: Int,
+  count: Int,
+) {
+  require parts.size == list.categories.size
+  require every to, part in parts {
+    least_due(measured, deaths, to) <= part <= most_due(measured, deaths, to)
+  }
 
-  require pools.sum(at => share_below(measured.pools[at], by_pool[at], to)) - billion
-    < count * billion
-  require count * billion
-    < pools.sum(at => share_above(measured.pools[at], by_pool[at], to)) + billion
+  require rounding.is_rounded(count, list.total_within(parts, heading))
+  claim is_fair_within(measured, deaths, list, heading, count)
 
-  claim is_fair(measured, deaths, to, count)
+  spec causes = range_list(0, parts.size)
+  total_at_most(list, causes.map(to => least_due(measured, deaths, to)), parts, heading)
+  total_at_most(list, parts, causes.map(to => most_due(measured, deaths, to)), heading)
+}
+
+proof fn total_at_most(list: Classification, low: [Int], high: [Int], heading: Int) {
+  require low.size == high.size, every at, count in low { count <= high[at] }
+  claim list.total_within(low, heading) <= list.total_within(high, heading)
 }
