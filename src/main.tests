@@ -176,6 +176,20 @@ test "an unsupported category that was split isn't taken for a real rise in its 
   })
 }
 
+test "an unsupported heading's deaths may belong where the cases under it went" with scenarios {
+  with_study(() => {
+    // R1 has enough pairs to stand alone, so R has too few. One of R1's went to F.
+    write_file("s/new-list.csv", new_list.replace("J,Respiratory,,", "J,Respiratory,,R"))
+    write_file("s/old-sheets.csv", old_sheets.replace("5,R2\n6,R2\n7,R3\n", ""))
+    write_file("s/old-counts.csv", "year,cause,deaths\n1998,R,1100\n1998,D,200\n")
+    rows = csv.rows(run_command("s --min-pairs 3 --only jumps --csv").stdout, ',')
+    expect rows.last_items(2).map(cells => cells.join(",")) == [
+      "F,Dementia,,200,500,300,0,1100,-800,300,0.0,366.7,1100 unsupported",
+      "A,Anthrax,,0,2,2,0,0,2,2,0.0,0.0,",
+    ]
+  })
+}
+
 test "an old category that the new list doesn't continue is pointed out" with scenarios {
   with_study(() => {
     write_file("s/new-list.csv", new_list.replace("R2;R3", "R2"))
