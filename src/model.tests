@@ -449,6 +449,40 @@ test "the jumps table is the model's" (world: World) with scenarios {
   with_world(world, () => { expect world.printed("jumps") == rows })
 }
 
+// Returns the two ends of what each new category would have shown in the year before the change.
+fn World.printed_ranges(self) -> List<(Int, Int)> {
+  rows = @printed("jumps")
+  codes.map(code => {
+    before = figure(rows, "N{code}", 3)
+    (before + figure(rows, "N{code}", 6), before + figure(rows, "N{code}", 7))
+  })
+}
+
+test "counts published by an unsupported heading give ranges that hold the detailed answer" (
+  drawn: World,
+) with scenarios {
+  // Every new cause has a death afterward, so each has a row in both tables.
+  world = World { ..drawn, after: [1; 5] }
+  year = world.year_before()
+  with_world(world, () => {
+    detailed = world.printed_ranges()
+    for heading in codes.filter(code => world.pool(code) is none) {
+      merged = codes.filter(code => world.old_list.is_within(code, heading))
+      var counts = "year,cause,deaths\n"
+      counts.add("{year},O{heading},{merged.sum(code => Int(world.counts(year)[code]))}\n")
+      for code in codes.filter(each => not merged.has(each)) {
+        counts.add("{year},O{code},{world.counts(year)[code]}\n")
+      }
+
+      write_file("s/old-counts.csv", counts)
+      for code, (low, high) in world.printed_ranges() {
+        // The two tables are rounded apart, so they may differ by one death.
+        expect low <= detailed[code].0 + 1 and detailed[code].1 - 1 <= high
+      }
+    }
+  })
+}
+
 test "the notes name each category that a reader should know about" (world: World) with scenarios {
   year = world.year_before()
   dropped = world.old_list.note(
