@@ -50,7 +50,8 @@
 - Unsupported deaths may belong to the causes that continue their category, to those where its few
   paired cases went, and to the headings above those. If a heading continues the category and
   nothing under it does, they may belong to anything under it too. If nothing points anywhere, they
-  may belong to any cause.
+  may belong to any cause. Those of an old heading may also belong wherever that rule would put the
+  deaths of a category under it.
 - A jump is marked `pooled` if the cause continues a pooled category that had deaths, or such a
   category's pool flows into it. So are the headings above it.
 - A cause with no deaths has no row in `restated` or `jumps`, and a jump of 0 has no percentage.

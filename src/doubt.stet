@@ -15,8 +15,8 @@ spec fn is_pointed_to(list: Classification, heirs: Set<Cause>, seen: [Cause], ca
     or any heir in heirs { list.is_within(cause, heir) and is_lowest(list, heirs, heir) }
 }
 
-// Whether a new cause may have the deaths of an unsupported category, which `heirs` continue, and
-// whose few paired cases went to `seen`.
+// Whether a new cause may have deaths of an old category, which `heirs` continue, and whose paired
+// cases went to `seen`.
 spec fn may_belong(list: Classification, heirs: Set<Cause>, seen: [Cause], cause: Int) -> Bool {
   (heirs.size == 0 and seen.size == 0) or is_pointed_to(list, heirs, seen, cause)
 }
@@ -43,67 +43,121 @@ pub proof fn no_death_is_passed_off(
   prove every each in heirs { may_belong(list, heirs, seen, each) }
 }
 
-spec fn is_in_doubt(
+spec fn is_lead(
   measured: Bridge,
   list: Classification,
+  successors: Successors,
+  kind: Int,
+  cause: Int,
+) -> Bool {
+  successors.get(kind) is some(heirs)
+    and measured.seen.get(kind) is some(seen)
+    and may_belong(list, heirs, seen, cause)
+}
+
+// Deaths that were counted under a heading may be of any category under it.
+spec fn is_in_doubt(
+  measured: Bridge,
+  old_list: Classification,
+  new_list: Classification,
   successors: Successors,
   source: Int,
   cause: Cause,
 ) -> Bool {
-  measured.pool_of.get(source) is some(none)
-    and successors.get(source) is some(heirs)
-    and measured.seen.get(source) is some(seen)
-    and may_belong(list, heirs, seen, cause)
+  measured.pool_of.get(source) is some(none) and any kind: Cause {
+    old_list.is_within(kind, source) and is_lead(measured, new_list, successors, kind, cause)
+  }
 }
 
 // The deaths of the unsupported categories that may belong to a new cause.
 pub spec fn doubtful(
   measured: Bridge,
-  list: Classification,
+  old_list: Classification,
+  new_list: Classification,
   successors: Successors,
   deaths: [Size],
   cause: Cause,
 ) -> Int {
   range_list(0, deaths.size).sum(source => {
-    if is_in_doubt(measured, list, successors, source, cause) { deaths[source] } else { 0 }
+    if is_in_doubt(measured, old_list, new_list, successors, source, cause) {
+      deaths[source]
+    } else {
+      0
+    }
   })
 }
 
 pub fn doubtful_deaths(
   measured: Bridge,
+  old_list: Classification,
   new_list: Classification,
   successors: Successors,
   deaths: [Size],
 ) -> List<Int> {
   claim result.size == new_list.categories.size
   claim every cause, total in result {
-    total == doubtful(measured, new_list, successors, deaths, cause)
+    total == doubtful(measured, old_list, new_list, successors, deaths, cause)
   }
 
-  under = new_list.descendants()
+  old_under = old_list.descendants()
+  new_under = new_list.descendants()
   var totals = List.filled(new_list.size(), 0), untraced = 0
   for source, count in deaths {
     invariant every cause, total in totals {
       total + untraced == range_list(0, source).sum(each => {
-        if is_in_doubt(measured, new_list, successors, each, cause) { deaths[each] } else { 0 }
+        if is_in_doubt(measured, old_list, new_list, successors, each, cause) {
+          deaths[each]
+        } else {
+          0
+        }
       })
     }
 
     if count == 0 or measured.pool_of[source] is not none { continue }
 
-    // If nothing points anywhere, these deaths may belong to any cause.
-    candidates = pointed_to(new_list, under, successors[source], measured.seen[source])
-    if candidates.is_empty() {
-      untraced += count
+    kinds = [source] + old_under[source]
+    prove every kind: Cause { kinds.has(kind) == old_list.is_within(kind, source) }
+    if candidates(measured, new_list, new_under, successors, kinds) is some(causes) {
+      add_to_each(edit totals, causes, count)
     } else {
-      add_to_each(edit totals, candidates, count)
+      untraced += count
     }
   }
 
   totals.map(total => total + untraced)
 }
 
-// Returns where the list, or its few paired cases, suggest that an unsupported category belongs.
+// Returns the new causes that may have deaths of these old categories, or none if any cause may,
+// because nothing points anywhere from one of them.
+fn candidates(
+  measured: Bridge,
+  new_list: Classification,
+  under: [List<Cause>],
+  successors: Successors,
+  kinds: [Cause],
+) -> Set<Cause>? {
+  proved require new_list.are_descendants(under)
+  claim every cause: Cause {
+    (result is not some(causes) or causes.has(cause))
+      == any kind in kinds { is_lead(measured, new_list, successors, kind, cause) }
+  }
+
+  var found = Set<Cause>()
+  for at, kind in kinds {
+    invariant every cause: Cause {
+      found.has(cause)
+        == any done in kinds[..at] { is_lead(measured, new_list, successors, done, cause) }
+    }
+
+    causes = pointed_to(new_list, under, successors[kind], measured.seen[kind])
+    if causes.is_empty() { return none }
+    found.add_all(causes)
+  }
+
+  found
+}
+
+// Returns where the list, or its paired cases, suggest that an old category belongs.
 fn pointed_to(
   new_list: Classification,
   under: [List<Cause>],

@@ -78,6 +78,7 @@ spec fn continued(successors: Successors, deaths: [Size], cause: Cause) -> Int {
 // Returns a Jump for each new category.
 pub fn explain(
   measured: Bridge,
+  old_list: Classification,
   new_list: Classification,
   successors: Successors,
   years: Changeover,
@@ -86,7 +87,8 @@ pub fn explain(
   claim every cause, jump in result {
     jump.before == continued(successors, years.before.deaths, cause)
       and jump.after == new_list.total_within(years.after.deaths.map(count => Int(count)), cause)
-      and jump.unsupported == doubtful(measured, new_list, successors, years.before.deaths, cause)
+      and jump.unsupported
+        == doubtful(measured, old_list, new_list, successors, years.before.deaths, cause)
   }
 
   claim every cause, jump in result {
@@ -102,7 +104,7 @@ pub fn explain(
   deaths = years.before.deaths
   before = continued_deaths(successors, deaths, new_list.size())
   restated = new_list.roll_up(restate(measured, deaths, new_list).deaths)
-  unsupported = doubtful_deaths(measured, new_list, successors, deaths)
+  unsupported = doubtful_deaths(measured, old_list, new_list, successors, deaths)
   after = new_list.roll_up(years.after.deaths.map(count => Int(count)))
   pooled = pooled_causes(measured, new_list, successors, deaths)
   List.filled_by(new_list.size(), cause => Jump {

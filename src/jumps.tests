@@ -24,7 +24,7 @@ fn jumps_of(cases: [(Cause, Cause)], before: [Size], after: [Size]) -> List<Jump
   }
 
   successors = succession.read(text, old_list, new_list)
-  explain(bridge.measure(old_list, pairs, 2), new_list, successors, years)
+  explain(bridge.measure(old_list, pairs, 2), old_list, new_list, successors, years)
 }
 
 // Returns the jump, and the two ends of its recoding and of its real change.

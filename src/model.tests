@@ -201,7 +201,7 @@ fn World.continues(self, to: Int, code: Int) -> Bool {
   }
 }
 
-// Whether the list or the sample points from an unsupported category to a new one.
+// Whether the list or the sample points from an old category to a new one.
 fn World.points_to(self, code: Int, to: Int) -> Bool {
   heirs = codes.filter(each => @continues(each, code))
   lowest = heirs.filter(heir => heirs.count(other => @new_list.is_within(other, heir)) == 1)
@@ -209,8 +209,10 @@ fn World.points_to(self, code: Int, to: Int) -> Bool {
 }
 
 fn World.may_belong(self, code: Int, heading: Int) -> Bool {
-  targets = codes.filter(to => @points_to(code, to))
-  targets.is_empty() or targets.any(to => @new_list.is_within(to, heading))
+  codes.filter(kind => @old_list.is_within(kind, code)).any(kind => {
+    targets = codes.filter(to => @points_to(kind, to))
+    targets.is_empty() or targets.any(to => @new_list.is_within(to, heading))
+  })
 }
 
 // Whether an old category is pooled, and a new one continues it or gets a flow from its pool.

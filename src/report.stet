@@ -139,7 +139,7 @@ pub fn explained_jumps(
   style: Style,
 ) -> Table {
   var rows = List<List<Text>>()
-  for cause, jump in jumps.explain(measured, sample.new_list, successors, years) {
+  for cause, jump in jumps.explain(measured, sample.old_list, sample.new_list, successors, years) {
     if jump.before == 0 and jump.restated == 0 and jump.after == 0 { continue }
     category = sample.new_list.categories[cause]
     parent = code_or_blank(sample.new_list, category.parent)
