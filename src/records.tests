@@ -17,3 +17,13 @@ test "a row isn't dropped or cut short because of what's in its other cells" {
   expect read("year,deaths\n1998,1,200\n", ["deaths"]) fails Mistake { line: 2, .. }
   expect read("code,was\nA,B;C;D;E\n", ["was"]) == [Record { line: 2, cells: ["B;C;D;E"] }]
 }
+
+test "a column that's ignored may have any name" {
+  text = each(
+    "id,cause,note,note\n7,A,x,y\n",
+    "id,Coder,cause,coder\n7,x,A,y\n",
+    "id;cause;coder, site, date, note\n7;A;ann, ward 3\n",
+  )
+
+  expect read(text, ["id", "cause"]) == [Record { line: 2, cells: ["7", "A"] }]
+}
