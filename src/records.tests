@@ -27,3 +27,26 @@ test "a column that's ignored may have any name" {
 
   expect read(text, ["id", "cause"]) == [Record { line: 2, cells: ["7", "A"] }]
 }
+
+// What a person might put in a column of their own, as its name or in a row.
+const remarks: List<Text> = [
+  "", "note", " Note", "a, b, c, d, e", "a;b;c;d;e", "a|b|c|d", "a\tb\tc\td",
+]
+
+type Remark = Int where 0 <= it < 7
+
+data OtherColumn { position: u8, name: Remark, cell: Remark }
+
+test "other columns change nothing that's read" (others: List<OtherColumn>) {
+  var names: List<Text> = ["id", "cause"], cells: List<Text> = ["7", "A"]
+  for other in others {
+    at = Int(other.position) % (names.size + 1)
+    names.insert(at, remarks[other.name])
+    cells.insert(at, remarks[other.cell])
+  }
+
+  var writer = csv.Writer.for_programs(each(',', ';', '\t', '|'))
+  writer.write_row(names)
+  writer.write_row(cells)
+  expect read(writer.take_text(), ["id", "cause"]) == [Record { line: 2, cells: ["7", "A"] }]
+}
