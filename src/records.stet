@@ -15,22 +15,49 @@ pub fn read(text: Str, columns: [Str]) -> List<Record> {
   }
 }
 
+// The library's named reader would refuse a repeated name even in a column that's ignored.
 fn read_records(text: Str, columns: [Str]) -> List<Record> {
-  var reader = csv.named_reader(text, csv.guess_separator(text))
-  reader.rename_columns(name => unicode.trim(name).lower_ascii())
+  var reader = csv.reader(text, separator(text, columns))
+  names = read_names(edit reader)
   var positions = List<Size>()
   for column in columns {
-    position = reader.names.find_where(name => name == column)
+    position = names.find_where(name => name == column)
       else fail Mistake { line: reader.line, message: "there's no column called \"{column}\"" }
+    if names.count(name => name == column) > 1 {
+      fail csv.ParseError { line: reader.line, kind: :duplicate_column }
+    }
+
     positions.push(position)
   }
 
   var records = List<Record>()
   while reader.next() {
+    if reader.row.size != names.size {
+      fail csv.ParseError { line: reader.line, kind: :wrong_cell_count }
+    }
+
     if reader.row.all(cell => unicode.trim(cell).is_empty()) { continue }
     cells: List<Text> = positions.map(position => copy unicode.trim(reader.row[position]))
     records.push(Record { line: reader.line, cells })
   }
 
   records
+}
+
+// Returns the separator that gives the header these columns. If none does, it returns the
+// likeliest, so that the mistake that's reported is the real one.
+fn separator(text: Str, columns: [Str]) -> csv.Separator {
+  likeliest = csv.guess_separator(text)
+  candidates: List<csv.Separator> = [likeliest, ',', ';', '\t', '|']
+  for candidate in candidates {
+    var reader = csv.reader(text, candidate)
+    names = read_names(edit reader) catch csv.ParseError(_) { continue }
+    if columns.all(column => names.any(name => name == column)) { return candidate }
+  }
+
+  likeliest
+}
+
+fn read_names(edit reader: csv.Reader) -> List<Text> {
+  if reader.next() { reader.row.map(name => unicode.trim(name).lower_ascii()) } else { [] }
 }
