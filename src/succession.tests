@@ -29,3 +29,7 @@ test "a new heading was what its categories were, unless it says otherwise" {
 test "an unknown old code is refused" {
   expect successors_in("P,,,A\nQ,,,P\n") fails Mistake { line: 3, .. }
 }
+
+test "the codes in `was` are trimmed as cells are" {
+  expect successors_in("P,,,A1\u{a0};\u{a0};\u{3000}A2\n") == "|P|P||"
+}
