@@ -1,5 +1,6 @@
 // Which new categories a reader of the statistics takes to continue each old one. That goes by
 // their names, and may differ from where the sample's deaths flow.
+import unicode
 import ./classification { Cause, Classification }
 import ./records
 
@@ -13,7 +14,8 @@ pub fn read(text: Str, old_list: Classification, new_list: Classification) -> Su
   for row in records.read(text, ["code", "was"]) {
     new_cause = new_list.resolve(row.cells[0], row.line)
     for part in row.cells[1].split(';') {
-      if not part.is_blank() { was[new_cause].push(old_list.resolve(part.trim(), row.line)) }
+      code = unicode.trim(part)
+      if not code.is_empty() { was[new_cause].push(old_list.resolve(code, row.line)) }
     }
   }
 
