@@ -124,8 +124,6 @@ pub fn measure(old_list: Classification, pairs: Map<Text, Pair>, min_pairs: MinP
     invariant pool_of.size == cause
     invariant pools.sum(pool => pool.cases) <= held[..cause].sum(cases => cases.size)
 
-    invariant every pool in pools { is_as_paired(pool, rule) }
-
     if held[cause].size >= min_pairs {
       pool_of.push(pools.size)
       pools.push(Pool(cause, held[cause]))

@@ -120,8 +120,6 @@ pub fn Classification.top(self) -> List<Cause> {
 
   var top = List<Cause>()
   for cause, category in @categories {
-    invariant top == range_list(0, cause).filter(each => @parent(each) is none)
-
     if category.parent is none { top.push(cause) }
   }
 

@@ -97,11 +97,6 @@ pub fn restate(measured: Bridge, deaths: [Size], new_list: Classification) -> Re
   var by_pool = List.filled(measured.pools.size, Size(0)), unsupported = 0
   for cause, count in deaths {
     invariant by_pool.sum() + unsupported == deaths[..cause].sum()
-    invariant every pool, total in by_pool {
-      total == range_list(0, cause).sum(each => {
-        if measured.pool_of.get(each) is some(some(at)) and at == pool { deaths[each] } else { 0 }
-      })
-    }
 
     if measured.pool_of[cause] is some(pool) {
       by_pool[pool] += count

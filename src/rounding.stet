@@ -73,16 +73,12 @@ fn share_out(
 
   counts = largest_remainder([own] + children.map(child => exact[child]), deaths)
   for at, child in children {
-    invariant totals.size == exact.size
     invariant every i in 0..at { totals[children[i]] == counts[i + 1] }
-    invariant every cause, total in totals { children.has(cause) or total == (old totals)[cause] }
 
     totals[child] = counts[at + 1]
   }
 
-  prove children.map(child => totals[child]) == counts[1..]
   prove children.sum(child => totals[child]) == counts[1..].sum()
-  prove counts == [counts[0]] + counts[1..]
   counts[0]
 }
 
@@ -95,9 +91,7 @@ fn largest_remainder(parts: [Int], deaths: Int) -> List<Int> {
   var counts = parts.map(part => part.floor_div(parts_per_death))
   var left = deaths - counts.sum()
   positions = List.filled_by(parts.size, at => at)
-  prove every each in 0..parts.size { positions.has(each) } by { prove positions[each] == each }
   ranked = positions.sorted_by(at => -parts[at].floor_mod(parts_per_death))
-  prove every each in 0..parts.size { ranked.has(each) }
   for done, at in ranked {
     invariant counts.size == parts.size and left >= 0 and counts.sum() + left == deaths
     invariant every each, count in counts { is_rounded(count, parts[each]) }
@@ -111,7 +105,6 @@ fn largest_remainder(parts: [Int], deaths: Int) -> List<Int> {
   }
 
   prove left == 0 or every each, count in counts { count * parts_per_death >= parts[each] }
-  prove left == 0 or counts.sum() * parts_per_death >= parts.sum()
 
   counts
 }

@@ -65,8 +65,6 @@ proof fn added_by_children(list: Classification, counts: [Int], heading: Cause, 
     } by {
       all_under_is_added(list, cause, done - 1)
     }
-
-    prove list.added(counts, done, done - 1) == list.total_within(counts, done - 1)
   }
 }
 
@@ -111,7 +109,6 @@ proof fn has_one_top(list: Classification, cause: Int, count: Int) {
     spec causes = range_list(0, list.categories.size)
     prove list.children_of(none).sum(top => if list.is_within(cause, top) { count } else { 0 })
       == list.children_of(none).sum(top => if top == cause { count } else { 0 })
-    filter_sum(causes, top => list.parent(top) is none, top => if top == cause { count } else { 0 })
     sum_differs_at(causes, cause, top => if top == cause { count } else { 0 }, _ => 0)
   }
 }

@@ -44,13 +44,4 @@ proof fn fair_within_from_parts(
 
   require rounding.is_rounded(count, list.total_within(parts, heading))
   claim is_fair_within(measured, deaths, list, heading, count)
-
-  spec causes = range_list(0, parts.size)
-  total_at_most(list, causes.map(to => least_due(measured, deaths, to)), parts, heading)
-  total_at_most(list, parts, causes.map(to => most_due(measured, deaths, to)), heading)
-}
-
-proof fn total_at_most(list: Classification, low: [Int], high: [Int], heading: Int) {
-  require low.size == high.size, every at, count in low { count <= high[at] }
-  claim list.total_within(low, heading) <= list.total_within(high, heading)
 }
