@@ -53,6 +53,7 @@ pub fn Jump.real_change(self) -> Span {
 // However many of the unsupported deaths belong to a cause, the two parts add up to its jump. So
 // the answer is a single number only if there are none.
 pub proof fn parts_add_up(jump: Jump) {
+  claim jump.size() == jump.after - jump.before
   claim jump.recoding().low + jump.real_change().high == jump.after - jump.before
   claim jump.recoding().high + jump.real_change().low == jump.after - jump.before
   claim jump.real_change().high - jump.real_change().low == jump.unsupported
