@@ -8,12 +8,18 @@
   parent's own cases and those of its thin children. Otherwise a rare cause would be restated as
   its biggest sibling, and seem to have been recoded away. The price is that a lone thin category
   among well-sampled siblings moves further up, and may end as unsupported.
+- **Should a pool's proportions replace a thin category's own?** Here they do, so a pool's deaths are
+  shared out in the sample's mix of its members. That shows as recoding even where no sheet changed
+  its label, and the only sign is the mark `pooled`. Under a heading such as "All causes", 31
+  maternal deaths that are pooled with infections can be restated as 186. The alternative is to
+  stop pooling below some level, and call the rest unsupported.
 - **Which old cause does a new one seem to jump from?** The spec doesn't say, and equal codes may
   mean different things in two lists. So the new list says it, in a column called `was`.
 - **Where may an unsupported category's deaths belong?** Nothing measures that, so a range is only
-  given to the causes that the list or its few cases point to (see "Other rules"). That includes the
-  parts of a heading that it was split into. A new cause elsewhere in the list gets no range, though
-  it could have taken some of them. A range on every cause would be safe, but would say little.
+  given to the causes that the list or the sample points to, from that category or one under it (see
+  "Other rules"). A new cause elsewhere in the list gets no range, though it could have taken some of
+  them. Its whole count is then called real change, which is a hole in rule 5. A range on every cause
+  would be safe, but would say little.
 - **Does a tie in rounding have to be judged in exact fractions?** Here it's judged in billionths of
   a death. So 2/3 (0.666666667) beats 1/3 + 1/3 (0.666666666) wherever it is in the list, and one
   death goes to the other of two causes that are equally due it. Exact ties would need big numbers.
@@ -42,7 +48,8 @@
 - A year is from 0 to 9999, and has at most a billion deaths. A blank or suppressed count, such as
   `<5`, is refused.
 - A count for a heading is deaths coded to the heading itself. If it's at least as large as all
-  that's under it, a warning says that it looks like a subtotal.
+  that's under it, a warning says that it looks like a subtotal. Of subtotals inside one another,
+  only the lowest are named.
 - Each pool's shares are worked out in billionths of a death, and then added up. The totals at the
   top of the new list are rounded first, and each heading's is then divided between itself and its
   children. Of those with the same number of billionths left over, the first in the outline is

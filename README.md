@@ -19,7 +19,8 @@ The second prints this, with some rows left out here:
     F01  Dementia                       3,980   5,841  +1,861    +1,650         +211           88.7
     O00  Maternal causes                   31      28      -3  -31 to 0    -3 to +28  0.0 to 1033.3  31 unsupported
 
-It exits with 1 for a mistake in a file, 2 for a wrong command line, and 3 if its output was lost.
+It exits with 1 for a mistake in a file, 2 for a wrong command line, and 3 if its output was lost
+(141 if a pipe was closed).
 
 ## A study
 
@@ -52,6 +53,8 @@ needs new-counts.csv and the `was` column.
 
 These are estimates. They assume that the sample is representative and that its proportions held in
 earlier years. No sampling error is given, and "real change" isn't adjusted for population or trend.
+A new cause that neither `was` nor the sample links to an old one may have its whole count shown as
+real change, even if it took unsupported deaths.
 
 ## What's proved, and what's tested
 
