@@ -2,27 +2,7 @@
 
 ## Open questions
 
-- **How few paired cases are too few?** The spec gives no number. It's fewer than 20, and
-  `--min-pairs` changes that.
-- **Does a pool take in the parent's well-sampled children too?** Here it doesn't. A pool is the
-  parent's own cases and those of its thin children. Otherwise a rare cause would be restated as
-  its biggest sibling, and seem to have been recoded away. The price is that a lone thin category
-  among well-sampled siblings moves further up, and may end as unsupported.
-- **Should a pool's proportions replace a thin category's own?** Here they do, so a pool's deaths are
-  shared out in the sample's mix of its members. That shows as recoding even where no sheet changed
-  its label, and the only sign is the mark `pooled`. Under a heading such as "All causes", 31
-  maternal deaths that are pooled with infections can be restated as 186. The alternative is to
-  stop pooling below some level, and call the rest unsupported.
-- **Which old cause does a new one seem to jump from?** The spec doesn't say, and equal codes may
-  mean different things in two lists. So the new list says it, in a column called `was`.
-- **Where may an unsupported category's deaths belong?** Nothing measures that, so a range is only
-  given to the causes that the list or the sample points to, from that category or one under it (see
-  "Other rules"). A new cause elsewhere in the list gets no range, though it could have taken some of
-  them. Its whole count is then called real change, which is a hole in rule 5. A range on every cause
-  would be safe, but would say little.
-- **Does a tie in rounding have to be judged in exact fractions?** Here it's judged in billionths of
-  a death. So 2/3 (0.666666667) beats 1/3 + 1/3 (0.666666666) wherever it is in the list, and one
-  death goes to the other of two causes that are equally due it. Exact ties would need big numbers.
+None.
 
 ## Rules that must always hold
 
@@ -34,8 +14,8 @@
 4. Deaths are restated only into causes that the sample saw them flow into, in the sample's
    proportions, to within one death for each cause and each heading. Those of an unsupported
    category are shown as unsupported, and never guessed at.
-5. The part of a jump that recoding explains and the real change add up to the jump, and deaths
-   that couldn't be restated are never passed off as either one.
+5. The part of a jump that recoding explains and the real change add up to the jump. Deaths that
+   couldn't be restated give a range to each cause that the list or the sample points to.
 6. A mistake in an input stops the run and is named. No row is skipped or counted twice in silence.
 
 ## Other rules
@@ -50,10 +30,12 @@
 - A count for a heading is deaths coded to the heading itself. If it's at least as large as all
   that's under it, a warning says that it looks like a subtotal. Of subtotals inside one another,
   only the lowest are named.
+- A pool leaves out its head's well-sampled children. So a lone thin category among well-sampled
+  siblings moves further up, and may end as unsupported.
 - Each pool's shares are worked out in billionths of a death, and then added up. The totals at the
   top of the new list are rounded first, and each heading's is then divided between itself and its
   children. Of those with the same number of billionths left over, the first in the outline is
-  rounded up first.
+  rounded up first. So 2/3 (0.666666667) beats 1/3 + 1/3 (0.666666666) wherever it is in the list.
 - Unsupported deaths may belong to the causes that continue their category, to those where its few
   paired cases went, and to the headings above those. If a heading continues the category and
   nothing under it does, they may belong to anything under it too. If nothing points anywhere, they

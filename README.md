@@ -19,8 +19,8 @@ The second prints this, with some rows left out here:
     F01  Dementia                       3,980   5,841  +1,861    +1,650         +211           88.7
     O00  Maternal causes                   31      28      -3  -31 to 0    -3 to +28  0.0 to 1033.3  31 unsupported
 
-It exits with 1 for a mistake in a file, 2 for a wrong command line, and 3 if its output was lost
-(141 if a pipe was closed).
+It exits with 1 for a mistake in a file, 2 for a wrong command line, and 3 if its standard output
+was lost (141 if a pipe was closed).
 
 ## A study
 

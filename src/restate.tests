@@ -35,7 +35,7 @@ test "a year may have nothing to restate, or a billion deaths" {
 }
 
 // Both of the first two causes are due 2/3 of a death, but one gets it as two thirds that were each
-// rounded down, and the other as 0.666666667. See the open question in NOTES.md.
+// rounded down, and the other as 0.666666667.
 test "a tie is judged in billionths, and not in exact fractions" {
   var cases: List<(Size, Size)> = [(0, 0), (0, 2), (0, 2), (1, 0), (1, 2), (1, 2)]
   cases.extend([(2, 1), (2, 1), (2, 2)])
