@@ -1,7 +1,7 @@
 // Which new causes may have the deaths that couldn't be restated.
 import ./bridge { Bridge }
 import ./classification { Cause, Classification, add_to_each }
-import ./succession { Successors }
+import ./succession { Heirs }
 
 // Whether nothing under a heading continues the old category, so the list doesn't say which of its
 // causes that went to.
@@ -46,11 +46,11 @@ pub proof fn no_death_is_passed_off(
 spec fn is_lead(
   measured: Bridge,
   list: Classification,
-  successors: Successors,
+  heirs_of: Heirs,
   kind: Int,
   cause: Int,
 ) -> Bool {
-  successors.get(kind) is some(heirs)
+  heirs_of.get(kind) is some(heirs)
     and measured.seen.get(kind) is some(seen)
     and may_belong(list, heirs, seen, cause)
 }
@@ -60,12 +60,12 @@ spec fn is_in_doubt(
   measured: Bridge,
   old_list: Classification,
   new_list: Classification,
-  successors: Successors,
+  heirs_of: Heirs,
   source: Int,
   cause: Cause,
 ) -> Bool {
   measured.pool_of.get(source) is some(none) and any kind: Cause {
-    old_list.is_within(kind, source) and is_lead(measured, new_list, successors, kind, cause)
+    old_list.is_within(kind, source) and is_lead(measured, new_list, heirs_of, kind, cause)
   }
 }
 
@@ -74,12 +74,12 @@ pub spec fn doubtful(
   measured: Bridge,
   old_list: Classification,
   new_list: Classification,
-  successors: Successors,
+  heirs_of: Heirs,
   deaths: [Size],
   cause: Cause,
 ) -> Int {
   range_list(0, deaths.size).sum(source => {
-    if is_in_doubt(measured, old_list, new_list, successors, source, cause) {
+    if is_in_doubt(measured, old_list, new_list, heirs_of, source, cause) {
       deaths[source]
     } else {
       0
@@ -91,12 +91,12 @@ pub fn doubtful_deaths(
   measured: Bridge,
   old_list: Classification,
   new_list: Classification,
-  successors: Successors,
+  heirs_of: Heirs,
   deaths: [Size],
 ) -> List<Int> {
   claim result.size == new_list.categories.size
   claim every cause, total in result {
-    total == doubtful(measured, old_list, new_list, successors, deaths, cause)
+    total == doubtful(measured, old_list, new_list, heirs_of, deaths, cause)
   }
 
   old_under = old_list.descendants()
@@ -105,7 +105,7 @@ pub fn doubtful_deaths(
   for source, count in deaths {
     invariant every cause, total in totals {
       total + untraced == range_list(0, source).sum(each => {
-        if is_in_doubt(measured, old_list, new_list, successors, each, cause) {
+        if is_in_doubt(measured, old_list, new_list, heirs_of, each, cause) {
           deaths[each]
         } else {
           0
@@ -117,7 +117,7 @@ pub fn doubtful_deaths(
 
     kinds = [source] + old_under[source]
     prove every kind: Cause { kinds.has(kind) == old_list.is_within(kind, source) }
-    if candidates(measured, new_list, new_under, successors, kinds) is some(causes) {
+    if candidates(measured, new_list, new_under, heirs_of, kinds) is some(causes) {
       add_to_each(edit totals, causes, count)
     } else {
       untraced += count
@@ -133,23 +133,23 @@ fn candidates(
   measured: Bridge,
   new_list: Classification,
   under: [List<Cause>],
-  successors: Successors,
+  heirs_of: Heirs,
   kinds: [Cause],
 ) -> Set<Cause>? {
   proved require new_list.are_descendants(under)
   claim every cause: Cause {
     (result is not some(causes) or causes.has(cause))
-      == any kind in kinds { is_lead(measured, new_list, successors, kind, cause) }
+      == any kind in kinds { is_lead(measured, new_list, heirs_of, kind, cause) }
   }
 
   var found = Set<Cause>()
   for at, kind in kinds {
     invariant every cause: Cause {
       found.has(cause)
-        == any done in kinds[..at] { is_lead(measured, new_list, successors, done, cause) }
+        == any done in kinds[..at] { is_lead(measured, new_list, heirs_of, done, cause) }
     }
 
-    causes = pointed_to(new_list, under, successors[kind], measured.seen[kind])
+    causes = pointed_to(new_list, under, heirs_of[kind], measured.seen[kind])
     if causes.is_empty() { return none }
     found.add_all(causes)
   }

@@ -4,7 +4,7 @@ import ./classification { Cause, Classification, add_to_each }
 import ./counts { Year }
 import ./doubt { doubtful, doubtful_deaths }
 import ./restate { is_fair_within, restate }
-import ./succession { Successors }
+import ./succession { Heirs }
 
 // The years on each side of the change.
 pub data Changeover { before: Year, after: Year }
@@ -70,9 +70,9 @@ pub proof fn range_is_exact(jump: Jump, belonging: Int) {
 }
 
 // The deaths of the old categories that a new cause continues.
-spec fn continued(successors: Successors, deaths: [Size], cause: Cause) -> Int {
+spec fn continued(heirs_of: Heirs, deaths: [Size], cause: Cause) -> Int {
   range_list(0, deaths.size).sum(source => {
-    if successors.get(source) is some(heirs) and heirs.has(cause) { deaths[source] } else { 0 }
+    if heirs_of.get(source) is some(heirs) and heirs.has(cause) { deaths[source] } else { 0 }
   })
 }
 
@@ -81,15 +81,15 @@ pub fn explain(
   measured: Bridge,
   old_list: Classification,
   new_list: Classification,
-  successors: Successors,
+  heirs_of: Heirs,
   years: Changeover,
 ) -> List<Jump> {
   claim result.size == new_list.categories.size
   claim every cause, jump in result {
-    jump.before == continued(successors, years.before.deaths, cause)
+    jump.before == continued(heirs_of, years.before.deaths, cause)
       and jump.after == new_list.total_within(years.after.deaths.map(count => Int(count)), cause)
       and jump.unsupported
-        == doubtful(measured, old_list, new_list, successors, years.before.deaths, cause)
+        == doubtful(measured, old_list, new_list, heirs_of, years.before.deaths, cause)
   }
 
   claim every cause, jump in result {
@@ -103,11 +103,11 @@ pub fn explain(
   }
 
   deaths = years.before.deaths
-  before = continued_deaths(successors, deaths, new_list.size())
+  before = continued_deaths(heirs_of, deaths, new_list.size())
   restated = new_list.roll_up(restate(measured, deaths, new_list).deaths)
-  unsupported = doubtful_deaths(measured, old_list, new_list, successors, deaths)
+  unsupported = doubtful_deaths(measured, old_list, new_list, heirs_of, deaths)
   after = new_list.roll_up(years.after.deaths.map(count => Int(count)))
-  pooled = pooled_causes(measured, new_list, successors, deaths)
+  pooled = pooled_causes(measured, new_list, heirs_of, deaths)
   List.filled_by(new_list.size(), cause => Jump {
     before: before[cause],
     restated: restated[cause],
@@ -117,12 +117,12 @@ pub fn explain(
   })
 }
 
-fn continued_deaths(successors: Successors, deaths: [Size], new_categories: Size) -> List<Int> {
+fn continued_deaths(heirs_of: Heirs, deaths: [Size], new_categories: Size) -> List<Int> {
   claim result.size == new_categories
-  claim every cause, total in result { total == continued(successors, deaths, cause) }
+  claim every cause, total in result { total == continued(heirs_of, deaths, cause) }
 
   var totals = List.filled(new_categories, 0)
-  for source, count in deaths { add_to_each(edit totals, successors[source], count) }
+  for source, count in deaths { add_to_each(edit totals, heirs_of[source], count) }
 
   totals
 }
@@ -131,7 +131,7 @@ fn continued_deaths(successors: Successors, deaths: [Size], new_categories: Size
 fn pooled_causes(
   measured: Bridge,
   new_list: Classification,
-  successors: Successors,
+  heirs_of: Heirs,
   deaths: [Size],
 ) -> Set<Cause> {
   var causes = Set<Cause>(), pools_used = Set<Size>()
@@ -139,7 +139,7 @@ fn pooled_causes(
     if count > 0
         and measured.support(source) is :pooled
         and measured.pool_of[source] is some(pool) {
-      causes.add_all(successors[source])
+      causes.add_all(heirs_of[source])
       pools_used.add(pool)
     }
   }

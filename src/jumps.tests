@@ -23,8 +23,8 @@ fn jumps_of(cases: [(Cause, Cause)], before: [Size], after: [Size]) -> List<Jump
     after: Year { number: 1999, deaths: after },
   }
 
-  successors = succession.read(text, old_list, new_list)
-  explain(bridge.measure(old_list, pairs, 2), old_list, new_list, successors, years)
+  heirs_of = succession.read(text, old_list, new_list)
+  explain(bridge.measure(old_list, pairs, 2), old_list, new_list, heirs_of, years)
 }
 
 // Returns the jump, and the two ends of its recoding and of its real change.
@@ -40,7 +40,7 @@ test "a jump is split into recoding and real change, and a heading nets out move
   expect jumps[3].parts() == [58, 50, 50, 8, 8]
 }
 
-test "unsupported deaths widen the answer for their successor, and where their one case went" {
+test "unsupported deaths widen the answer for their heir, and where their one case went" {
   jumps = jumps_of([(0, 1), (0, 1), (1, 3)], [100, 40, 0], [0, 100, 5, 35])
   expect jumps.map(jump => jump.unsupported) == [40, 0, 40, 40]
   expect jumps[2].parts() == [-35, -40, 0, -35, 5]

@@ -38,8 +38,8 @@ fn run(options: Options) {
       :flows => report.flows(sample, measured, style)
       :restated => report.restated(sample, measured, sample.old_years(folder), style)
       :jumps => {
-        successors = sample.successors(folder)
-        report.explained_jumps(sample, measured, successors, sample.changeover(folder), style)
+        heirs_of = sample.heirs(folder)
+        report.explained_jumps(sample, measured, heirs_of, sample.changeover(folder), style)
       }
     })
   }

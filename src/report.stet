@@ -7,7 +7,7 @@ import ./layout { Column, Percent, Style, Table, numbers, words }
 import ./restate { restate }
 import ./sheets { Unpaired }
 import ./study { Study }
-import ./succession { Successors }
+import ./succession { Heirs }
 
 pub fn unpaired(sample: Study) -> Table {
   var rows = List<List<Text>>()
@@ -134,12 +134,12 @@ fn yearly_row(code: Str, title: Str, deaths: [Int], style: Style) -> List<Text> 
 pub fn explained_jumps(
   sample: Study,
   measured: Bridge,
-  successors: Successors,
+  heirs_of: Heirs,
   years: Changeover,
   style: Style,
 ) -> Table {
   var rows = List<List<Text>>()
-  for cause, jump in jumps.explain(measured, sample.old_list, sample.new_list, successors, years) {
+  for cause, jump in jumps.explain(measured, sample.old_list, sample.new_list, heirs_of, years) {
     if jump.before == 0 and jump.restated == 0 and jump.after == 0 { continue }
     category = sample.new_list.categories[cause]
     parent = code_or_blank(sample.new_list, category.parent)
@@ -159,7 +159,7 @@ pub fn explained_jumps(
     title: "Jumps from {years.before.number} to {years.after.number}",
     notes: [pairing_note(sample)]
       + unsupported_notes(sample, measured, [years.before])
-      + dropped_notes(sample, successors, years.before)
+      + dropped_notes(sample, heirs_of, years.before)
       + subtotal_notes("old", sample.old_list, [years.before])
       + subtotal_notes("new", sample.new_list, [years.after]),
     columns,
@@ -190,9 +190,9 @@ fn jump_cells(jump: Jump, style: Style) -> List<Text> {
 }
 
 // A code that was forgotten in the `was` column would show as a jump that recoding explains.
-fn dropped_notes(sample: Study, successors: Successors, year: Year) -> List<Text> {
+fn dropped_notes(sample: Study, heirs_of: Heirs, year: Year) -> List<Text> {
   codes_note("Old categories with deaths that no new one continues", sample.old_list, cause => {
-    year.deaths[cause] > 0 and successors[cause].is_empty()
+    year.deaths[cause] > 0 and heirs_of[cause].is_empty()
   })
 }
 

@@ -5,7 +5,7 @@ import ./counts { Year }
 import ./jumps { Changeover }
 import ./records { Mistake }
 import ./sheets { Pairing }
-import ./succession { Successors }
+import ./succession { Heirs }
 
 // A file can't be read, or has a mistake in it.
 pub data BadInput { message: Text }
@@ -34,7 +34,7 @@ pub fn Study.changeover(self, folder: Path) -> Changeover {
   }
 }
 
-pub fn Study.successors(self, folder: Path) -> Successors {
+pub fn Study.heirs(self, folder: Path) -> Heirs {
   parse_file(folder, "new-list.csv", text => succession.read(text, @old_list, @new_list))
 }
 

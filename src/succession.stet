@@ -5,11 +5,11 @@ import ./classification { Cause, Classification }
 import ./records
 
 // For each old category, the new ones whose earlier figure includes its deaths.
-pub type Successors = List<Set<Cause>>
+pub type Heirs = List<Set<Cause>>
 
 // Reads the column `was` of the file that `new_list` came from. It has old codes, with semicolons
 // between them, and each stands for itself and all that's under it.
-pub fn read(text: Str, old_list: Classification, new_list: Classification) -> Successors {
+pub fn read(text: Str, old_list: Classification, new_list: Classification) -> Heirs {
   var was = List.filled(new_list.size(), List<Cause>())
   for row in records.read(text, ["code", "was"]) {
     new_cause = new_list.resolve(row.cells[0], row.line)
@@ -19,7 +19,7 @@ pub fn read(text: Str, old_list: Classification, new_list: Classification) -> Su
     }
   }
 
-  var successors = List.filled(old_list.size(), Set<Cause>())
+  var heirs_of = List.filled(old_list.size(), Set<Cause>())
   for new_cause, old_causes in was {
     // A heading that names no old categories was whatever those under it were.
     var heirs: List<Cause> = [new_cause]
@@ -28,15 +28,15 @@ pub fn read(text: Str, old_list: Classification, new_list: Classification) -> Su
       heirs.push(heading)
     }
 
-    for old_cause in old_causes { successors[old_cause].extend(heirs) }
+    for old_cause in old_causes { heirs_of[old_cause].extend(heirs) }
   }
 
   for old_cause, category in old_list.categories {
     if category.parent is some(parent) {
-      inherited = successors[parent].keys()
-      successors[old_cause].extend(inherited)
+      inherited = heirs_of[parent].keys()
+      heirs_of[old_cause].extend(inherited)
     }
   }
 
-  successors
+  heirs_of
 }
