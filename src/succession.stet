@@ -7,6 +7,9 @@ import ./records
 // For each old category, the new ones whose earlier figure includes its deaths.
 pub type Heirs = List<Set<Cause>>
 
+// For each old category, the one new cause that keeps its label, if there is one.
+pub type Successors = List<Cause?>
+
 // Reads the column `was` of the file that `new_list` came from. It has old codes, with semicolons
 // between them, and each stands for itself and all that's under it.
 pub fn read(text: Str, old_list: Classification, new_list: Classification) -> Heirs {
@@ -39,4 +42,32 @@ pub fn read(text: Str, old_list: Classification, new_list: Classification) -> He
   }
 
   heirs_of
+}
+
+// Whether just this cause continues an old category, leaving aside the headings above it, and it
+// has nothing under it.
+spec fn is_successor(new_list: Classification, heirs: Set<Cause>, cause: Cause) -> Bool {
+  heirs.has(cause)
+    and (every heir in heirs { new_list.is_within(cause, heir) })
+    and new_list.children_of(cause).size == 0
+}
+
+pub fn successors(heirs_of: Heirs, new_list: Classification) -> Successors {
+  claim result.size == heirs_of.size
+  claim every source, successor in result {
+    every cause: Cause {
+      (successor == cause) == is_successor(new_list, heirs_of[source], cause)
+    }
+  }
+
+  children = new_list.children()
+  heirs_of.map(heirs => {
+    // Headings come before what's under them, so only the last heir can be under all the others.
+    last = try heirs.keys().max()
+    if children[last].is_empty() and new_list.with_headings([last]).has_all(heirs) {
+      last
+    } else {
+      none
+    }
+  })
 }

@@ -1,13 +1,31 @@
 import ./records { Mistake }
 
-// Returns the heirs of the old categories A, A1, A2 and B, with a bar after each.
-fn heirs_in(new_rows: Str) -> Text {
+// The old categories are A, A1, A2 and B.
+fn read_rows(new_rows: Str) -> (Heirs, Classification) {
   text = "code,title,parent,was\n{new_rows}"
   new_list = classification.read(text)
   old_list = classification.read("code,title,parent\nA,,\nA1,,A\nA2,,A\nB,,\n")
+  (read(text, old_list, new_list), new_list)
+}
+
+// Returns the heirs of each old category, with a bar after each.
+fn heirs_in(new_rows: Str) -> Text {
+  (heirs_of, new_list) = read_rows(new_rows)
   var shown = ""
-  for causes in read(text, old_list, new_list) {
+  for causes in heirs_of {
     shown.add("{causes.keys().sorted().map(cause => new_list.categories[cause].code).join(" ")}|")
+  }
+
+  shown
+}
+
+// The same for their successors.
+fn successors_in(new_rows: Str) -> Text {
+  (heirs_of, new_list) = read_rows(new_rows)
+  var shown = ""
+  for successor in successors(heirs_of, new_list) {
+    if successor is some(cause) { shown.add(new_list.categories[cause].code) }
+    shown.add("|")
   }
 
   shown
@@ -32,4 +50,19 @@ test "an unknown old code is refused" {
 
 test "the codes in `was` are trimmed as cells are" {
   expect heirs_in("P,,,A1\u{a0};\u{a0};\u{3000}A2\n") == "|P|P||"
+}
+
+test "merged categories share a successor, and one that was split or dropped has none" {
+  expect successors_in("P,,,A\n") == "P|P|P||"
+  expect successors_in("P,,,A1;A2\nQ,,,A2\n") == "|P|||"
+  expect successors_in("P,,,\nP1,,P,B\nP2,,P,B\n") == "||||"
+}
+
+test "the headings above a successor are left aside, and no others" {
+  expect successors_in("P,,,\nP1,,P,\nP11,,P1,A1\n") == "|P11|||"
+  expect successors_in("P,,,A\nP1,,P,A1\nQ,,,A2\n") == "|P1|||"
+}
+
+test "a cause that has anything under it isn't a successor" {
+  expect successors_in("P,,,B\nP1,,P,\n") == "||||"
 }
