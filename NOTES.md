@@ -24,6 +24,7 @@ None.
   case, and other columns are ignored. Codes and ids have to match exactly, so `007` isn't `7`.
 - A repeated id, code or count, or a code that isn't in its list, stops the run, even on an unpaired
   sheet. Nothing is printed but the first mistake.
+- A mistake in `was` stops `flows`, `restated` and `jumps`, but not `unpaired` or `support`.
 - A sheet that neither team coded is listed with the unpaired ones.
 - A year is from 0 to 9999, and has at most a billion deaths. A blank or suppressed count, such as
   `<5`, is refused.

@@ -25,7 +25,7 @@ was lost (141 if a pipe was closed).
 ## A study
 
 A study is a folder of CSV files in UTF-8. Only `restated` and `jumps` need counts, and only `jumps`
-needs new-counts.csv and the `was` column.
+needs new-counts.csv and the `was` column. `flows` and `restated` read `was` too, if it's there.
 
 | File | Columns | |
 |-|-|-|
@@ -41,7 +41,10 @@ needs new-counts.csv and the `was` column.
   (`--min-pairs`) is merged into its parent, with its thin siblings, and so on upward until there
   are enough. It's then *pooled*, and takes the pool's proportions. If there never are enough, it's
   *unsupported*.
-- **flows** has those proportions, for each category that stands alone and each pool.
+- **flows** has those proportions, for each category that stands alone and each pool. *Stayed* is
+  how many of a row's pairs went to their own old category's *successor*. The rest *moved*. A
+  category has a successor if just one new cause continues it, leaving aside the headings above that
+  cause, and that cause has nothing under it. Without `was`, none has.
 - **restated** shares out each earlier year's deaths in those proportions, and rounds by largest
   remainder, from the top of the new list down. Unsupported deaths stay in a row of their own, so
   the total is kept.

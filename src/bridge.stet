@@ -1,19 +1,21 @@
 // Measures how old categories flow into new ones, pooling those that have too few paired cases.
 import ./classification { Cause, Classification }
-import ./pooling { Pooling }
+import ./pooling { Pooling, stays_at }
 import ./sheets { Pair, Sheets, both_coded }
+import ./succession { Successors }
 
 part proofs/bridge
 
 pub type MinPairs = Int where it >= 1, "has to be at least 1"
 
-pub data Flow { new_cause: Cause, cases: Size }
+// `stayed` is how many of the cases have this new cause as their own old category's successor.
+pub data Flow { new_cause: Cause, cases: Size, stayed: Size }
 
 // Old categories that share one set of proportions: `head`, and any thin ones that were merged into
 // it. The flows are in the new list's order, so the order of the sheets can't decide a tie.
 pub type Pool { pub readonly head: Cause, pub readonly cases: Size, pub readonly flows: List<Flow> }
   claim @cases == @flows.sum(flow => flow.cases)
-  claim every flow in @flows { flow.cases > 0 }
+  claim every flow in @flows { flow.cases > 0 and flow.stayed <= flow.cases }
   claim every i in 0..@flows.size {
     every j in 0..i { @flows[j].new_cause < @flows[i].new_cause }
   }
@@ -22,8 +24,15 @@ spec fn cases_to(flows: [Flow], new_cause: Int) -> Int {
   flows.sum(flow => if flow.new_cause == new_cause { flow.cases } else { 0 })
 }
 
+spec fn stayed_at(flows: [Flow], new_cause: Int) -> Int {
+  flows.sum(flow => if flow.new_cause == new_cause { flow.stayed } else { 0 })
+}
+
 // How many of a pool's cases the new team coded to this cause.
 pub spec fn Pool.cases_to(self, new_cause: Int) -> Int { cases_to(@flows, new_cause) }
+
+// How many of those stayed.
+pub spec fn Pool.stayed_at(self, new_cause: Int) -> Int { stayed_at(@flows, new_cause) }
 
 // A flow has all of its pool's cases for its new cause, and a cause with no flow has none.
 pub proof fn flow_is_whole(pool: Pool, at: Int) {
@@ -64,18 +73,26 @@ spec fn follows(pools: [Pool], pool_of: [Size?], rule: Pooling) -> Bool {
 }
 
 spec fn is_as_paired(pool: Pool, rule: Pooling) -> Bool {
-  pool.cases == rule.gathered(pool.head)
-    and every to: Cause { pool.cases_to(to) == rule.flow(pool.head, to) }
+  pool.cases == rule.gathered(pool.head) and every to: Cause {
+    pool.cases_to(to) == rule.flow(pool.head, to)
+      and pool.stayed_at(to) == rule.stayed(pool.head, to)
+  }
 }
 
-pub fn measure(old_list: Classification, pairs: Map<Text, Pair>, min_pairs: MinPairs) -> Bridge {
-  spec rule = Pooling { list: old_list, pairs: pairs.values(), min_pairs }
+pub fn measure(
+  old_list: Classification,
+  successors: Successors,
+  pairs: Map<Text, Pair>,
+  min_pairs: MinPairs,
+) -> Bridge {
+  spec rule = Pooling { list: old_list, successors, pairs: pairs.values(), min_pairs }
   claim result.min_pairs == min_pairs
 
   // Each category is in the pool that the rule gives it, and unsupported only if it gives none.
   claim follows(result.pools, result.pool_of, rule)
 
   // A pool's flow to a new cause is the number of its categories' pairs that have that new cause.
+  // Those that stayed are the ones whose old cause has it as its successor.
   claim every pool in result.pools { is_as_paired(pool, rule) }
 
   // A category's cases are the pairs that have it as their old cause, and no pool makes any up.
@@ -97,28 +114,19 @@ pub fn measure(old_list: Classification, pairs: Map<Text, Pair>, min_pairs: MinP
     if cases.size >= min_pairs { heads_a_pool(result.pools, result.pool_of, cause) }
   }
 
-  var seen = List.filled(old_list.size(), List<Cause>())
+  var own = List.filled(old_list.size(), List<Pair>())
   sample = pairs.values()
   for at, pair in sample {
-    invariant seen.sum(cases => cases.size) == at
-    invariant every cause, cases in seen {
-      every to: Cause {
-        cases.has(to) == sample[..at].any(each => each.old_cause == cause and each.new_cause == to)
-      }
+    invariant own.sum(cases => cases.size) == at
+    invariant every cause, cases in own {
+      cases == sample[..at].filter(each => each.old_cause == cause)
     }
 
-    invariant every cause, cases in seen {
-      every wanted: Cause? {
-        tally(cases, wanted) == sample[..at].count(
-          each => each.old_cause == cause and is_wanted(each.new_cause, wanted)
-        )
-      }
-    }
-
-    seen[pair.old_cause].push(pair.new_cause)
+    own[pair.old_cause].push(pair)
   }
 
-  held = merge_thin(old_list, seen, min_pairs, proof_only(rule))
+  seen = own.map(cases => cases.map(pair => pair.new_cause))
+  held = merge_thin(old_list, own, min_pairs, proof_only(rule))
   var pools = List<Pool>(), pool_of = List<Size?>()
   for cause, category in old_list.categories {
     invariant pool_of.size == cause
@@ -126,7 +134,7 @@ pub fn measure(old_list: Classification, pairs: Map<Text, Pair>, min_pairs: MinP
 
     if held[cause].size >= min_pairs {
       pool_of.push(pools.size)
-      pools.push(Pool(cause, held[cause]))
+      pools.push(Pool(cause, held[cause], successors))
     } else {
       pool_of.push(if category.parent is some(parent) { pool_of[parent] } else { none })
     }
@@ -135,17 +143,19 @@ pub fn measure(old_list: Classification, pairs: Map<Text, Pair>, min_pairs: MinP
   Bridge { min_pairs, pools, seen, pool_of }
 }
 
-// The pool behind an old category's proportion for a new cause, and its numerator and denominator.
-spec fn Bridge.proportion(self, old_cause: Cause, new_cause: Cause) -> (Cause, Int, Int)? {
+// The pool behind an old category's proportion for a new cause, its cases that went there, those of
+// them that stayed, and all its cases.
+spec fn Bridge.proportion(self, old_cause: Cause, new_cause: Cause) -> (Cause, Int, Int, Int)? {
   at = try (@pool_of.get(old_cause) else none)
   pool = try @pools.get(at)
-  (pool.head, pool.cases_to(new_cause), pool.cases)
+  (pool.head, pool.cases_to(new_cause), pool.stayed_at(new_cause), pool.cases)
 }
 
 // Take two samples that agree on the sheets that both teams coded. Whatever other sheets either
 // has, and in whatever order, every category gets the same pool and the same proportions from both.
 pub proof fn unpaired_sheets_change_no_proportion(
   old_list: Classification,
+  successors: Successors,
   min_pairs: MinPairs,
   one: (Sheets, Sheets),
   other: (Sheets, Sheets),
@@ -158,15 +168,15 @@ pub proof fn unpaired_sheets_change_no_proportion(
 
   claim if sheets.pair(one.0, one.1) returns first
       and sheets.pair(other.0, other.1) returns second
-      and measure(old_list, first.pairs, min_pairs) returns a
-      and measure(old_list, second.pairs, min_pairs) returns b {
+      and measure(old_list, successors, first.pairs, min_pairs) returns a
+      and measure(old_list, successors, second.pairs, min_pairs) returns b {
     a.proportion(old_cause, new_cause) == b.proportion(old_cause, new_cause)
   }
 
   if sheets.pair(one.0, one.1) returns first and sheets.pair(other.0, other.1) returns second {
     permutation_of_equal_maps(first.pairs, second.pairs)
-    rule = Pooling { list: old_list, pairs: first.pairs.values(), min_pairs }
-    reordered = Pooling { list: old_list, pairs: second.pairs.values(), min_pairs }
+    rule = Pooling { list: old_list, successors, pairs: first.pairs.values(), min_pairs }
+    reordered = Pooling { list: old_list, successors, pairs: second.pairs.values(), min_pairs }
     pooling.order_is_ignored(rule, reordered, old_cause, new_cause)
     if rule.head(old_cause) is some(head) {
       pooling.order_is_ignored(rule, reordered, head, new_cause)
@@ -178,10 +188,10 @@ pub proof fn unpaired_sheets_change_no_proportion(
 // backward lets a parent gather all of its children's cases before it's judged itself.
 fn merge_thin(
   old_list: Classification,
-  take held: List<List<Cause>>,
+  take held: List<List<Pair>>,
   min_pairs: MinPairs,
   rule: ProofOnly<Pooling>,
-) -> List<List<Cause>> {
+) -> List<List<Pair>> {
   proved require identical(rule.list, old_list) and rule.min_pairs == min_pairs
   proved require held.size == old_list.categories.size and holds(rule, held.size, held)
   claim is_merged(rule, result)
@@ -209,31 +219,37 @@ fn merge_thin(
   held
 }
 
-fn Pool.new(head: Cause, new_causes: [Cause]) -> Pool {
-  claim result.head == head and result.cases == new_causes.size
-  claim every to: Cause { result.cases_to(to) == new_causes.count(each => each == to) }
+fn Pool.new(head: Cause, pairs: [Pair], successors: Successors) -> Pool {
+  claim result.head == head and result.cases == pairs.size
+  claim every to: Cause {
+    result.cases_to(to) == pairs.count(pair => pair.new_cause == to)
+      and result.stayed_at(to) == pairs.count(pair => stays_at(successors, pair, to))
+  }
 
   var flows = List<Flow>()
-  sorted = new_causes.sorted()
-  for at, new_cause in sorted {
+  sorted = pairs.sorted_by(pair => pair.new_cause)
+  for at, pair in sorted {
     invariant every to: Cause {
-      cases_to(flows, to) == sorted[..at].count(each => each == to)
+      cases_to(flows, to) == sorted[..at].count(each => each.new_cause == to)
+        and stayed_at(flows, to) == sorted[..at].count(each => stays_at(successors, each, to))
     }
 
     invariant if at == 0 {
       flows.size == 0
     } else {
-      flows.size > 0 and flows[flows.size - 1].new_cause == sorted[at - 1]
+      flows.size > 0 and flows[flows.size - 1].new_cause == sorted[at - 1].new_cause
     }
 
-    if flows.size > 0 and flows[flows.size - 1].new_cause == new_cause {
+    stayed = if successors[pair.old_cause] == pair.new_cause { 1 } else { 0 }
+    if flows.size > 0 and flows[flows.size - 1].new_cause == pair.new_cause {
       flows[flows.size - 1].cases += 1
+      flows[flows.size - 1].stayed += stayed
     } else {
-      flows.push(Flow { new_cause, cases: 1 })
+      flows.push(Flow { new_cause: pair.new_cause, cases: 1, stayed })
     }
   }
 
-  Pool { head, cases: new_causes.size, flows }
+  Pool { head, cases: pairs.size, flows }
 }
 
 pub fn Bridge.pool(self, old_cause: Cause) -> read Pool? { @pools[try @pool_of[old_cause]] }

@@ -1,4 +1,5 @@
 // Builds a bridge with a minimum of 3. Each entry is an old code, and the new causes of its cases.
+// B1's successor is 5, and B2's is 6.
 fn bridge_of(cases: [(Str, [Cause])]) -> Bridge {
   list = classification.read("code,title,parent\nA,,\nB,,A\nB1,,B\nB2,,B\nC,,A\n")
   var pairs = Map<Text, Pair>()
@@ -8,7 +9,7 @@ fn bridge_of(cases: [(Str, [Cause])]) -> Bridge {
     }
   }
 
-  measure(list, pairs, 3)
+  measure(list, [none, none, 5, 6, none], pairs, 3)
 }
 
 // Describes A, B, B1, B2 and C, in that order.
@@ -17,7 +18,10 @@ fn Bridge.supports(self) -> Text { [0, 1, 2, 3, 4].map(cause => "{@support(cause
 test "a category with exactly enough cases stands alone, and doesn't rescue a thin sibling" {
   bridge = bridge_of([("B1", [7, 5, 7]), ("B2", [6, 6])])
   expect bridge.supports() == "unsupported unsupported own unsupported unsupported"
-  flows: List<Flow> = [Flow { new_cause: 5, cases: 1 }, Flow { new_cause: 7, cases: 2 }]
+  flows: List<Flow> = [
+    Flow { new_cause: 5, cases: 1, stayed: 1 },
+    Flow { new_cause: 7, cases: 2, stayed: 0 },
+  ]
   expect bridge.pools == [Pool { head: 2, cases: 3, flows }]
 }
 
@@ -25,6 +29,12 @@ test "thin siblings are pooled in their parent" {
   bridge = bridge_of([("B1", [5]), ("B2", [6, 6]), ("C", [7, 7])])
   expect bridge.supports() == "unsupported pooled pooled pooled unsupported"
   expect bridge.pools.map(pool => (pool.head, pool.cases)) == [(1, 3)]
+}
+
+test "a pair stayed only if it went to its own category's successor" {
+  bridge = bridge_of([("B", [5]), ("B1", [5, 6]), ("B2", [6, 6])])
+  expect bridge.pools[0].flows.map(flow => (flow.new_cause, flow.cases, flow.stayed))
+    == [(5, 2, 1), (6, 3, 2)]
 }
 
 test "a pool that's still thin moves up again" {

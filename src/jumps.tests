@@ -24,7 +24,8 @@ fn jumps_of(cases: [(Cause, Cause)], before: [Size], after: [Size]) -> List<Jump
   }
 
   heirs_of = succession.read(text, old_list, new_list)
-  explain(bridge.measure(old_list, pairs, 2), old_list, new_list, heirs_of, years)
+  measured = bridge.measure(old_list, succession.successors(heirs_of, new_list), pairs, 2)
+  explain(measured, old_list, new_list, heirs_of, years)
 }
 
 // Returns the jump, and the two ends of its recoding and of its real change.

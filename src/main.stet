@@ -5,6 +5,7 @@ import ./bridge
 import ./layout { Style }
 import ./report
 import ./study { BadInput }
+import ./succession { Successors }
 
 // Separates real changes in causes of death from changes in how they're coded.
 // STUDY is a folder with these CSV files, which have these columns:
@@ -27,7 +28,15 @@ type Section = unpaired | support | flows | restated | jumps
 fn run(options: Options) {
   folder = options.folder.path()
   sample = study.load(folder)
-  measured = bridge.measure(sample.old_list, sample.pairing.pairs, options.min_pairs)
+  reads_was = options.only is not some(:unpaired | :support)
+  var given_heirs = if reads_was { sample.heirs_if_given(folder) } else { none }
+  successors: Successors = if given_heirs is some(heirs_of) {
+    succession.successors(heirs_of, sample.new_list)
+  } else {
+    List.filled(sample.old_list.size(), none)
+  }
+
+  measured = bridge.measure(sample.old_list, successors, sample.pairing.pairs, options.min_pairs)
   style: Style = if options.csv { :csv } else { :terminal }
   var tables = List<layout.Table>()
   for section in Section.all {
@@ -38,7 +47,8 @@ fn run(options: Options) {
       :flows => report.flows(sample, measured, style)
       :restated => report.restated(sample, measured, sample.old_years(folder), style)
       :jumps => {
-        heirs_of = sample.heirs(folder)
+        // This table can't do without the column, so reading it again reports that it's missing.
+        heirs_of = given_heirs.take() else sample.heirs(folder)
         report.explained_jumps(sample, measured, heirs_of, sample.changeover(folder), style)
       }
     })

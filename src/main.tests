@@ -89,12 +89,12 @@ test "each old category stands alone, is pooled or is unsupported" with scenario
 test "flows are measured for each pool" with scenarios {
   with_study(() => {
     expect run_command("s --min-pairs 3 --only flows --csv").stdout == """
-      old,old title,support,new,new title,pairs,percent
-      R,Respiratory,pooled,J1,Pneumonia,1,33.3
-      R,Respiratory,pooled,J2,Other respiratory,2,66.7
-      R1,Pneumonia,own,J1,Pneumonia,3,75.0
-      R1,Pneumonia,own,F,Dementia,1,25.0
-      D,Dementia,own,F,Dementia,3,100.0
+      old,old title,support,new,new title,pairs,percent,stayed
+      R,Respiratory,pooled,J1,Pneumonia,1,33.3,0
+      R,Respiratory,pooled,J2,Other respiratory,2,66.7,2
+      R1,Pneumonia,own,J1,Pneumonia,3,75.0,3
+      R1,Pneumonia,own,F,Dementia,1,25.0,0
+      D,Dementia,own,F,Dementia,3,100.0,3
 
       """
   })
@@ -215,6 +215,38 @@ test "a jump needs a year on each side, and the other tables don't" with scenari
       "a jump needs a first year in new-counts.csv, and an earlier one in old-counts.csv"
     )
     expect run_command("s --only restated").exit_code == 0
+  })
+}
+
+test "a mistake in `was` stops the tables that read it, and no others" with scenarios {
+  (list, message) = each(
+    (new_list.replace("R2;R3", "R2;R9"), "line 4: \"R9\" isn't in the list of causes"),
+    (
+      "code,title,parent,was,was\nJ1,,,,\nJ2,,,,\nF,,,,\nA,,,,\n",
+      "line 1: {csv.ErrorKind.duplicate_column.message()}",
+    ),
+  )
+
+  with_study(() => {
+    write_file("s/new-list.csv", list)
+    for section in ["flows", "restated", "jumps"] {
+      expect run_command("s --only {section}") == refusal("new-list.csv, {message}")
+    }
+
+    for section in ["unpaired", "support"] {
+      expect run_command("s --only {section}").exit_code == 0
+    }
+  })
+}
+
+test "only the jumps need a `was` column, and without one no pair stayed" with scenarios {
+  with_study(() => {
+    write_file("s/new-list.csv", new_list.replace(",was", ",note"))
+    rows = csv.rows(run_command("s --min-pairs 3 --only flows --csv").stdout, ',')
+    expect rows.map(cells => cells[7]) == ["stayed", "0", "0", "0", "0", "0"]
+    expect run_command("s --only restated").exit_code == 0
+    expect run_command(each("s", "s --only jumps"))
+      == refusal("new-list.csv, line 1: there's no column called \"was\"")
   })
 }
 

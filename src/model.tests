@@ -201,11 +201,29 @@ fn World.continues(self, to: Int, code: Int) -> Bool {
   }
 }
 
+// The new categories that continue an old one, apart from the headings above any that do.
+fn World.lowest_heirs(self, code: Int) -> List<Int> {
+  heirs = codes.filter(each => @continues(each, code))
+  heirs.filter(heir => heirs.count(other => @new_list.is_within(other, heir)) == 1)
+}
+
+fn World.successor(self, code: Int) -> Int? {
+  [only] = @lowest_heirs(code) else return none
+  if codes.any(each => @new_list.parent(each) == only) { none } else { only }
+}
+
+// The new code of each of a pool's pairs that stayed.
+fn World.stayed(self, pool: Int) -> List<Int> {
+  codes
+    .filter(code => @pool(code) == pool)
+    .flat_map(code => @own_cases(code).filter(to => @successor(code) == to))
+}
+
 // Whether the list or the sample points from an old category to a new one.
 fn World.points_to(self, code: Int, to: Int) -> Bool {
-  heirs = codes.filter(each => @continues(each, code))
-  lowest = heirs.filter(heir => heirs.count(other => @new_list.is_within(other, heir)) == 1)
-  heirs.has(to) or lowest.any(heir => @new_list.is_within(to, heir)) or @own_cases(code).has(to)
+  @continues(to, code)
+    or @lowest_heirs(code).any(heir => @new_list.is_within(to, heir))
+    or @own_cases(code).has(to)
 }
 
 fn World.may_belong(self, code: Int, heading: Int) -> Bool {
@@ -396,7 +414,8 @@ test "the support and flows tables are the model's" (world: World) with scenario
     for to in world.new_list.order().filter(each => cases.has(each)) {
       count = cases.count(each => each == to)
       share = percent(count, cases.size)
-      flows.push(labels + [world.support(code), "N{to}", "New {to}", "{count}", share])
+      stayed = world.stayed(code).count(each => each == to)
+      flows.push(labels + [world.support(code), "N{to}", "New {to}", "{count}", share, "{stayed}"])
     }
   }
 

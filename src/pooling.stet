@@ -3,7 +3,7 @@
 import ./classification { Cause, Classification }
 import ./sheets { Pair }
 
-pub spec data Pooling { list: Classification, pairs: [Pair], min_pairs: Int }
+pub spec data Pooling { list: Classification, successors: [Cause?], pairs: [Pair], min_pairs: Int }
 
 // Whether a category's cases count toward a heading, because all on the way up to it are thin.
 pub spec fn Pooling.climbs(self, cause: Int, heading: Int) -> Bool {
@@ -32,6 +32,17 @@ pub spec fn Pooling.head(self, cause: Cause) -> Cause? {
 // The pairs whose old cause is in the pool that this category heads, and that went to a new cause.
 pub spec fn Pooling.flow(self, head: Cause, new_cause: Cause) -> Int {
   @pairs.count(pair => @head(pair.old_cause) == head and pair.new_cause == new_cause)
+}
+
+// Those of them whose new cause is their own old category's successor.
+pub spec fn Pooling.stayed(self, head: Cause, new_cause: Cause) -> Int {
+  @pairs.count(pair => @head(pair.old_cause) == head and stays_at(@successors, pair, new_cause))
+}
+
+pub spec fn stays_at(successors: [Cause?], pair: Pair, new_cause: Cause) -> Bool {
+  pair.new_cause == new_cause
+    and successors.get(pair.old_cause) is some(some(successor))
+    and successor == new_cause
 }
 
 // A pool is made of just the categories that climb to its head.
@@ -88,13 +99,17 @@ pub proof fn order_is_ignored(a: Pooling, b: Pooling, cause: Cause, to: Cause) {
   require is_reordered(a, b)
   claim a.head(cause) == b.head(cause)
   claim a.gathered(cause) == b.gathered(cause) and a.flow(cause, to) == b.flow(cause, to)
+  claim a.stayed(cause, to) == b.stayed(cause, to)
 
   gathers_alike(a, b, cause)
   prove every each: Cause { a.head(each) == b.head(each) } by { heads_alike(a, b, each) }
 }
 
 pub spec fn is_reordered(a: Pooling, b: Pooling) -> Bool {
-  identical(a.list, b.list) and a.min_pairs == b.min_pairs and is_permutation(a.pairs, b.pairs)
+  identical(a.list, b.list)
+    and a.successors == b.successors
+    and a.min_pairs == b.min_pairs
+    and is_permutation(a.pairs, b.pairs)
 }
 
 proof fn counts_alike(xs: [Pair], ys: [Pair], f: fn(Pair) -> Bool, g: fn(Pair) -> Bool) {

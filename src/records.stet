@@ -15,9 +15,13 @@ pub fn read(text: Str, columns: [Str]) -> List<Record> {
   }
 }
 
+// Whether `read` would find all of these columns.
+pub fn has_columns(text: Str, columns: [Str]) -> Bool { separator(text, columns) is not none }
+
 // The library's named reader would refuse a repeated name even in a column that's ignored.
 fn read_records(text: Str, columns: [Str]) -> List<Record> {
-  var reader = csv.reader(text, separator(text, columns))
+  // If no separator gives the columns, the likeliest one shows what the real mistake is.
+  var reader = csv.reader(text, separator(text, columns) else csv.guess_separator(text))
   names = read_names(edit reader)
   var positions = List<Size>()
   for column in columns {
@@ -44,18 +48,16 @@ fn read_records(text: Str, columns: [Str]) -> List<Record> {
   records
 }
 
-// Returns the separator that gives the header these columns. If none does, it returns the
-// likeliest, so that the mistake that's reported is the real one.
-fn separator(text: Str, columns: [Str]) -> csv.Separator {
-  likeliest = csv.guess_separator(text)
-  candidates: List<csv.Separator> = [likeliest, ',', ';', '\t', '|']
+// Returns the likeliest separator that gives the header these columns.
+fn separator(text: Str, columns: [Str]) -> csv.Separator? {
+  candidates: List<csv.Separator> = [csv.guess_separator(text), ',', ';', '\t', '|']
   for candidate in candidates {
     var reader = csv.reader(text, candidate)
     names = read_names(edit reader) catch csv.ParseError(_) { continue }
     if columns.all(column => names.any(name => name == column)) { return candidate }
   }
 
-  likeliest
+  none
 }
 
 fn read_names(edit reader: csv.Reader) -> List<Text> {

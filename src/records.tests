@@ -11,6 +11,11 @@ test "a file that isn't a table with those columns is refused" {
   expect read("id,cause\n1,\"A\n", ["id"]) fails Mistake { line: 2, .. }
 }
 
+test "a column is found or missed whatever the separator" {
+  expect has_columns("id;coder, site, date, note; Cause\n", ["id", "cause"])
+  expect not has_columns(each("", "id,code\n", "id;note, cause, date\n"), ["id", "cause"])
+}
+
 test "a row isn't dropped or cut short because of what's in its other cells" {
   expect read("id,cause,note\n,,lost?\n#1,A,\n", ["id", "cause"])
     == [Record { line: 2, cells: ["", ""] }, Record { line: 3, cells: ["#1", "A"] }]

@@ -76,6 +76,7 @@ pub fn flows(sample: Study, measured: Bridge, style: Style) -> Table {
         target.title,
         style.count(flow.cases),
         "{percent(flow.cases, pool.cases)}",
+        style.count(flow.stayed),
       ])
     }
   }
@@ -91,6 +92,7 @@ pub fn flows(sample: Study, measured: Bridge, style: Style) -> Table {
       words("new title"),
       numbers("pairs"),
       numbers("percent"),
+      numbers("stayed"),
     ],
     rows,
   }

@@ -6,7 +6,7 @@ fn restated(cases: [(Size, Size)], deaths: [Size]) -> Restated {
   var pairs = Map<Text, Pair>()
   for at, (old_cause, new_cause) in cases { pairs["{at}"] = Pair { old_cause, new_cause } }
   list = classification.read("code,title,parent\nA,,\nB,,\nC,,\n")
-  restate(bridge.measure(list, pairs, 2), deaths, list)
+  restate(bridge.measure(list, [none, none, none], pairs, 2), deaths, list)
 }
 
 test "deaths follow the sample's proportions, and the unsupported are kept apart" {

@@ -38,6 +38,13 @@ pub fn Study.heirs(self, folder: Path) -> Heirs {
   parse_file(folder, "new-list.csv", text => succession.read(text, @old_list, @new_list))
 }
 
+// The same, or none if the new list has no `was` column.
+pub fn Study.heirs_if_given(self, folder: Path) -> Heirs? {
+  parse_file<Heirs?>(folder, "new-list.csv", text => {
+    if succession.has_was_column(text) { succession.read(text, @old_list, @new_list) } else { none }
+  })
+}
+
 fn parse_file<T: Owned>(folder: Path, name: Str, parse: fn(Str) -> T fails Mistake) -> T {
   text = io.read_text("{folder}/{name}") catch e { fail BadInput { message: "{e.unquoted()}" } }
   parse(text) catch e {

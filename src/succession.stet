@@ -10,6 +10,8 @@ pub type Heirs = List<Set<Cause>>
 // For each old category, the one new cause that keeps its label, if there is one.
 pub type Successors = List<Cause?>
 
+pub fn has_was_column(text: Str) -> Bool { records.has_columns(text, ["code", "was"]) }
+
 // Reads the column `was` of the file that `new_list` came from. It has old codes, with semicolons
 // between them, and each stands for itself and all that's under it.
 pub fn read(text: Str, old_list: Classification, new_list: Classification) -> Heirs {

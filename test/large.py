@@ -54,7 +54,10 @@ assert {row["support"] for row in support} == {"own", "pooled", "unsupported"}
 pool_of = {row["old"]: row["pool"] for row in support if row["pool"]}
 pairs = [(f"O{a}", f"N{b}") for a, b in list(zip(old, new))[300:-200]]
 flows = collections.Counter((pool_of[a], b) for a, b in pairs if a in pool_of)
-assert {(row["old"], row["new"]): int(row["pairs"]) for row in table("flows")} == flows
+stayed = collections.Counter((pool_of[a], b) for a, b in pairs if a in pool_of and a[1:] == b[1:])
+assert {
+    (row["old"], row["new"]): (int(row["pairs"]), int(row["stayed"])) for row in table("flows")
+} == {flow: (cases, stayed[flow]) for flow, cases in flows.items()}
 pool_sizes = collections.Counter(pool for pool, _ in flows.elements())
 assert min(pool_sizes.values()) == 20
 

@@ -1,15 +1,21 @@
 // What `merge_thin` holds for each category, once it has been through those from `done` on.
 part of bridge
 
-// With no new cause to look for, every case counts.
-spec fn is_wanted(new_cause: Cause, wanted: Cause?) -> Bool {
-  wanted is none or wanted == new_cause
+// Which pairs to count.
+type Wanted = all | coded_to(Cause) | staying_at(Cause)
+
+spec fn is_wanted(rule: Pooling, pair: Pair, wanted: Wanted) -> Bool {
+  match wanted {
+    :all => true
+    :coded_to(to) => pair.new_cause == to
+    :staying_at(to) => stays_at(rule.successors, pair, to)
+  }
 }
 
-spec fn tally(cases: [Cause], wanted: Cause?) -> Int {
-  claim if wanted is none { result == cases.size }
+spec fn tally(rule: Pooling, cases: [Pair], wanted: Wanted) -> Int {
+  claim if wanted is :all { result == cases.size }
 
-  cases.count(new_cause => is_wanted(new_cause, wanted))
+  cases.count(pair => is_wanted(rule, pair, wanted))
 }
 
 spec fn moves_up(rule: Pooling, cause: Int) -> Bool {
@@ -28,19 +34,21 @@ spec fn has_climbed(rule: Pooling, done: Int, cause: Int, heading: Int) -> Bool 
     and has_climbed(rule, done, parent, heading)
 }
 
-spec fn arrived(rule: Pooling, done: Int, heading: Int, wanted: Cause?) -> Int {
+spec fn arrived(rule: Pooling, done: Int, heading: Int, wanted: Wanted) -> Int {
   rule.pairs.count(pair => {
-    has_climbed(rule, done, pair.old_cause, heading) and is_wanted(pair.new_cause, wanted)
+    has_climbed(rule, done, pair.old_cause, heading) and is_wanted(rule, pair, wanted)
   })
 }
 
-spec fn due(rule: Pooling, done: Int, heading: Int, wanted: Cause?) -> Int {
+spec fn due(rule: Pooling, done: Int, heading: Int, wanted: Wanted) -> Int {
   if heading >= done and moves_up(rule, heading) { 0 } else { arrived(rule, done, heading, wanted) }
 }
 
-spec fn holds(rule: Pooling, done: Int, held: [List<Cause>]) -> Bool {
+spec fn holds(rule: Pooling, done: Int, held: [List<Pair>]) -> Bool {
   every heading, cases in held {
-    every wanted: Cause? { tally(cases, wanted) == due(rule, done, heading, wanted) }
+    every wanted: Wanted {
+      tally(rule, cases, wanted) == due(rule, done, heading, wanted)
+    }
   }
 }
 
@@ -55,7 +63,7 @@ proof fn step_moves_cause(rule: Pooling, at: Int, cause: Int, heading: Int) {
   if rule.list.parent(cause) is some(parent) { step_moves_cause(rule, at, parent, heading) }
 }
 
-proof fn step_moves_cases(rule: Pooling, at: Int, heading: Int, wanted: Cause?) {
+proof fn step_moves_cases(rule: Pooling, at: Int, heading: Int, wanted: Wanted) {
   spec is_target = moves_up(rule, at) and rule.list.parent(at) is some(parent) and parent == heading
   claim arrived(rule, at, heading, wanted)
     == arrived(rule, at + 1, heading, wanted)
@@ -72,18 +80,19 @@ proof fn step_moves_cases(rule: Pooling, at: Int, heading: Int, wanted: Cause?) 
 
 proof fn all_have_arrived(rule: Pooling, done: Int, heading: Int) {
   require done <= heading + 1
-  claim arrived(rule, done, heading, none) == rule.gathered(heading)
+  claim arrived(rule, done, heading, :all) == rule.gathered(heading)
 
   count_same(
     rule.pairs,
-    pair => has_climbed(rule, done, pair.old_cause, heading) and is_wanted(pair.new_cause, none),
+    pair => has_climbed(rule, done, pair.old_cause, heading) and is_wanted(rule, pair, :all),
     pair => rule.climbs(pair.old_cause, heading),
   )
 }
 
 proof fn flows_have_arrived(rule: Pooling, head: Cause, to: Cause) {
   require rule.gathered(head) >= rule.min_pairs
-  claim arrived(rule, 0, head, to) == rule.flow(head, to)
+  claim arrived(rule, 0, head, :coded_to(to)) == rule.flow(head, to)
+  claim arrived(rule, 0, head, :staying_at(to)) == rule.stayed(head, to)
 
   prove every pair in rule.pairs {
     (rule.head(pair.old_cause) == head) == rule.climbs(pair.old_cause, head)
@@ -94,7 +103,7 @@ proof fn flows_have_arrived(rule: Pooling, head: Cause, to: Cause) {
 
 proof fn step_moves_all(rule: Pooling, at: Int) {
   claim every heading in 0..rule.list.categories.size {
-    every wanted: Cause? {
+    every wanted: Wanted {
       arrived(rule, at, heading, wanted)
         == arrived(rule, at + 1, heading, wanted)
           + if moves_up(rule, at) and rule.list.parent(at) == heading {
@@ -108,42 +117,46 @@ proof fn step_moves_all(rule: Pooling, at: Int) {
   }
 }
 
-proof fn is_judged_on_all(rule: Pooling, at: Int, held: [List<Cause>]) {
+proof fn is_judged_on_all(rule: Pooling, at: Int, held: [List<Pair>]) {
   require 0 <= at < held.size, holds(rule, at + 1, held)
   claim held[at].size == rule.gathered(at)
 
   all_have_arrived(rule, at + 1, at)
 }
 
-spec fn is_merged(rule: Pooling, held: [List<Cause>]) -> Bool {
+spec fn has_flow(rule: Pooling, head: Cause, cases: [Pair], to: Cause) -> Bool {
+  cases.count(pair => pair.new_cause == to) == rule.flow(head, to)
+    and cases.count(pair => stays_at(rule.successors, pair, to)) == rule.stayed(head, to)
+}
+
+spec fn is_merged(rule: Pooling, held: [List<Pair>]) -> Bool {
   every cause, cases in held {
     if rule.gathered(cause) >= rule.min_pairs {
-      cases.size == rule.gathered(cause)
-        and every to: Cause { cases.count(each => each == to) == rule.flow(cause, to) }
+      cases.size == rule.gathered(cause) and every to: Cause { has_flow(rule, cause, cases, to) }
     } else {
       cases.size < rule.min_pairs
     }
   }
 }
 
-proof fn all_is_gathered(rule: Pooling, held: [List<Cause>]) {
+proof fn all_is_gathered(rule: Pooling, held: [List<Pair>]) {
   require holds(rule, 0, held), rule.min_pairs >= 1, held.size == rule.list.categories.size
   claim is_merged(rule, held)
 
   prove every cause, cases in held {
-    tally(cases, none) == if moves_up(rule, cause) { 0 } else { rule.gathered(cause) }
+    tally(rule, cases, :all) == if moves_up(rule, cause) { 0 } else { rule.gathered(cause) }
   } by {
     all_have_arrived(rule, 0, cause)
   }
 
   prove every cause, cases in held {
     every to: Cause {
-      if rule.gathered(cause) >= rule.min_pairs {
-        cases.count(each => each == to) == rule.flow(cause, to)
-      }
+      if rule.gathered(cause) >= rule.min_pairs { has_flow(rule, cause, cases, to) }
     }
   } by {
     flows_have_arrived(rule, cause, to)
-    prove tally(cases, to) == cases.count(each => each == to)
+    prove tally(rule, cases, :coded_to(to)) == cases.count(pair => pair.new_cause == to)
+    prove tally(rule, cases, :staying_at(to))
+      == cases.count(pair => stays_at(rule.successors, pair, to))
   }
 }
