@@ -280,3 +280,57 @@ test "a wrong command line exits with 2" with scenarios {
     expect run_command(each("", "s --csv", "s --only everything", "s --min-pairs 0")).exit_code == 2
   })
 }
+
+// A study of infections, in which sheets are numbered in order. Each batch is an old code, a new
+// code, and how many sheets have both.
+fn with_infections(batches: [(Str, Str, Int)], counts: Str, scene: fn()) {
+  var old_rows = "id,cause\n", new_rows = "id,cause\n", id = 0
+  for (old_code, new_code, copies) in batches {
+    for _ in 0..copies {
+      id += 1
+      old_rows.add("{id},{old_code}\n")
+      new_rows.add("{id},{new_code}\n")
+    }
+  }
+
+  scenarios.run(main, autostart: false, () => {
+    write_file("s/old-list.csv", old_infections)
+    write_file("s/new-list.csv", new_infections)
+    write_file("s/old-sheets.csv", old_rows)
+    write_file("s/new-sheets.csv", new_rows)
+    write_file("s/old-counts.csv", "year,cause,deaths\n{counts}")
+    scene()
+  })
+}
+
+const old_infections = """
+  code,title,parent
+  INF,Infections,
+  TB,Tuberculosis,INF
+  SEP,Septicemia,INF
+  HEP,Hepatitis,INF
+  PNE,Pneumonia,
+  """
+
+const new_infections = """
+  code,title,parent,was
+  A,Infections,,
+  A15,Tuberculosis,A,TB
+  A41,Sepsis,A,SEP
+  B15,Hepatitis,A,HEP
+  J12,Pneumonia,,PNE
+  """
+
+test "pooled categories whose sheets all kept their label keep their counts" with scenarios {
+  counts = "1997,TB,7\n1997,HEP,30\n1998,TB,100\n1998,SEP,10\n"
+  with_infections([("TB", "A15", 2), ("SEP", "A41", 3)], counts, () => {
+    expect run_command("s --only restated --csv --min-pairs 5").stdout == """
+      new,title,1997,1998
+      A15,Tuberculosis,7,100
+      A41,Sepsis,0,10
+      B15,Hepatitis,30,0
+      "","(unsupported)","0","0"
+
+      """
+  })
+}
