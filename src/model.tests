@@ -438,6 +438,49 @@ test "restated counts are the exact ones rounded, and keep the total" (world: Wo
   })
 }
 
+// Few drawn studies pool categories that have successors. This one has the same outline on both
+// sides, all under one heading, and a small sample. Each Nn was On, unless that's a heading.
+fn World.matched(self) -> World {
+  var world = World { ..self, batches: copy @batches.first_items(3), minimum: max(@minimum, 3) }
+  for code in codes {
+    if @old_list.parent(code) is none { world.old_list.parents[code] = 4 }
+  }
+
+  world.new_list = world.old_list
+  for code in codes {
+    is_heading = codes.any(each => world.old_list.parent(each) == code)
+    world.was[code] = if is_heading { [] } else { [Code(code)] }
+  }
+
+  world
+}
+
+test "if every pair in a pool stayed, its categories go wholly to their successors" (drawn: World)
+    with scenarios {
+  var world = World { ..each(drawn, drawn.matched()), others: [] }
+  world.batches = world.batches.filter_map(batch => {
+    Batch { ..batch, new_code: Code(try world.successor(batch.old_code)) }
+  })
+
+  // Only the categories that the rule is about have deaths.
+  var expected = List.filled(5, 0)
+  for code in codes {
+    if world.pool(code) is some(pool)
+        and world.stayed(pool).size == world.gathered(pool).size
+        and world.successor(code) is some(to) {
+      expected[to] += world.old_counts[0][code]
+    } else {
+      world.old_counts[0][code] = 0
+    }
+  }
+
+  column = 2 + old_years.count(year => year < old_years[0])
+  with_world(world, () => {
+    rows = world.printed("restated")
+    expect codes.map(code => figure(rows, "N{code}", column)) == expected
+  })
+}
+
 test "rounding moves no row of the jumps by a whole death, even a heading's" (world: World)
     with scenarios {
   (shares, whole) = world.exact(world.year_before())
