@@ -11,12 +11,14 @@ None.
 2. A sheet that only one team coded is listed, and never influences a proportion.
 3. No proportion that is used rests on too few paired cases. A thin category is pooled with a
    category above it, or marked unsupported.
-4. Deaths are restated only into causes that the sample saw them flow into, in the sample's
-   proportions, to within one death for each cause and each heading. Those of an unsupported
-   category are shown as unsupported, and never guessed at.
+4. Deaths are restated only into their category's successor, or into causes that the sample saw them
+   flow into, to within one death of their share for each cause and each heading. Those of an
+   unsupported category are shown as unsupported, and never guessed at.
 5. The part of a jump that recoding explains and the real change add up to the jump. Deaths that
    couldn't be restated give a range to each cause that the list or the sample points to.
 6. A mistake in an input stops the run and is named. No row is skipped or counted twice in silence.
+7. If every pair in a pool stayed, each of its categories that has a successor is restated wholly
+   into that successor, whatever the sample's mix.
 
 ## Other rules
 

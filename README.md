@@ -14,7 +14,7 @@ Build it with `stet build`, and try it on the made-up study in example/:
 The second prints this, with some rows left out here:
 
     new  title                 parent  before   after    jump  recoding  real change    explained %  caveat
-    A41  Sepsis                A        1,103   1,342    +239      +210          +29           87.9  pooled
+    A41  Sepsis                A        1,103   1,342    +239      +206          +33           86.2  pooled
     J12  Pneumonia             J        8,251   5,902  -2,349    -2,272          -77           96.7
     F01  Dementia                       3,980   5,841  +1,861    +1,650         +211           88.7
     O00  Maternal causes                   31      28      -3  -31 to 0    -3 to +28  0.0 to 1033.3  31 unsupported
@@ -39,15 +39,16 @@ needs new-counts.csv and the `was` column. `flows` and `restated` read `was` too
 - **unpaired** lists the sheets that weren't coded by both teams. No figure uses them.
 - **support** says what each old category's proportions rest on. One with fewer than 20 paired cases
   (`--min-pairs`) is merged into its parent, with its thin siblings, and so on upward until there
-  are enough. It's then *pooled*, and takes the pool's proportions. If there never are enough, it's
-  *unsupported*.
-- **flows** has those proportions, for each category that stands alone and each pool. *Stayed* is
+  are enough. It's then *pooled*. If there never are enough, it's *unsupported*.
+- **flows** has the proportions for each category that stands alone and each pool. *Stayed* is
   how many of a row's pairs went to their own old category's *successor*. The rest *moved*. A
   category has a successor if just one new cause continues it, leaving aside the headings above that
   cause, and that cause has nothing under it. Without `was`, none has.
 - **restated** shares out each earlier year's deaths in those proportions, and rounds by largest
   remainder, from the top of the new list down. Unsupported deaths stay in a row of their own, so
-  the total is kept.
+  the total is kept. A pool lends a category only its rate of recoding: the successor gets the share
+  of the pool's pairs that stayed, and each new cause also gets the share that moved to it. That
+  holds even for a category with no pairs of its own.
 - **jumps** compares the first year under the new list with the last one before it. *Before* is the
   published count of the codes in `was`. *Recoding* is the restated count minus that, and *real
   change* is the rest of the jump. The explained share is above 100% or below 0 when those two pull
@@ -58,6 +59,10 @@ These are estimates. They assume that the sample is representative and that its 
 earlier years. No sampling error is given, and "real change" isn't adjusted for population or trend.
 A new cause that neither `was` nor the sample links to an old one may have its whole count shown as
 real change, even if it took unsupported deaths.
+
+A pooled category with no successor, such as one that was split or that nothing continues, takes the
+pool's plain mix. That can show as recoding even where no sheet changed its label. Its own pairs all
+count as moved, so the rest of its pool sends some deaths after them.
 
 ## What's proved, and what's tested
 

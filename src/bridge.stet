@@ -34,6 +34,9 @@ pub spec fn Pool.cases_to(self, new_cause: Int) -> Int { cases_to(@flows, new_ca
 // How many of those stayed.
 pub spec fn Pool.stayed_at(self, new_cause: Int) -> Int { stayed_at(@flows, new_cause) }
 
+// How many of a pool's cases stayed, at any cause.
+pub spec fn Pool.all_stayed(self) -> Int { @flows.sum(flow => flow.stayed) }
+
 // A flow has all of its pool's cases for its new cause, and a cause with no flow has none.
 pub proof fn flow_is_whole(pool: Pool, at: Int) {
   require 0 <= at < pool.flows.size
@@ -49,6 +52,7 @@ pub type Support = own | pooled | unsupported
 
 pub type Bridge {
   pub readonly min_pairs: MinPairs,
+  pub readonly successors: Successors,
   pub readonly pools: List<Pool>,
   // For each old category, the new cause of each of its own paired cases.
   pub readonly seen: List<List<Cause>>,
@@ -86,7 +90,7 @@ pub fn measure(
   min_pairs: MinPairs,
 ) -> Bridge {
   spec rule = Pooling { list: old_list, successors, pairs: pairs.values(), min_pairs }
-  claim result.min_pairs == min_pairs
+  claim result.min_pairs == min_pairs and result.successors == successors
 
   // Each category is in the pool that the rule gives it, and unsupported only if it gives none.
   claim follows(result.pools, result.pool_of, rule)
@@ -140,7 +144,7 @@ pub fn measure(
     }
   }
 
-  Bridge { min_pairs, pools, seen, pool_of }
+  Bridge { min_pairs, successors, pools, seen, pool_of }
 }
 
 // The pool behind an old category's proportion for a new cause, its cases that went there, those of

@@ -334,3 +334,69 @@ test "pooled categories whose sheets all kept their label keep their counts" wit
       """
   })
 }
+
+test "a pool lends its rate of recoding, even to a category with no pairs" with scenarios {
+  batches = [
+    ("TB", "A15", 4),
+    ("SEP", "A41", 3),
+    ("SEP", "A15", 1),
+    ("SEP", "J12", 2),
+    ("PNE", "J12", 9),
+    ("PNE", "A41", 1),
+  ]
+  with_infections(batches, "1998,TB,100\n1998,SEP,50\n1998,HEP,20\n", () => {
+    expect run_command("s --only flows --csv --min-pairs 10").stdout == """
+      old,old title,support,new,new title,pairs,percent,stayed
+      INF,Infections,pooled,A15,Tuberculosis,5,50.0,4
+      INF,Infections,pooled,A41,Sepsis,3,30.0,3
+      INF,Infections,pooled,J12,Pneumonia,2,20.0,0
+      PNE,Pneumonia,own,A41,Sepsis,1,10.0,0
+      PNE,Pneumonia,own,J12,Pneumonia,9,90.0,9
+
+      """
+    expect run_command("s --only restated --csv --min-pairs 10").stdout == """
+      new,title,1998
+      A15,Tuberculosis,87
+      A41,Sepsis,35
+      B15,Hepatitis,14
+      J12,Pneumonia,34
+      "","(unsupported)","0"
+
+      """
+  })
+}
+
+test "a pooled category that was split or dropped takes the pool's plain mix" with scenarios {
+  batches = [("TB", "A15", 5), ("SEP", "A41", 3), ("HEP", "B15", 1), ("HEP", "B16", 1)]
+  with_infections(batches, "1998,INF,10\n1998,TB,100\n1998,HEP,20\n", () => {
+    write_file(
+      "s/new-list.csv",
+      new_infections.replace("Hepatitis,A,HEP", "Hepatitis A,A,HEP\nB16,Hepatitis B,A,HEP"),
+    )
+    expect run_command("s --only restated --csv --min-pairs 10").stdout == """
+      new,title,1998
+      A15,Tuberculosis,95
+      A41,Sepsis,9
+      B15,Hepatitis A,13
+      B16,Hepatitis B,13
+      "","(unsupported)","0"
+
+      """
+  })
+}
+
+test "without a `was` column, every pooled category takes the plain mix" with scenarios {
+  with_infections([("TB", "A15", 2), ("SEP", "A41", 3)], "1998,TB,100\n1998,SEP,10\n", () => {
+    write_file(
+      "s/new-list.csv",
+      "code,title,parent\nA,Infections,\nA15,Tuberculosis,A\nA41,Sepsis,A\n",
+    )
+    expect run_command("s --only restated --csv --min-pairs 5").stdout == """
+      new,title,1998
+      A15,Tuberculosis,44
+      A41,Sepsis,66
+      "","(unsupported)","0"
+
+      """
+  })
+}

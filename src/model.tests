@@ -125,6 +125,15 @@ fn World.unsupported(self, year: Int) -> Int {
   codes.filter(code => @pool(code) is none).sum(code => Int(@counts(year)[code]))
 }
 
+// Where each of its pool's pairs sends an old category's deaths.
+fn World.destinations(self, code: Int, pool: Int) -> List<Int> {
+  successor = @successor(code) else return @gathered(pool)
+  if @support(code) == "own" { return @gathered(pool) }
+  codes.filter(member => @pool(member) == pool).flat_map(member => {
+    @own_cases(member).map(to => if @successor(member) == to { successor } else { to })
+  })
+}
+
 // Returns each new category's exact share of a year's deaths, in parts of which `whole` make a
 // death.
 fn World.exact(self, year: Int) -> (List<i128>, i128) {
@@ -133,7 +142,7 @@ fn World.exact(self, year: Int) -> (List<i128>, i128) {
   var shares = List.filled(5, i128(0))
   for code in codes {
     pool = @pool(code) else continue
-    cases = @gathered(pool)
+    cases = @destinations(code, pool)
     for to in cases { shares[to] += whole / cases.size * @counts(year)[code] }
   }
 
@@ -144,10 +153,13 @@ fn World.exact(self, year: Int) -> (List<i128>, i128) {
 fn World.billionths(self, year: Int) -> List<Int> {
   var totals = List.filled(5, 0)
   for pool in codes.filter(each => @pool(each) == each) {
-    deaths = codes.filter(code => @pool(code) == pool).sum(code => Int(@counts(year)[code]))
-    cases = @gathered(pool)
-    shares = codes.map(to => i128(deaths) * 1_000_000_000 * cases.count(each => each == to))
-    parts = @rounded(shares, cases.size, deaths * 1_000_000_000, [0; 5])
+    var deaths = 0, shares = List.filled(5, i128(0))
+    for code in codes.filter(each => @pool(each) == pool) {
+      deaths += @counts(year)[code]
+      for to in @destinations(code, pool) { shares[to] += @counts(year)[code] * 1_000_000_000 }
+    }
+
+    parts = @rounded(shares, @gathered(pool).size, deaths * 1_000_000_000, [0; 5])
     for to, part in parts { totals[to] += part }
   }
 
@@ -270,6 +282,23 @@ fn World.jump_row(self, code: Int) -> List<Text>? {
   if doubtful > 0 { caveats.push("{doubtful} unsupported") }
   row.push(caveats.join(" and "))
   row
+}
+
+// Few drawn studies pool categories that have successors. This one has the same outline on both
+// sides, all under one heading, and a small sample. Each Nn was On, unless that's a heading.
+fn World.matched(self) -> World {
+  var world = World { ..self, batches: copy @batches.first_items(3), minimum: max(@minimum, 3) }
+  for code in codes {
+    if @old_list.parent(code) is none { world.old_list.parents[code] = 4 }
+  }
+
+  world.new_list = world.old_list
+  for code in codes {
+    is_heading = codes.any(each => world.old_list.parent(each) == code)
+    world.was[code] = if is_heading { [] } else { [Code(code)] }
+  }
+
+  world
 }
 
 fn Outline.looks_like_subtotal(self, counts: Yearly, heading: Int) -> Bool {
@@ -396,7 +425,8 @@ test "every sheet that isn't paired is listed, with what each team gave" (world:
   with_world(world, () => { expect world.printed("unpaired").sorted() == rows.sorted() })
 }
 
-test "the support and flows tables are the model's" (world: World) with scenarios {
+test "the support and flows tables are the model's" (drawn: World) with scenarios {
+  world = each(drawn, drawn.matched())
   var support = List<List<Text>>(), flows = List<List<Text>>()
   for code in world.old_list.order() {
     labels: List<Text> = ["O{code}", "Old {code}"]
@@ -425,8 +455,9 @@ test "the support and flows tables are the model's" (world: World) with scenario
   })
 }
 
-test "restated counts are the exact ones rounded, and keep the total" (world: World)
+test "restated counts are the exact ones rounded, and keep the total" (drawn: World)
     with scenarios {
+  world = each(drawn, drawn.matched())
   with_world(world, () => {
     rows = world.printed("restated")
     for at, year in old_years.sorted() {
@@ -436,23 +467,6 @@ test "restated counts are the exact ones rounded, and keep the total" (world: Wo
       expect counts.sum() + figure(rows, "", 2 + at) == world.counts(year).sum(each => Int(each))
     }
   })
-}
-
-// Few drawn studies pool categories that have successors. This one has the same outline on both
-// sides, all under one heading, and a small sample. Each Nn was On, unless that's a heading.
-fn World.matched(self) -> World {
-  var world = World { ..self, batches: copy @batches.first_items(3), minimum: max(@minimum, 3) }
-  for code in codes {
-    if @old_list.parent(code) is none { world.old_list.parents[code] = 4 }
-  }
-
-  world.new_list = world.old_list
-  for code in codes {
-    is_heading = codes.any(each => world.old_list.parent(each) == code)
-    world.was[code] = if is_heading { [] } else { [Code(code)] }
-  }
-
-  world
 }
 
 test "if every pair in a pool stayed, its categories go wholly to their successors" (drawn: World)
@@ -481,8 +495,9 @@ test "if every pair in a pool stayed, its categories go wholly to their successo
   })
 }
 
-test "rounding moves no row of the jumps by a whole death, even a heading's" (world: World)
+test "rounding moves no row of the jumps by a whole death, even a heading's" (drawn: World)
     with scenarios {
+  world = each(drawn, drawn.matched())
   (shares, whole) = world.exact(world.year_before())
   with_world(world, () => {
     rows = world.printed("jumps")
@@ -494,7 +509,8 @@ test "rounding moves no row of the jumps by a whole death, even a heading's" (wo
   })
 }
 
-test "the restated table is the model's, by largest remainder" (world: World) with scenarios {
+test "the restated table is the model's, by largest remainder" (drawn: World) with scenarios {
+  world = each(drawn, drawn.matched())
   years = old_years.sorted()
   restated = years.map(year => world.restated(year))
   var rows = List<List<Text>>()
@@ -508,7 +524,8 @@ test "the restated table is the model's, by largest remainder" (world: World) wi
   with_world(world, () => { expect world.printed("restated") == rows })
 }
 
-test "the jumps table is the model's" (world: World) with scenarios {
+test "the jumps table is the model's" (drawn: World) with scenarios {
+  world = each(drawn, drawn.matched())
   rows = world.new_list.order().filter_map(code => world.jump_row(code))
   with_world(world, () => { expect world.printed("jumps") == rows })
 }

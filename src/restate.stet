@@ -12,32 +12,54 @@ pub data Restated { deaths: List<Int>, unsupported: Int }
 // The claims have their own unit, so that coarser arithmetic in the code can't loosen them.
 const billion = 1_000_000_000
 
-// The deaths of the old categories that take their proportions from this pool.
-spec fn deaths_in(measured: Bridge, deaths: [Size], pool: Int) -> Int {
+// A category's proportion for a new cause is this over all its pool's cases. If it has a successor,
+// the pool lends it only its rate of recoding. If not, it takes the pool's plain mix.
+spec fn cases_for(pool: Pool, successor: Cause?, to: Int) -> Int {
+  own = successor else return pool.cases_to(to)
+  moved = pool.cases_to(to) - pool.stayed_at(to)
+  if to == own { moved + pool.all_stayed() } else { moved }
+}
+
+spec fn is_in_pool(measured: Bridge, cause: Int, at: Int) -> Bool {
+  measured.pool_of.get(cause) is some(some(found)) and found == at
+}
+
+spec fn successor_of(measured: Bridge, cause: Int) -> Cause? {
+  measured.successors.get(cause) else none
+}
+
+// A new cause's exact share of the deaths in one pool is this over all the pool's cases.
+spec fn weight(measured: Bridge, deaths: [Size], at: Int, to: Int) -> Int {
+  require 0 <= at < measured.pools.size
+
   range_list(0, deaths.size).sum(cause => {
-    if measured.pool_of.get(cause) is some(some(at)) and at == pool { deaths[cause] } else { 0 }
+    if is_in_pool(measured, cause, at) {
+      deaths[cause] * cases_for(measured.pools[at], successor_of(measured, cause), to)
+    } else {
+      0
+    }
   })
 }
 
-// A new cause's exact share of a pool's deaths, in billionths, rounded down and up.
-spec fn share_below(pool: Pool, deaths: Int, to: Int) -> Int {
-  (deaths * billion * pool.cases_to(to)).floor_div(max(pool.cases, 1))
+// That share in billionths, rounded down and up.
+spec fn share_below(pool: Pool, weight: Int) -> Int {
+  (weight * billion).floor_div(max(pool.cases, 1))
 }
 
-spec fn share_above(pool: Pool, deaths: Int, to: Int) -> Int {
-  (deaths * billion * pool.cases_to(to)).ceil_div(max(pool.cases, 1))
+spec fn share_above(pool: Pool, weight: Int) -> Int {
+  (weight * billion).ceil_div(max(pool.cases, 1))
 }
 
 // A new cause's share of all the pools' deaths is between these, which are at most a billionth
-// apart for each flow into it.
+// apart for each pool that gives it any.
 spec fn least_due(measured: Bridge, deaths: [Size], to: Int) -> Int {
   range_list(0, measured.pools.size)
-    .sum(at => share_below(measured.pools[at], deaths_in(measured, deaths, at), to))
+    .sum(at => share_below(measured.pools[at], weight(measured, deaths, at, to)))
 }
 
 spec fn most_due(measured: Bridge, deaths: [Size], to: Int) -> Int {
   range_list(0, measured.pools.size)
-    .sum(at => share_above(measured.pools[at], deaths_in(measured, deaths, at), to))
+    .sum(at => share_above(measured.pools[at], weight(measured, deaths, at, to)))
 }
 
 // Whether a count is less than one death from a cause's share.
@@ -61,11 +83,18 @@ pub spec fn is_fair_within(
   least - billion < count * billion < most + billion
 }
 
-spec fn is_reached(measured: Bridge, deaths: [Size], cause: Int) -> Bool {
+spec fn is_reached(measured: Bridge, deaths: [Size], to: Int) -> Bool {
   any at, pool in measured.pools {
-    deaths_in(measured, deaths, at) > 0 and pool.cases_to(cause) > 0
+    any cause, count in deaths {
+      count > 0
+        and is_in_pool(measured, cause, at)
+        and (pool.cases_to(to) > 0 or successor_of(measured, cause) == to)
+    }
   }
 }
+
+// A year's deaths in one pool. Those of the categories that have a successor are also listed by it.
+data PoolDeaths { total: Size, by_successor: Map<Cause, Size> }
 
 // `deaths` has a count for each old category.
 pub fn restate(measured: Bridge, deaths: [Size], new_list: Classification) -> Restated {
@@ -91,15 +120,17 @@ pub fn restate(measured: Bridge, deaths: [Size], new_list: Classification) -> Re
     )
   }
 
-  // No cause is given deaths unless the sample saw a flow into it from a pool that had some.
+  // No cause is given deaths unless it's the successor of a category that had some, or the sample
+  // saw a flow into it from such a category's pool.
   claim every cause, count in result.deaths { count == 0 or is_reached(measured, deaths, cause) }
 
-  var by_pool = List.filled(measured.pools.size, Size(0)), unsupported = 0
+  var by_pool = List.filled(measured.pools.size, PoolDeaths { total: 0, by_successor: Map() })
+  var unsupported = 0
   for cause, count in deaths {
-    invariant by_pool.sum() + unsupported == deaths[..cause].sum()
+    invariant by_pool.sum(each => each.total) + unsupported == deaths[..cause].sum()
 
     if measured.pool_of[cause] is some(pool) {
-      by_pool[pool] += count
+      by_pool[pool].add(count, measured.successors[cause])
     } else {
       unsupported += count
     }
@@ -114,7 +145,7 @@ pub fn restate(measured: Bridge, deaths: [Size], new_list: Classification) -> Re
     due_from_pools(measured, deaths, by_pool, cause, part)
   }
 
-  whole = round_to_deaths(new_list, parts, by_pool.sum())
+  whole = round_to_deaths(new_list, parts, by_pool.sum(each => each.total))
   prove every heading in 0..whole.size {
     is_fair_within(measured, deaths, new_list, heading, new_list.total_within(whole, heading))
   } by {
@@ -131,50 +162,57 @@ pub fn restate(measured: Bridge, deaths: [Size], new_list: Classification) -> Re
   Restated { deaths: whole, unsupported }
 }
 
+fn PoolDeaths.add(edit self, count: Size, successor: Cause?) {
+  @total += count
+  if successor is some(cause) { @by_successor.get_or_insert(cause, 0) += count }
+}
+
 // Shares out each pool's deaths in its proportions, and returns what each new category gets.
-fn expected_parts(measured: Bridge, by_pool: [Size], new_categories: Size) -> List<Int> {
+fn expected_parts(measured: Bridge, by_pool: [PoolDeaths], new_categories: Size) -> List<Int> {
   proved require by_pool.size == measured.pools.size
-  claim result.size == new_categories and result.sum() == by_pool.sum() * billion
+  claim result.size == new_categories and result.sum() == by_pool.sum(each => each.total) * billion
   claim every cause, part in result { is_due(measured.pools, by_pool, by_pool.size, cause, part) }
 
   var parts = List.filled(new_categories, 0)
   for at, pool in measured.pools {
-    invariant parts.size == new_categories and parts.sum() == by_pool[..at].sum() * billion
+    invariant parts.size == new_categories
+      and parts.sum() == by_pool[..at].sum(each => each.total) * billion
     invariant every cause, part in parts { is_due(measured.pools, by_pool, at, cause, part) }
 
-    add_shares(edit parts, pool, by_pool[at])
+    if by_pool[at].total > 0 { add_shares(edit parts, pool, by_pool[at]) }
   }
 
   parts
 }
 
-fn add_shares(edit parts: List<Int>, pool: Pool, deaths: Size) {
-  claim parts.size == (old parts).size and parts.sum() == (old parts).sum() + deaths * billion
-  claim every cause, part in parts { is_share(pool, deaths, cause, part - (old parts)[cause]) }
-
-  weights = pool.flows.map(flow => Int(flow.cases))
-  shares =
-    decimal.split_by_weights(deaths * parts_per_death, weights) else panic("a pool has cases")
-  prove every index, flow in pool.flows {
-    is_share(pool, deaths, flow.new_cause, shares[index])
-  } by {
-    bridge.flow_is_whole(pool, index)
-    share_is_rounded(pool, deaths, flow.new_cause, shares[index])
+fn add_shares(edit parts: List<Int>, pool: Pool, deaths: PoolDeaths) {
+  claim parts.size == (old parts).size and parts.sum() == (old parts).sum() + deaths.total * billion
+  claim every cause, part in parts {
+    is_share(pool, deaths.weight(pool, cause), part - (old parts)[cause])
   }
 
-  for index, flow in pool.flows {
-    invariant every cause, part in parts {
-      if pool.flows[..index].any(each => each.new_cause == cause) {
-        is_share(pool, deaths, cause, part - (old parts)[cause])
-      } else {
-        part == (old parts)[cause]
-      }
-    }
+  // In the new list's order, since a tie goes to the first.
+  weights = deaths.weights(pool).entry_list().sorted_by(entry => entry.key)
+  shares = decimal.split_by_weights(
+    deaths.total * parts_per_death,
+    weights.map(entry => entry.value),
+  ) else panic("the pool has cases and deaths")
+  for index, entry in weights { parts[entry.key] += shares[index] }
+}
 
-    parts[flow.new_cause] += shares[index]
+// Returns each new cause's share of these deaths, times the pool's cases so that it's whole.
+fn PoolDeaths.weights(self, pool: Pool) -> Map<Cause, Int> {
+  claim every to: Cause { (result.get(to) else 0) == @weight(pool, to) }
+
+  // Deaths that have a successor don't follow the cases that stayed, but stay at their rate.
+  with_successor = @by_successor.values().sum()
+  stayed = pool.flows.sum(flow => flow.stayed)
+  var weights = Map<Cause, Int>()
+  for flow in pool.flows {
+    weights[flow.new_cause] = @total * flow.cases - with_successor * flow.stayed
   }
 
-  prove every cause, part in parts { is_share(pool, deaths, cause, part - (old parts)[cause]) } by {
-    bridge.no_flow_no_cases(pool, cause)
-  }
+  for successor, count in @by_successor { weights.get_or_insert(successor, 0) += count * stayed }
+
+  weights
 }

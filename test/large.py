@@ -69,12 +69,17 @@ for year in YEARS:
     assert sum(int(row[str(year)]) for row in restated) == totals[year], year
 
 # With hundreds of pools, each count is still its share rounded up or down.
+# Every old cause has a successor, which is due its pool's rate of staying.
+pool_stayed = collections.Counter(pool for pool, _ in stayed.elements())
 pool_deaths, shares = collections.Counter(), collections.Counter()
 for year, code, deaths in counts:
     if year == 1998 and code in pool_of:
-        pool_deaths[pool_of[code]] += deaths
+        pool = pool_of[code]
+        pool_deaths[pool] += deaths
+        shares["N" + code[1:]] += fractions.Fraction(deaths * pool_stayed[pool], pool_sizes[pool])
 for (pool, code), cases in flows.items():
-    shares[code] += fractions.Fraction(pool_deaths[pool] * cases, pool_sizes[pool])
+    moved = cases - stayed[pool, code]
+    shares[code] += fractions.Fraction(pool_deaths[pool] * moved, pool_sizes[pool])
 printed = collections.Counter({row["new"]: int(row["1998"]) for row in restated if row["new"]})
 for code in shares.keys() | printed.keys():
     assert abs(printed[code] - shares[code]) < 1, code

@@ -1,30 +1,38 @@
 // The bounds on a cause's billionths, as the pools are added one at a time.
 part of restate
 
-spec fn is_share(pool: Pool, deaths: Int, to: Int, part: Int) -> Bool {
-  0 <= part
-    and share_below(pool, deaths, to) <= part <= share_above(pool, deaths, to)
-    and (part == 0 or (deaths > 0 and pool.cases_to(to) > 0))
+spec fn PoolDeaths.weight(self, pool: Pool, to: Cause) -> Int {
+  @total * pool.cases_to(to)
+    - @by_successor.values().sum() * pool.stayed_at(to)
+    + (@by_successor.get(to) else 0) * pool.all_stayed()
 }
 
-spec fn is_due(pools: [Pool], by_pool: [Size], done: Int, to: Int, part: Int) -> Bool {
+spec fn is_share(pool: Pool, weight: Int, part: Int) -> Bool {
+  0 <= part and share_below(pool, weight) <= part <= share_above(pool, weight)
+}
+
+spec fn is_due(pools: [Pool], by_pool: [PoolDeaths], done: Int, to: Cause, part: Int) -> Bool {
   require 0 <= done <= pools.size, by_pool.size == pools.size
 
   0 <= part
-    and range_list(0, done).sum(at => share_below(pools[at], by_pool[at], to)) <= part
-    and part <= range_list(0, done).sum(at => share_above(pools[at], by_pool[at], to))
-    and (part == 0 or any at in 0..done { by_pool[at] > 0 and pools[at].cases_to(to) > 0 })
+    and range_list(0, done).sum(at => share_below(pools[at], by_pool[at].weight(pools[at], to)))
+      <= part
+    and part
+      <= range_list(0, done).sum(at => share_above(pools[at], by_pool[at].weight(pools[at], to)))
 }
 
-proof fn share_is_rounded(pool: Pool, deaths: Int, to: Int, part: Int) {
-  require pool.cases >= 1, deaths >= 0, pool.cases_to(to) >= 0
-  require (part - 1) * pool.cases < deaths * billion * pool.cases_to(to) < (part + 1) * pool.cases
-  claim is_share(pool, deaths, to, part)
-}
-
-proof fn due_from_pools(measured: Bridge, deaths: [Size], by_pool: [Size], to: Int, part: Int) {
+proof fn due_from_pools(
+  measured: Bridge,
+  deaths: [Size],
+  by_pool: [PoolDeaths],
+  to: Cause,
+  part: Int,
+) {
   require by_pool.size == measured.pools.size
-  require every at, total in by_pool { total == deaths_in(measured, deaths, at) }
+  require every at, each in by_pool {
+    each.weight(measured.pools[at], to) == weight(measured, deaths, at, to)
+  }
+
   require is_due(measured.pools, by_pool, by_pool.size, to, part)
   claim least_due(measured, deaths, to) <= part <= most_due(measured, deaths, to)
 }
