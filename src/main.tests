@@ -400,3 +400,23 @@ test "without a `was` column, every pooled category takes the plain mix" with sc
       """
   })
 }
+
+test "a new cause that neither the list nor a paired sheet links is marked" with scenarios {
+  with_infections([("TB", "A15", 2), ("SEP", "A41", 3)], "1998,TB,100\n1998,SEP,10\n", () => {
+    write_file("s/new-list.csv", new_infections + "\nA90,Dengue,A,\n")
+    write_file("s/new-sheets.csv", "id,cause\n1,A15\n2,A15\n3,A41\n4,A41\n5,A41\n6,A90\n")
+    write_file("s/new-counts.csv", "year,cause,deaths\n1999,A15,90\n1999,A41,15\n1999,A90,20\n")
+    expect run_command("s --only jumps --min-pairs 5").stdout == """
+      Jumps from 1998 to 1999
+      =======================
+      Sheets coded by both teams: 5. Unpaired, and left out of all proportions: 1.
+
+      new  title         parent  before  after  jump  recoding  real change  explained %  caveat
+      A    Infections               110    125   +15         0          +15          0.0  pooled
+      A15  Tuberculosis  A          100     90   -10         0          -10          0.0  pooled
+      A41  Sepsis        A           10     15    +5         0           +5          0.0  pooled
+      A90  Dengue        A            0     20   +20         0          +20          0.0  unlinked
+
+      """
+  })
+}
