@@ -251,6 +251,13 @@ fn World.pools_into(self, code: Int, to: Int) -> Bool {
   @support(code) == "pooled" and (@continues(to, code) or @gathered(pool).has(to))
 }
 
+fn World.is_unlinked(self, heading: Int) -> Bool {
+  codes.all(code => {
+    not @continues(heading, code)
+      and not @own_cases(code).any(to => @new_list.is_within(to, heading))
+  })
+}
+
 // Returns a new category's row in the table of jumps, if it has one.
 fn World.jump_row(self, code: Int) -> List<Text>? {
   counts = @counts(@year_before())
@@ -528,6 +535,22 @@ test "the jumps table is the model's" (drawn: World) with scenarios {
   world = each(drawn, drawn.matched())
   rows = world.new_list.order().filter_map(code => world.jump_row(code))
   with_world(world, () => { expect world.printed("jumps") == rows })
+}
+
+test "a row is marked unlinked just if neither the list nor the sample links it" (
+  drawn: World,
+  new_cause: Code,
+) with scenarios {
+  // Every cause has a row. One has a blank `was`, and only unpaired sheets of its own.
+  var world = World { ..drawn, after: [1; 5] }
+  world.was[new_cause] = []
+  world.batches.retain(batch => batch.new_code != new_cause)
+  world.others.retain(death => not death.is_paired())
+  with_world(world, () => {
+    marked = world.printed("jumps").filter(row => row[12].starts_with("unlinked"))
+    expect marked.map(row => row[0])
+      == world.new_list.order().filter(code => world.is_unlinked(code)).map(code => "N{code}")
+  })
 }
 
 // Returns the two ends of what each new category would have shown in the year before the change.
