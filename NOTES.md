@@ -15,7 +15,8 @@ None.
    flow into, to within one death of their share for each cause and each heading. Those of an
    unsupported category are shown as unsupported, and never guessed at.
 5. The part of a jump that recoding explains and the real change add up to the jump. Deaths that
-   couldn't be restated give a range to each cause that the list or the sample points to.
+   couldn't be restated give a range to each cause that the list or the sample points to. A cause
+   that neither links to any old category is marked `unlinked`.
 6. A mistake in an input stops the run and is named. No row is skipped or counted twice in silence.
 7. If every pair in a pool stayed, each of its categories that has a successor is restated wholly
    into that successor, whatever the sample's mix.

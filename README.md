@@ -53,12 +53,16 @@ needs new-counts.csv and the `was` column. `flows` and `restated` read `was` too
   published count of the codes in `was`. *Recoding* is the restated count minus that, and *real
   change* is the rest of the jump. The explained share is above 100% or below 0 when those two pull
   opposite ways. Where unsupported deaths may belong to a cause, the answer is a range, from none of
-  them to all. A heading's row includes the causes under it.
+  them to all. A heading's row includes the causes under it. A row is marked *unlinked* if its
+  cause continues no old category, and no paired sheet was coded to it or to anything under it. The
+  input can't say where its deaths came from, so its "real change" may be recoding. A heading is
+  judged by the same test, and doesn't inherit the mark.
 
 These are estimates. They assume that the sample is representative and that its proportions held in
 earlier years. No sampling error is given, and "real change" isn't adjusted for population or trend.
-A new cause that neither `was` nor the sample links to an old one may have its whole count shown as
-real change, even if it took unsupported deaths.
+Ranges go only to the causes that the list or the sample points to from an unsupported category. Any
+other cause that took some of its deaths shows them as real change, and is marked only if it's
+unlinked.
 
 A pooled category with no successor, such as one that was split or that nothing continues, takes the
 pool's plain mix. That can show as recoding even where no sheet changed its label. Its own pairs all

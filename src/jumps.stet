@@ -35,6 +35,7 @@ pub data Jump {
   unsupported: Int,  // The deaths that couldn't be restated, and may belong in `restated`.
   after: Int,
   uses_pool: Bool,  // Whether a pooled category is behind `before` or `restated`.
+  is_linked: Bool,  // Whether the list or the sample ties it to any old category.
 }
 
 pub data Span { low: Int, high: Int }
@@ -76,6 +77,18 @@ spec fn continued(heirs_of: Heirs, deaths: [Size], cause: Cause) -> Int {
   })
 }
 
+// Whether a new cause continues an old category, or a paired sheet was coded to it or under it.
+spec fn is_linked(
+  measured: Bridge,
+  new_list: Classification,
+  heirs_of: Heirs,
+  cause: Cause,
+) -> Bool {
+  (any heirs in heirs_of { heirs.has(cause) }) or any cases in measured.seen {
+    any to in cases { new_list.is_within(to, cause) }
+  }
+}
+
 // Returns a Jump for each new category.
 pub fn explain(
   measured: Bridge,
@@ -97,6 +110,10 @@ pub fn explain(
       == new_list.total_within(restate(measured, years.before.deaths, new_list).deaths, cause)
   }
 
+  claim every cause, jump in result {
+    jump.is_linked == is_linked(measured, new_list, heirs_of, cause)
+  }
+
   // Rounding isn't passed off as recoding, in a cause's row or a heading's.
   claim every cause, jump in result {
     is_fair_within(measured, years.before.deaths, new_list, cause, jump.restated)
@@ -108,12 +125,14 @@ pub fn explain(
   unsupported = doubtful_deaths(measured, old_list, new_list, heirs_of, deaths)
   after = new_list.roll_up(years.after.deaths.map(count => Int(count)))
   pooled = pooled_causes(measured, new_list, heirs_of, deaths)
+  linked = linked_causes(measured, new_list, heirs_of)
   List.filled_by(new_list.size(), cause => Jump {
     before: before[cause],
     restated: restated[cause],
     unsupported: unsupported[cause],
     after: after[cause],
     uses_pool: pooled.has(cause),
+    is_linked: linked.has(cause),
   })
 }
 
@@ -149,4 +168,17 @@ fn pooled_causes(
   }
 
   new_list.with_headings(causes.keys())
+}
+
+fn linked_causes(measured: Bridge, new_list: Classification, heirs_of: Heirs) -> Set<Cause> {
+  claim every cause: Cause {
+    result.has(cause) == is_linked(measured, new_list, heirs_of, cause)
+  }
+
+  var coded_to = Set<Cause>()
+  for cases in measured.seen { coded_to.extend(cases) }
+  var linked = new_list.with_headings(coded_to.keys())
+  for heirs in heirs_of { linked.add_all(heirs) }
+
+  linked
 }

@@ -170,8 +170,8 @@ test "an unsupported category that was split isn't taken for a real rise in its 
     rows = csv.rows(run_command("s --min-pairs 3 --only jumps --csv").stdout, ',')
     expect rows.last_items(3).map(cells => cells.join(",")) == [
       "A,Anthrax,,7,7,0,-7,0,0,7,,,7 unsupported",
-      "A1,Skin anthrax,A,0,4,4,0,7,-3,4,0.0,175.0,7 unsupported",
-      "A2,Lung anthrax,A,0,3,3,0,7,-4,3,0.0,233.3,7 unsupported",
+      "A1,Skin anthrax,A,0,4,4,0,7,-3,4,0.0,175.0,unlinked and 7 unsupported",
+      "A2,Lung anthrax,A,0,3,3,0,7,-4,3,0.0,233.3,unlinked and 7 unsupported",
     ]
   })
 }
@@ -416,6 +416,42 @@ test "a new cause that neither the list nor a paired sheet links is marked" with
       A15  Tuberculosis  A          100     90   -10         0          -10          0.0  pooled
       A41  Sepsis        A           10     15    +5         0           +5          0.0  pooled
       A90  Dengue        A            0     20   +20         0          +20          0.0  unlinked
+
+      """
+  })
+}
+
+test "one paired sheet links a cause, and the mark comes before another caveat" with scenarios {
+  batches = [("PNE", "J12", 4), ("PNE", "J69", 1), ("MAT", "O10", 1)]
+  with_infections(batches, "1998,PNE,100\n1998,MAT,31\n", () => {
+    write_file("s/old-list.csv", "code,title,parent\nPNE,Pneumonia,\nMAT,Maternal causes,\n")
+    write_file(
+      "s/new-list.csv",
+      """
+        code,title,parent,was
+        J12,Pneumonia,,PNE
+        J69,Aspiration,,
+        O,Maternal causes,,MAT
+        O10,Hypertension,O,
+        O96,Late deaths,O,
+        """,
+    )
+    write_file(
+      "s/new-counts.csv",
+      "year,cause,deaths\n1999,J12,80\n1999,J69,25\n1999,O10,10\n1999,O96,20\n",
+    )
+    expect run_command("s --only jumps --min-pairs 5").stdout == """
+      Jumps from 1998 to 1999
+      =======================
+      Sheets coded by both teams: 6. Unpaired, and left out of all proportions: 0.
+      Old categories whose deaths are unsupported, and not restated: MAT.
+
+      new  title            parent  before  after  jump  recoding  real change    explained %  caveat
+      J12  Pneumonia                   100     80   -20       -20            0          100.0
+      J69  Aspiration                    0     25   +25       +20           +5           80.0
+      O    Maternal causes              31     30    -1  -31 to 0    -1 to +30  0.0 to 3100.0  31 unsupported
+      O10  Hypertension     O            0     10   +10  0 to +31   -21 to +10   0.0 to 310.0  31 unsupported
+      O96  Late deaths      O            0     20   +20  0 to +31   -11 to +20   0.0 to 155.0  unlinked and 31 unsupported
 
       """
   })

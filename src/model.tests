@@ -285,6 +285,7 @@ fn World.jump_row(self, code: Int) -> List<Text>? {
   }
 
   var caveats = List<Text>()
+  if @is_unlinked(code) { caveats.push("unlinked") }
   if sources.any(source => within.any(to => @pools_into(source, to))) { caveats.push("pooled") }
   if doubtful > 0 { caveats.push("{doubtful} unsupported") }
   row.push(caveats.join(" and "))

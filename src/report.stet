@@ -186,6 +186,7 @@ fn jump_cells(jump: Jump, style: Style) -> List<Text> {
   }
 
   var caveats = List<Text>()
+  if not jump.is_linked { caveats.push("unlinked") }
   if jump.uses_pool { caveats.push("pooled") }
   if jump.unsupported > 0 { caveats.push("{style.count(jump.unsupported)} unsupported") }
   cells + [caveats.join(" and ")]
