@@ -41,10 +41,12 @@ pub spec fn Pool.all_stayed(self) -> Int { @flows.sum(flow => flow.stayed) }
 pub proof fn flow_is_whole(pool: Pool, at: Int) {
   require 0 <= at < pool.flows.size
   claim pool.cases_to(pool.flows[at].new_cause) == pool.flows[at].cases
+  claim pool.stayed_at(pool.flows[at].new_cause) == pool.flows[at].stayed
 }
 
 pub proof fn no_flow_no_cases(pool: Pool, to: Int) {
-  claim pool.flows.any(flow => flow.new_cause == to) or pool.cases_to(to) == 0
+  claim pool.flows.any(flow => flow.new_cause == to)
+    or (pool.cases_to(to) == 0 and pool.stayed_at(to) == 0)
 }
 
 // What an old category's proportions rest on, from the strongest to the weakest.

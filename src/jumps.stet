@@ -176,9 +176,23 @@ fn linked_causes(measured: Bridge, new_list: Classification, heirs_of: Heirs) ->
   }
 
   var coded_to = Set<Cause>()
-  for cases in measured.seen { coded_to.extend(cases) }
+  for at, cases in measured.seen {
+    invariant every to: Cause {
+      coded_to.has(to) == any done in measured.seen[..at] { done.has(to) }
+    }
+
+    coded_to.extend(cases)
+  }
+
   var linked = new_list.with_headings(coded_to.keys())
-  for heirs in heirs_of { linked.add_all(heirs) }
+  spec start = linked
+  for at, heirs in heirs_of {
+    invariant every cause: Cause {
+      linked.has(cause) == (start.has(cause) or any done in heirs_of[..at] { done.has(cause) })
+    }
+
+    linked.add_all(heirs)
+  }
 
   linked
 }

@@ -28,17 +28,21 @@ spec fn successor_of(measured: Bridge, cause: Int) -> Cause? {
   measured.successors.get(cause) else none
 }
 
-// A new cause's exact share of the deaths in one pool is this over all the pool's cases.
-spec fn weight(measured: Bridge, deaths: [Size], at: Int, to: Int) -> Int {
-  require 0 <= at < measured.pools.size
+// A new cause's exact share of an old category's deaths, if that's in the pool at this position, is
+// this over all the pool's cases.
+spec fn weight_from(measured: Bridge, deaths: [Size], at: Int, cause: Int, to: Int) -> Int {
+  if is_in_pool(measured, cause, at)
+      and measured.pools.get(at) is some(pool)
+      and deaths.get(cause) is some(count) {
+    count * cases_for(pool, successor_of(measured, cause), to)
+  } else {
+    0
+  }
+}
 
-  range_list(0, deaths.size).sum(cause => {
-    if is_in_pool(measured, cause, at) {
-      deaths[cause] * cases_for(measured.pools[at], successor_of(measured, cause), to)
-    } else {
-      0
-    }
-  })
+// The same for all the deaths in that pool.
+spec fn weight(measured: Bridge, deaths: [Size], at: Int, to: Int) -> Int {
+  range_list(0, deaths.size).sum(cause => weight_from(measured, deaths, at, cause, to))
 }
 
 // That share in billionths, rounded down and up.
@@ -94,7 +98,8 @@ spec fn is_reached(measured: Bridge, deaths: [Size], to: Int) -> Bool {
 }
 
 // A year's deaths in one pool. Those of the categories that have a successor are also listed by it.
-data PoolDeaths { total: Size, by_successor: Map<Cause, Size> }
+type PoolDeaths { total: Size, by_successor: Map<Cause, Size> }
+  claim @by_successor.values().sum() <= @total
 
 // `deaths` has a count for each old category.
 pub fn restate(measured: Bridge, deaths: [Size], new_list: Classification) -> Restated {
@@ -128,6 +133,13 @@ pub fn restate(measured: Bridge, deaths: [Size], new_list: Classification) -> Re
   var unsupported = 0
   for cause, count in deaths {
     invariant by_pool.sum(each => each.total) + unsupported == deaths[..cause].sum()
+    invariant by_pool.size == measured.pools.size
+    invariant every at, each in by_pool {
+      every to: Cause {
+        each.weight(measured.pools[at], to)
+          == range_list(0, cause).sum(done => weight_from(measured, deaths, at, done, to))
+      }
+    }
 
     if measured.pool_of[cause] is some(pool) {
       by_pool[pool].add(count, measured.successors[cause])
@@ -159,12 +171,29 @@ pub fn restate(measured: Bridge, deaths: [Size], new_list: Classification) -> Re
     )
   }
 
+  prove every cause, count in whole { count == 0 or is_reached(measured, deaths, cause) } by {
+    unreached_is_due_nothing(measured, deaths, cause)
+  }
+
   Restated { deaths: whole, unsupported }
 }
 
 fn PoolDeaths.add(edit self, count: Size, successor: Cause?) {
+  claim @total == old @total + count
+  claim every pool: Pool {
+    every to: Cause {
+      @weight(pool, to) == (old self).weight(pool, to) + count * cases_for(pool, successor, to)
+    }
+  }
+
   @total += count
   if successor is some(cause) { @by_successor.get_or_insert(cause, 0) += count }
+  prove @by_successor.values().sum()
+    == (old @by_successor).values().sum() + if successor is none { 0 } else { count }
+  prove every to: Cause {
+    (@by_successor.get(to) else 0)
+      == ((old @by_successor).get(to) else 0) + if successor == to { count } else { 0 }
+  }
 }
 
 // Shares out each pool's deaths in its proportions, and returns what each new category gets.
@@ -179,6 +208,7 @@ fn expected_parts(measured: Bridge, by_pool: [PoolDeaths], new_categories: Size)
       and parts.sum() == by_pool[..at].sum(each => each.total) * billion
     invariant every cause, part in parts { is_due(measured.pools, by_pool, at, cause, part) }
 
+    proof no_deaths_no_weight(by_pool[at], pool)
     if by_pool[at].total > 0 { add_shares(edit parts, pool, by_pool[at]) }
   }
 
@@ -197,22 +227,78 @@ fn add_shares(edit parts: List<Int>, pool: Pool, deaths: PoolDeaths) {
     deaths.total * parts_per_death,
     weights.map(entry => entry.value),
   ) else panic("the pool has cases and deaths")
-  for index, entry in weights { parts[entry.key] += shares[index] }
+  prove weights.map(entry => entry.value).sum() == deaths.total * pool.cases
+  prove every entry in weights { entry.value == deaths.weight(pool, entry.key) }
+  prove every index, entry in weights { is_share(pool, entry.value, shares[index]) } by {
+    share_is_rounded(pool, deaths.total, entry.value, shares[index])
+  }
+
+  prove every i in 0..weights.size {
+    every j in 0..i { weights[j].key != weights[i].key }
+  }
+
+  prove every to: Cause {
+    weights.any(entry => entry.key == to) or deaths.weight(pool, to) == 0
+  }
+
+  for index, entry in weights {
+    invariant every cause, part in parts {
+      if weights[..index].any(each => each.key == cause) {
+        is_share(pool, deaths.weight(pool, cause), part - (old parts)[cause])
+      } else {
+        part == (old parts)[cause]
+      }
+    }
+
+    parts[entry.key] += shares[index]
+  }
 }
 
 // Returns each new cause's share of these deaths, times the pool's cases so that it's whole.
 fn PoolDeaths.weights(self, pool: Pool) -> Map<Cause, Int> {
   claim every to: Cause { (result.get(to) else 0) == @weight(pool, to) }
+  claim result.values().sum() == @total * pool.cases
 
   // Deaths that have a successor don't follow the cases that stayed, but stay at their rate.
   with_successor = @by_successor.values().sum()
   stayed = pool.flows.sum(flow => flow.stayed)
   var weights = Map<Cause, Int>()
-  for flow in pool.flows {
+  for at, flow in pool.flows {
+    invariant every to: Cause {
+      weights.has(to) == pool.flows[..at].any(done => done.new_cause == to)
+    }
+
+    invariant every to, weight in weights {
+      weight == @total * pool.cases_to(to) - with_successor * pool.stayed_at(to)
+    }
+
+    invariant weights.values().sum()
+      == @total * pool.flows[..at].sum(done => done.cases)
+        - with_successor * pool.flows[..at].sum(done => done.stayed)
+
+    proof bridge.flow_is_whole(pool, at)
     weights[flow.new_cause] = @total * flow.cases - with_successor * flow.stayed
   }
 
-  for successor, count in @by_successor { weights.get_or_insert(successor, 0) += count * stayed }
+  prove every to: Cause {
+    (weights.get(to) else 0) == @total * pool.cases_to(to) - with_successor * pool.stayed_at(to)
+  } by {
+    bridge.no_flow_no_cases(pool, to)
+  }
+
+  spec start = weights
+  for successor, count in @by_successor {
+    invariant every to: Cause {
+      (weights.get(to) else 0)
+        == (start.get(to) else 0)
+          + if _rest.has(to) { 0 } else { (@by_successor.get(to) else 0) * stayed }
+    }
+
+    invariant weights.values().sum() + _rest.entry_list().sum(entry => entry.value) * stayed
+      == @total * pool.cases
+
+    weights.get_or_insert(successor, 0) += count * stayed
+  }
 
   weights
 }

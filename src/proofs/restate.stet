@@ -21,6 +21,31 @@ spec fn is_due(pools: [Pool], by_pool: [PoolDeaths], done: Int, to: Cause, part:
       <= range_list(0, done).sum(at => share_above(pools[at], by_pool[at].weight(pools[at], to)))
 }
 
+proof fn share_is_rounded(pool: Pool, deaths: Int, weight: Int, part: Int) {
+  require pool.cases >= 1, deaths >= 1, weight >= 0
+  require (part - 1) * (deaths * pool.cases)
+    < deaths * billion * weight
+    < (part + 1) * (deaths * pool.cases)
+  claim is_share(pool, weight, part)
+
+  prove (part - 1) * pool.cases < billion * weight < (part + 1) * pool.cases
+}
+
+proof fn no_deaths_no_weight(deaths: PoolDeaths, pool: Pool) {
+  claim every to: Cause { deaths.total > 0 or deaths.weight(pool, to) == 0 }
+}
+
+proof fn unreached_is_due_nothing(measured: Bridge, deaths: [Size], to: Cause) {
+  claim is_reached(measured, deaths, to) or most_due(measured, deaths, to) == 0
+
+  if not is_reached(measured, deaths, to) {
+    prove every at, pool in measured.pools { weight(measured, deaths, at, to) == 0 } by {
+      bridge.no_flow_no_cases(pool, to)
+      prove every cause in 0..deaths.size { weight_from(measured, deaths, at, cause, to) == 0 }
+    }
+  }
+}
+
 proof fn due_from_pools(
   measured: Bridge,
   deaths: [Size],
