@@ -75,21 +75,28 @@ Proved, for every input on which the calculation finishes:
 - **Pairing.** Each row of a team's file is a sheet of its own. The pairs are exactly the sheets that
   both teams coded, with the causes that they gave. Every other sheet is set apart as unpaired.
 - **Unpaired sheets.** Two samples with the same paired sheets give every category the same pool and
-  the same proportions, whatever other sheets they have, and in whatever order.
+  the same flows, with the same pairs that stayed, whatever other sheets they have, and in whatever
+  order.
+- **Successors.** Given the causes that continue a category, its successor is as defined above.
 - **Pooling.** A category's pool is the nearest one, from itself upward, that gathers the minimum
   number of cases, so one with enough pairs of its own is never merged upward. It's unsupported only
   if no heading above it has that many cases that aren't in another pool.
 - **Flows.** A pool's flow to a new cause is the number of pairs that have their old cause in that
-  pool, and that new cause. Every pool has at least the minimum number of cases.
+  pool, and that new cause. *Stayed* counts those whose old cause has it as its successor. Every
+  pool has at least the minimum number of cases.
 - **Totals.** A year's total is the sum of its rows. Its restated counts are whole numbers, none is
   negative, and with the unsupported deaths they add up to that total. The unsupported deaths are
   exactly those of unsupported categories.
 - **Shares.** Each restated count is less than one death from its exact share, give or take a
-  billionth for each flow. So is the total under each heading. A cause gets none unless a pool that
-  had deaths that year flows into it.
+  billionth for each pool. So is the total under each heading. A category that stands alone has the
+  shares of its own pairs. A cause gets no deaths unless it's the successor of a category that had
+  some that year, or that category's pool flows into it.
+- **No invented recoding.** If every pair in a pool stayed, each successor is restated with at least
+  all the deaths of its categories in that pool, whatever the sample's mix.
 - **Jumps.** The years compared are the first new one and the last old one before it. *Before* is the
   deaths of the old categories that a cause continues. The restated count and *after* are those of
-  the cause and all that's under it. Recoding and real change add up to the jump.
+  the cause and all that's under it. Recoding and real change add up to the jump. A cause is
+  unlinked exactly if it continues nothing, and no pair went to it or to anything under it.
 - **Ranges.** A cause's range is as wide as the unsupported deaths that may belong to it, by the rule
   in NOTES.md, and holds the answer for any number of them. That covers all the unsupported deaths
   in its *before*, and if there are causes under it, one of those has them in its range too.

@@ -54,6 +54,34 @@ pub proof fn members_climb(rule: Pooling, cause: Cause, head: Cause) {
   if rule.list.parent(cause) is some(parent) { members_climb(rule, parent, head) }
 }
 
+// If one category has all of its pool's cases, the flows are its own, and only those to its
+// successor stayed.
+pub proof fn alone_has_own_flows(rule: Pooling, cause: Cause, head: Cause, to: Cause) {
+  require rule.head(cause) == head
+  require rule.gathered(head) == rule.pairs.count(pair => pair.old_cause == cause)
+  claim rule.flow(head, to)
+    == rule.pairs.count(pair => pair.old_cause == cause and pair.new_cause == to)
+  claim (rule.successors.get(cause) else none) == to or rule.stayed(head, to) == 0
+
+  members_climb(rule, cause, head)
+  same_count_same_pairs(
+    rule.pairs,
+    pair => pair.old_cause == cause,
+    pair => rule.climbs(pair.old_cause, head),
+  )
+  prove every pair in rule.pairs {
+    (rule.head(pair.old_cause) == head) == (pair.old_cause == cause)
+  } by {
+    members_climb(rule, pair.old_cause, head)
+  }
+}
+
+proof fn same_count_same_pairs(pairs: [Pair], f: fn(Pair) -> Bool, g: fn(Pair) -> Bool) {
+  require every pair in pairs { not f(pair) or g(pair) }
+  require pairs.count(f) == pairs.count(g)
+  claim every pair in pairs { f(pair) == g(pair) }
+}
+
 // No category takes its proportions from another branch of the list, or from a sibling.
 pub proof fn head_is_own_or_above(rule: Pooling, cause: Cause) {
   decreases cause

@@ -1,8 +1,11 @@
 // Restates a year's deaths under the new list.
 import decimal
-import ./bridge { Bridge, Pool }
+import ./bridge { Bridge, MinPairs, Pool }
 import ./classification { Cause, Classification }
+import ./pooling { Pooling }
 import ./rounding { parts_per_death, round_to_deaths }
+import ./sheets { Pair }
+import ./succession { Successors }
 
 part proofs/restate
 
@@ -97,6 +100,25 @@ spec fn is_reached(measured: Bridge, deaths: [Size], to: Int) -> Bool {
   }
 }
 
+// An old category's deaths, if it's in this pool, every pair there stayed, and it has this
+// successor.
+spec fn kept_from(measured: Bridge, deaths: [Size], at: Int, cause: Int, to: Int) -> Int {
+  if is_in_pool(measured, cause, at)
+      and measured.pools.get(at) is some(pool)
+      and pool.all_stayed() == pool.cases
+      and successor_of(measured, cause) is some(successor)
+      and successor == to {
+    deaths.get(cause) else 0
+  } else {
+    0
+  }
+}
+
+spec fn kept(measured: Bridge, deaths: [Size], to: Int) -> Int {
+  range_list(0, measured.pools.size)
+    .sum(at => range_list(0, deaths.size).sum(cause => kept_from(measured, deaths, at, cause, to)))
+}
+
 // A year's deaths in one pool. Those of the categories that have a successor are also listed by it.
 type PoolDeaths { total: Size, by_successor: Map<Cause, Size> }
   claim @by_successor.values().sum() <= @total
@@ -124,6 +146,10 @@ pub fn restate(measured: Bridge, deaths: [Size], new_list: Classification) -> Re
       new_list.total_within(result.deaths, heading),
     )
   }
+
+  // Pooling invents no recoding. If every pair in a pool stayed, its categories' successors get all
+  // their deaths, whatever the sample's mix.
+  claim every cause, count in result.deaths { count >= kept(measured, deaths, cause) }
 
   // No cause is given deaths unless it's the successor of a category that had some, or the sample
   // saw a flow into it from such a category's pool.
@@ -175,7 +201,44 @@ pub fn restate(measured: Bridge, deaths: [Size], new_list: Classification) -> Re
     unreached_is_due_nothing(measured, deaths, cause)
   }
 
+  prove every cause, count in whole { count >= kept(measured, deaths, cause) } by {
+    kept_is_due(measured, deaths, cause)
+  }
+
   Restated { deaths: whole, unsupported }
+}
+
+// A category that stands alone is shared out in the mix of its own pairs, whatever its successor.
+pub proof fn own_shares_are_plain(
+  old_list: Classification,
+  successors: Successors,
+  pairs: Map<Text, Pair>,
+  min_pairs: MinPairs,
+  cause: Cause,
+  to: Cause,
+) {
+  claim if bridge.measure(old_list, successors, pairs, min_pairs) returns measured
+      and measured.pool_of.get(cause) is some(some(at))
+      and measured.pools.get(at) is some(pool)
+      and pool.cases == pairs.values().count(pair => pair.old_cause == cause) {
+    cases_for(pool, successor_of(measured, cause), to)
+      == pairs.values().count(pair => pair.old_cause == cause and pair.new_cause == to)
+  }
+
+  if bridge.measure(old_list, successors, pairs, min_pairs) returns measured
+      and measured.pool_of.get(cause) is some(some(at))
+      and measured.pools.get(at) is some(pool)
+      and pool.cases == pairs.values().count(pair => pair.old_cause == cause) {
+    rule = Pooling { list: old_list, successors, pairs: pairs.values(), min_pairs }
+    pooling.alone_has_own_flows(rule, cause, pool.head, to)
+    if successor_of(measured, cause) is some(successor) {
+      prove every other: Cause { other == successor or pool.stayed_at(other) == 0 } by {
+        pooling.alone_has_own_flows(rule, cause, pool.head, other)
+      }
+
+      bridge.stayed_at_one(pool, successor)
+    }
+  }
 }
 
 fn PoolDeaths.add(edit self, count: Size, successor: Cause?) {

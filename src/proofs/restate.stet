@@ -46,6 +46,40 @@ proof fn unreached_is_due_nothing(measured: Bridge, deaths: [Size], to: Cause) {
   }
 }
 
+proof fn kept_is_due(measured: Bridge, deaths: [Size], to: Cause) {
+  claim least_due(measured, deaths, to) >= kept(measured, deaths, to) * billion
+
+  prove every at, pool in measured.pools {
+    share_below(pool, weight(measured, deaths, at, to))
+      >= range_list(0, deaths.size).sum(cause => kept_from(measured, deaths, at, cause, to))
+        * billion
+  } by {
+    kept_in_pool_is_due(measured, deaths, at, to)
+  }
+}
+
+proof fn kept_in_pool_is_due(measured: Bridge, deaths: [Size], at: Int, to: Cause) {
+  require 0 <= at < measured.pools.size
+
+  spec pool = measured.pools[at]
+  spec causes = range_list(0, deaths.size)
+  claim share_below(pool, weight(measured, deaths, at, to))
+    >= causes.sum(cause => kept_from(measured, deaths, at, cause, to)) * billion
+
+  bridge.stayed_is_part(pool, to)
+  sum_le(
+    causes,
+    cause => pool.cases * kept_from(measured, deaths, at, cause, to),
+    cause => weight_from(measured, deaths, at, cause, to),
+  )
+  sum_scaled(
+    causes,
+    pool.cases,
+    cause => kept_from(measured, deaths, at, cause, to),
+    cause => pool.cases * kept_from(measured, deaths, at, cause, to),
+  )
+}
+
 proof fn due_from_pools(
   measured: Bridge,
   deaths: [Size],
