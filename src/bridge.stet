@@ -49,10 +49,7 @@ pub proof fn no_flow_no_cases(pool: Pool, to: Int) {
     or (pool.cases_to(to) == 0 and pool.stayed_at(to) == 0)
 }
 
-pub proof fn stayed_is_part(pool: Pool, to: Int) {
-  claim 0 <= pool.stayed_at(to) <= pool.cases_to(to) and pool.all_stayed() >= 0
-}
-
+// If no pair stayed at any other cause, those at this one are all that did.
 pub proof fn stayed_at_one(pool: Pool, to: Cause) {
   require every other: Cause { other == to or pool.stayed_at(other) == 0 }
   claim pool.all_stayed() == pool.stayed_at(to)

@@ -40,7 +40,6 @@ proof fn unreached_is_due_nothing(measured: Bridge, deaths: [Size], to: Cause) {
 
   if not is_reached(measured, deaths, to) {
     prove every at, pool in measured.pools { weight(measured, deaths, at, to) == 0 } by {
-      bridge.no_flow_no_cases(pool, to)
       prove every cause in 0..deaths.size { weight_from(measured, deaths, at, cause, to) == 0 }
     }
   }
@@ -66,7 +65,6 @@ proof fn kept_in_pool_is_due(measured: Bridge, deaths: [Size], at: Int, to: Caus
   claim share_below(pool, weight(measured, deaths, at, to))
     >= causes.sum(cause => kept_from(measured, deaths, at, cause, to)) * billion
 
-  bridge.stayed_is_part(pool, to)
   sum_le(
     causes,
     cause => pool.cases * kept_from(measured, deaths, at, cause, to),
