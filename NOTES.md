@@ -20,6 +20,10 @@ None.
 6. A mistake in an input stops the run and is named. No row is skipped or counted twice in silence.
 7. If every pair in a pool stayed, each of its categories that has a successor is restated wholly
    into that successor, whatever the sample's mix.
+8. No row is called a rise or a fall if it's unlinked, or if any number of its unsupported deaths
+   would put its real change within its margin.
+9. `margins` never disagrees with `restated` or `jumps`.
+10. No margin depends on a sheet that only one team coded.
 
 ## Other rules
 
@@ -27,7 +31,7 @@ None.
   case, and other columns are ignored. Codes and ids have to match exactly, so `007` isn't `7`.
 - A repeated id, code or count, or a code that isn't in its list, stops the run, even on an unpaired
   sheet. Nothing is printed but the first mistake.
-- A mistake in `was` stops `flows`, `restated` and `jumps`, but not `unpaired` or `support`.
+- A mistake in `was` stops every table but `unpaired` and `support`.
 - A sheet that neither team coded is listed with the unpaired ones.
 - A year is from 0 to 9999, and has at most a billion deaths. A blank or suppressed count, such as
   `<5`, is refused.
@@ -47,7 +51,12 @@ None.
   deaths of a category under it.
 - A jump is marked `pooled` if the cause continues a pooled category that had deaths, or such a
   category's pool flows into it. So are the headings above it.
-- A cause with no deaths has no row in `restated` or `jumps`, and a jump of 0 has no percentage.
+- A cause with no deaths has no row in `restated`, `jumps` or `margins`, and a jump of 0 has no
+  percentage.
+- Each pool's variance is rounded down to a trillionth before it's added to the row's.
+- A range whose two ends print alike is shown as one number, even if it's an interval. Ratios have
+  no commas.
+- `--confidence` is checked whichever tables are printed, and changes only `margins`.
 - An old category with deaths that no new one continues has no jump, and is named in a note.
 - CSV has no total row, has two columns for each range, and puts `'` before a cell that a spreadsheet
   would run as a formula.
