@@ -24,6 +24,8 @@ Options is cli.Cli { folder as "STUDY", only as "--only" }
 
 type Section = unpaired | support | flows | restated | jumps
 
+fn Options.shows(self, section: Section) -> Bool { @only is none or @only == section }
+
 // Prints nothing until all the input has been read and found sound.
 fn run(options: Options) {
   folder = options.folder.path()
@@ -39,19 +41,18 @@ fn run(options: Options) {
   measured = bridge.measure(sample.old_list, successors, sample.pairing.pairs, options.min_pairs)
   style: Style = if options.csv { :csv } else { :terminal }
   var tables = List<layout.Table>()
-  for section in Section.all {
-    if options.only is some(only) and only != section { continue }
-    tables.push(match section {
-      :unpaired => report.unpaired(sample)
-      :support => report.support(sample, measured, style)
-      :flows => report.flows(sample, measured, style)
-      :restated => report.restated(sample, measured, sample.old_years(folder), style)
-      :jumps => {
-        // This table can't do without the column, so reading it again reports that it's missing.
-        heirs_of = given_heirs.take() else sample.heirs(folder)
-        report.explained_jumps(sample, measured, heirs_of, sample.changeover(folder), style)
-      }
-    })
+  if options.shows(:unpaired) { tables.push(report.unpaired(sample)) }
+  if options.shows(:support) { tables.push(report.support(sample, measured, style)) }
+  if options.shows(:flows) { tables.push(report.flows(sample, measured, style)) }
+  if options.shows(:restated) {
+    tables.push(report.restated(sample, measured, sample.old_years(folder), style))
+  }
+
+  if options.shows(:jumps) {
+    // A comparison can't do without the column, so reading it again reports that it's missing.
+    heirs_of = given_heirs.take() else sample.heirs(folder)
+    compared = report.compare(sample, measured, heirs_of, sample.changeover(folder))
+    tables.push(report.explained_jumps(sample, compared, style))
   }
 
   if options.csv {

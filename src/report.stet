@@ -132,23 +132,25 @@ fn yearly_row(code: Str, title: Str, deaths: [Int], style: Style) -> List<Text> 
   labels + deaths.map(count => style.count(count))
 }
 
+// The years on each side of the change, with the rows and notes of any table that compares them.
+pub data Comparison { years: Changeover, rows: List<(Cause, Jump)>, notes: List<Text> }
+
 // Has a row for each new category that has deaths in either year, under either list.
-pub fn explained_jumps(
-  sample: Study,
-  measured: Bridge,
-  heirs_of: Heirs,
-  years: Changeover,
-  style: Style,
-) -> Table {
-  var rows = List<List<Text>>()
+pub fn compare(sample: Study, measured: Bridge, heirs_of: Heirs, years: Changeover) -> Comparison {
+  var rows = List<(Cause, Jump)>()
   for cause, jump in jumps.explain(measured, sample.old_list, sample.new_list, heirs_of, years) {
-    if jump.before == 0 and jump.restated == 0 and jump.after == 0 { continue }
-    category = sample.new_list.categories[cause]
-    parent = code_or_blank(sample.new_list, category.parent)
-    labels: List<Text> = [category.code, category.title, parent]
-    rows.push(labels + jump_cells(jump, style))
+    if jump.before > 0 or jump.restated > 0 or jump.after > 0 { rows.push((cause, jump)) }
   }
 
+  notes = [pairing_note(sample)]
+    + unsupported_notes(sample, measured, [years.before])
+    + dropped_notes(sample, heirs_of, years.before)
+    + subtotal_notes("old", sample.old_list, [years.before])
+    + subtotal_notes("new", sample.new_list, [years.after])
+  Comparison { years, rows, notes }
+}
+
+pub fn explained_jumps(sample: Study, compared: Comparison, style: Style) -> Table {
   var columns: List<Column> = [words("new"), words("title"), words("parent")]
   columns.extend([numbers("before"), numbers("after"), numbers("jump")])
   for heading in ["recoding", "real change", "explained %"] {
@@ -158,15 +160,18 @@ pub fn explained_jumps(
   columns.push(words("caveat"))
 
   Table {
-    title: "Jumps from {years.before.number} to {years.after.number}",
-    notes: [pairing_note(sample)]
-      + unsupported_notes(sample, measured, [years.before])
-      + dropped_notes(sample, heirs_of, years.before)
-      + subtotal_notes("old", sample.old_list, [years.before])
-      + subtotal_notes("new", sample.new_list, [years.after]),
+    title: "Jumps from {compared.years.before.number} to {compared.years.after.number}",
+    notes: compared.notes,
     columns,
-    rows,
+    rows: compared.rows.map(((cause, jump)) => {
+      label_cells(sample.new_list, cause) + jump_cells(jump, style)
+    }),
   }
+}
+
+fn label_cells(list: Classification, cause: Cause) -> List<Text> {
+  category = list.categories[cause]
+  [category.code, category.title, code_or_blank(list, category.parent)]
 }
 
 fn jump_cells(jump: Jump, style: Style) -> List<Text> {
@@ -185,11 +190,15 @@ fn jump_cells(jump: Jump, style: Style) -> List<Text> {
     cells.append(style.span_cells("{min(first, second)}", "{max(first, second)}"))
   }
 
+  cells + [caveat(jump, style)]
+}
+
+fn caveat(jump: Jump, style: Style) -> Text {
   var caveats = List<Text>()
   if not jump.is_linked { caveats.push("unlinked") }
   if jump.uses_pool { caveats.push("pooled") }
   if jump.unsupported > 0 { caveats.push("{style.count(jump.unsupported)} unsupported") }
-  cells + [caveats.join(" and ")]
+  caveats.join(" and ")
 }
 
 // A code that was forgotten in the `was` column would show as a jump that recoding explains.
