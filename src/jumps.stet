@@ -43,6 +43,8 @@ pub data Span { low: Int, high: Int }
 pub fn Jump.size(self) -> Int { @after - @before }
 
 // The low end is if none of the unsupported deaths belong here, and the high end if they all do.
+pub fn Jump.restated_range(self) -> Span { Span { low: @restated, high: @restated + @unsupported } }
+
 pub fn Jump.recoding(self) -> Span {
   Span { low: @restated - @before, high: @restated + @unsupported - @before }
 }
