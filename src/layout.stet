@@ -20,6 +20,7 @@ pub fn numbers(heading: Str) -> Column { Column { heading, align: :right } }
 pub type Style = terminal | csv
 
 pub type Percent = Decimal(1)
+pub type Ratio = Decimal(3)
 
 pub fn Style.count(self, count: Int) -> Text {
   match self {

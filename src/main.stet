@@ -3,6 +3,7 @@ import io
 import system
 import ./bridge
 import ./layout { Style }
+import ./margins { Confidence }
 import ./report
 import ./study { BadInput }
 import ./succession { Successors }
@@ -16,13 +17,16 @@ import ./succession { Successors }
 data Options {
   folder: cli.File,
   min_pairs: bridge.MinPairs = 20,  // the fewest paired cases that proportions may rest on
-  only: Section?,                   // print just this table
-  csv: Bool,                        // print that table as CSV, and its notes on standard error
+  confidence: Confidence = :ninety_five,  // the margins' confidence, in percent
+  only: Section?,  // print just this table
+  csv: Bool,  // print that table as CSV, and its notes on standard error
 } where only is not none or not csv, "--csv needs --only, to say which table"
 
-Options is cli.Cli { folder as "STUDY", only as "--only" }
+Options is cli.Cli {
+  folder as "STUDY", confidence as "--confidence N", only as "--only"
+}
 
-type Section = unpaired | support | flows | restated | jumps
+type Section = unpaired | support | flows | restated | jumps | margins
 
 fn Options.shows(self, section: Section) -> Bool { @only is none or @only == section }
 
@@ -48,11 +52,14 @@ fn run(options: Options) {
     tables.push(report.restated(sample, measured, sample.old_years(folder), style))
   }
 
-  if options.shows(:jumps) {
+  if options.shows(:jumps) or options.shows(:margins) {
     // A comparison can't do without the column, so reading it again reports that it's missing.
     heirs_of = given_heirs.take() else sample.heirs(folder)
     compared = report.compare(sample, measured, heirs_of, sample.changeover(folder))
-    tables.push(report.explained_jumps(sample, compared, style))
+    if options.shows(:jumps) { tables.push(report.explained_jumps(sample, compared, style)) }
+    if options.shows(:margins) {
+      tables.push(report.margins_of_error(sample, measured, compared, options.confidence, style))
+    }
   }
 
   if options.csv {

@@ -2,9 +2,11 @@
 import ./bridge { Bridge }
 import ./classification { Cause, Classification }
 import ./counts { Year }
-import ./jumps { Changeover, Jump }
-import ./layout { Column, Percent, Style, Table, numbers, words }
+import ./jumps { Changeover, Jump, Span }
+import ./layout { Column, Percent, Ratio, Style, Table, numbers, words }
+import ./margins { Confidence, Margins }
 import ./restate { restate }
+import ./sampling
 import ./sheets { Unpaired }
 import ./study { Study }
 import ./succession { Heirs }
@@ -193,6 +195,47 @@ fn jump_cells(jump: Jump, style: Style) -> List<Text> {
   cells + [caveat(jump, style)]
 }
 
+pub fn margins_of_error(
+  sample: Study,
+  measured: Bridge,
+  compared: Comparison,
+  confidence: Confidence,
+  style: Style,
+) -> Table {
+  variances = sampling.variances(measured, compared.years.before.deaths, sample.new_list)
+  Table {
+    title: "Margins from {compared.years.before.number} to {compared.years.after.number}",
+    notes: compared.notes + ["Margins are at {confidence.percent}% confidence."],
+    columns: [words("new"), words("title"), words("parent")]
+      + style.span_columns("restated")
+      + [numbers("sampling margin")]
+      + style.span_columns("ratio")
+      + style.span_columns("interval")
+      + style.span_columns("real change")
+      + [numbers("change margin"), words("verdict"), words("caveat")],
+    rows: compared.rows.map(((cause, jump)) => {
+      found = margins.assess(jump, variances[cause], confidence)
+      label_cells(sample.new_list, cause) + margin_cells(jump, found, style)
+    }),
+  }
+}
+
+fn margin_cells(jump: Jump, found: Margins, style: Style) -> List<Text> {
+  restated = jump.restated_range()
+  real_change = jump.real_change()
+  style.span_cells(style.count(restated.low), style.count(restated.high))
+    + [style.count(found.sampling)]
+    + ratio_cells(restated, jump.before, style)
+    + ratio_cells(found.interval, jump.before, style)
+    + style.span_cells(style.change(real_change.low), style.change(real_change.high))
+    + [style.count(found.change), found.verdict.name, caveat(jump, style)]
+}
+
+fn ratio_cells(deaths: Span, before: Int, style: Style) -> List<Text> {
+  if before == 0 { return style.span_cells("", "") }
+  style.span_cells("{ratio(deaths.low, before)}", "{ratio(deaths.high, before)}")
+}
+
 fn caveat(jump: Jump, style: Style) -> Text {
   var caveats = List<Text>()
   if not jump.is_linked { caveats.push("unlinked") }
@@ -236,6 +279,12 @@ fn percent(part: Int, whole: Int) -> Percent {
   require whole != 0
 
   Percent.from_ratio(100 * part, whole, :half_up) else panic("a count's percentage fits")
+}
+
+fn ratio(part: Int, whole: Int) -> Ratio {
+  require whole != 0
+
+  Ratio.from_ratio(part, whole, :half_up) else panic("a ratio of counts fits")
 }
 
 fn pairing_note(sample: Study) -> Text {
