@@ -292,6 +292,48 @@ fn World.jump_row(self, code: Int) -> List<Text>? {
   row
 }
 
+// For each of a pool's pairs, how many of its deaths a row would get if all were like that one.
+fn World.values(self, pool: Int, row: Int) -> List<Int> {
+  counts = @counts(@year_before())
+  members = codes.filter(code => @pool(code) == pool)
+  var values = List<Int>()
+  for code in members {
+    for to in @own_cases(code) {
+      has_stayed = @successor(code) == to
+      sent = members.filter(member => {
+        destination = if has_stayed { @successor(member) else to } else { to }
+        @new_list.is_within(destination, row)
+      })
+
+      values.push(sent.sum(member => Int(counts[member])))
+    }
+  }
+
+  values
+}
+
+// Over five pools, floats are good to far less than a thousandth of a death.
+fn World.variance(self, row: Int) -> F64 {
+  counts = @counts(@year_before())
+  var variance = 0.0
+  for pool in codes.filter(code => @pool(code) == code) {
+    members = codes.filter(code => @pool(code) == pool)
+    has_share = members.any(code => {
+      counts[code] > 0 and @destinations(code, pool).any(to => @new_list.is_within(to, row))
+    })
+
+    if not has_share { continue }
+
+    values = @values(pool, row) + [0, members.sum(code => Int(counts[code]))]
+    mean = F64(values.sum()) / F64(values.size)
+    for value in values {
+      variance += (F64(value) - mean).powi(2) / F64(values.size).powi(2)
+    }
+  }
+
+  variance
+}
+
 // Few drawn studies pool categories that have successors. This one has the same outline on both
 // sides, all under one heading, and a small sample. Each Nn was On, unless that's a heading.
 fn World.matched(self) -> World {
@@ -349,6 +391,13 @@ fn percent(part: Int, whole: Int) -> Text {
   tenths = (2000 * part.abs() + whole.abs()) / (2 * whole.abs())
   sign = if tenths > 0 and (part < 0) != (whole < 0) { "-" } else { "" }
   "{sign}{tenths / 10}.{tenths % 10}"
+}
+
+// To three decimal places, with a half going up.
+fn ratio(part: Int, whole: Int) -> Text {
+  if whole == 0 { return "" }
+  thousandths = (2000 * part + whole) / (2 * whole)
+  "{thousandths / 1000}.{(thousandths % 1000).zero_pad(3)}"
 }
 
 // A count of 0 is left out, apart from the first, without which the year might have no row.
@@ -554,6 +603,58 @@ test "a row is marked unlinked just if neither the list nor the sample links it"
   })
 }
 
+test "the margins table is the model's" (drawn: World) with scenarios {
+  world = each(drawn, drawn.matched())
+  (confidence, multiplier) = each((90, 1.645), (95, 1.96), (99, 2.576))
+  with_world(world, () => {
+    rows = world.printed("margins --confidence {confidence}")
+    var expected = List<List<Text>>()
+    for code in world.new_list.order() {
+      jump = world.jump_row(code) else continue
+      number = [3, 4, 6, 7].map(column => figure([jump], "N{code}", column))
+      (before, after) = (number[0], number[1])
+      (low, high) = (before + number[2], before + number[3])
+
+      // Within a thousandth of a half either way will do, and the rest goes by what was printed.
+      sampling = figure(rows, "N{code}", 5)
+      change = figure(rows, "N{code}", 12)
+      variance = world.variance(code)
+      expect (F64(sampling) - multiplier * variance.sqrt()).abs() <= 0.501
+      expect (F64(change) - multiplier * (variance + F64(high + after)).sqrt()).abs() <= 0.501
+
+      var verdict = "unclear"
+      if after - high > change { verdict = "rise" }
+      if after - low < -change { verdict = "fall" }
+      if world.is_unlinked(code) { verdict = "unclear" }
+
+      var row = copy jump[..3]
+      row.append([low, high, sampling].map(count => "{count}"))
+      row.append([low, high, max(low - sampling, 0), high + sampling].map(n => ratio(n, before)))
+      row.extend([jump[8], jump[9], "{change}", verdict, jump[12]])
+      expected.push(row)
+    }
+
+    expect rows == expected
+  })
+}
+
+test "the margins agree with the restated counts and the jumps, as printed" (drawn: World)
+    with scenarios {
+  world = each(drawn, drawn.matched())
+  column = 2 + old_years.count(year => year < world.year_before())
+  with_world(world, () => {
+    rows = world.printed("margins")
+    expect rows.map(row => row[..3] + row[10..12] + row[14..])
+      == world.printed("jumps").map(row => row[..3] + row[8..10] + row[12..])
+
+    restated = world.printed("restated")
+    for heading in codes {
+      within = codes.filter(code => world.new_list.is_within(code, heading))
+      expect figure(rows, "N{heading}", 3) == within.sum(to => figure(restated, "N{to}", column))
+    }
+  })
+}
+
 // Returns the two ends of what each new category would have shown in the year before the change.
 fn World.printed_ranges(self) -> List<(Int, Int)> {
   rows = @printed("jumps")
@@ -613,13 +714,15 @@ test "the notes name each category that a reader should know about" (world: Worl
         + dropped
         + world.old_subtotal_note([year])
         + new_subtotals
+    expect world.printed_notes("margins")
+      == world.printed_notes("jumps") + "Margins are at 95% confidence.\n"
   })
 }
 
 test "neither unpaired sheets nor the order of sheets changes a figure" (world: World)
     with scenarios {
   others = world.others.filter(death => death.is_paired())
-  sections = ["support", "flows", "restated", "jumps"]
+  sections = ["support", "flows", "restated", "jumps", "margins"]
   with_world(world, () => {
     tables = sections.map(section => world.printed(section))
     World { ..world, batches: world.batches.reversed(), others: others.reversed() }.write()

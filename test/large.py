@@ -2,6 +2,7 @@
 """Runs the built program on a national study: a million sheets, 10,000 causes and 30 years."""
 import collections
 import csv
+import decimal
 import fractions
 import os
 import random
@@ -94,3 +95,39 @@ jumps = table("jumps")
 assert sum(int(row["before"]) for row in jumps if not row["parent"]) == totals[1998]
 for row in jumps:
     assert int(row["recoding low"]) + int(row["real change high"]) == int(row["jump"]), row
+
+# A pool's pairs that stayed all have the same value for a row: the deaths whose successor is in it.
+parent_of = {code: parent for code, _, parent in outline("N")}
+moved_into, succeeded = collections.Counter(), collections.Counter()
+
+
+def add_upward(totals, pool, code, count):
+    while code:
+        totals[pool, code] += count
+        code = parent_of[code]
+
+
+for (pool, code), cases in flows.items():
+    add_upward(moved_into, pool, code, cases - stayed[pool, code])
+for year, code, deaths in counts:
+    if year == 1998 and code in pool_of:
+        add_upward(succeeded, pool_of[code], "N" + code[1:], deaths)
+
+variances = collections.defaultdict(decimal.Decimal)
+for pool, code in moved_into.keys() | succeeded.keys():
+    deaths, size = pool_deaths[pool], pool_sizes[pool] + 2
+    groups = [(moved_into[pool, code], deaths), (pool_stayed[pool], succeeded[pool, code])]
+    if any(cases * value for cases, value in groups):
+        groups.append((1, deaths))
+        groups.append((size - sum(cases for cases, _ in groups), 0))
+        mean = decimal.Decimal(sum(cases * value for cases, value in groups)) / size
+        variances[code] += sum(cases * (value - mean) ** 2 for cases, value in groups) / size**2
+
+margins = table("margins")
+assert [row["new"] for row in margins] == [row["new"] for row in jumps]
+for row, jump in zip(margins, jumps):
+    assert int(row["restated low"]) == printed[row["new"]], row
+    counted = int(row["restated high"]) + int(jump["after"])
+    for column, extra in [("sampling margin", 0), ("change margin", counted)]:
+        exact = decimal.Decimal("1.96") * (variances[row["new"]] + extra).sqrt()
+        assert abs(int(row[column]) - exact) <= 0.501, row
