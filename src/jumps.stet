@@ -30,9 +30,9 @@ pub fn changeover(old_years: [Year], new_years: [Year]) -> Changeover? {
 
 // The figures for a new category, including all that's under it.
 pub data Jump {
-  before: Int,       // The published deaths of the old categories that it continues.
-  restated: Int,     // What that year would have shown under the new list.
-  unsupported: Int,  // The deaths that couldn't be restated, and may belong in `restated`.
+  before: Int,        // The published deaths of the old categories that it continues.
+  restated: Int,      // What that year would have shown under the new list.
+  unsupported: Size,  // The deaths that couldn't be restated, and may belong in `restated`.
   after: Int,
   uses_pool: Bool,  // Whether a pooled category is behind `before` or `restated`.
   is_linked: Bool,  // Whether the list or the sample ties it to any old category.

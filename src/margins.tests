@@ -1,4 +1,4 @@
-fn linked_jump(restated: Int, unsupported: Int, after: Int) -> Jump {
+fn linked_jump(restated: Int, unsupported: Size, after: Int) -> Jump {
   Jump { before: 1000, restated, unsupported, after, uses_pool: false, is_linked: true }
 }
 

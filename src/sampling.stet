@@ -4,7 +4,7 @@ import ./classification { Cause, Classification }
 
 // A variance in trillionths. A margin has to be right to a thousandth of a death in hundreds of
 // millions, which a sum of floats over many pools might not be.
-pub type Variance = i128
+pub type Variance = i128 where it >= 0
 
 pub const variance_unit = 1_000_000_000_000
 
