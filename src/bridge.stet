@@ -95,6 +95,11 @@ spec fn is_as_paired(pool: Pool, rule: Pooling) -> Bool {
   }
 }
 
+// Of this many categories at the start of the list, those that head a pool.
+spec fn heads(rule: Pooling, categories: Int) -> [Int] {
+  range_list(0, categories).filter(cause => rule.gathered(cause) >= rule.min_pairs)
+}
+
 pub fn measure(
   old_list: Classification,
   successors: Successors,
@@ -106,6 +111,9 @@ pub fn measure(
 
   // Each category is in the pool that the rule gives it, and unsupported only if it gives none.
   claim follows(result.pools, result.pool_of, rule)
+
+  // The pools are in the old list's order.
+  claim result.pools.map(pool => pool.head) == heads(rule, old_list.categories.size)
 
   // A pool's flow to a new cause is the number of its categories' pairs that have that new cause.
   // Those that stayed are the ones whose old cause has it as its successor.
@@ -146,6 +154,7 @@ pub fn measure(
   var pools = List<Pool>(), pool_of = List<Size?>()
   for cause, category in old_list.categories {
     invariant pool_of.size == cause
+    invariant pools.map(pool => pool.head) == heads(rule, cause)
     invariant pools.sum(pool => pool.cases) <= held[..cause].sum(cases => cases.size)
 
     if held[cause].size >= min_pairs {
@@ -196,6 +205,37 @@ pub proof fn unpaired_sheets_change_no_proportion(
     pooling.order_is_ignored(rule, reordered, old_cause, new_cause)
     if rule.head(old_cause) is some(head) {
       pooling.order_is_ignored(rule, reordered, head, new_cause)
+    }
+  }
+}
+
+// The same pairs, in any order, give the very same lists of pools.
+pub proof fn same_pairs_same_pools(
+  old_list: Classification,
+  successors: Successors,
+  min_pairs: MinPairs,
+  first: Map<Text, Pair>,
+  second: Map<Text, Pair>,
+) {
+  require first == second
+  claim if measure(old_list, successors, first, min_pairs) returns a
+      and measure(old_list, successors, second, min_pairs) returns b {
+    identical(a.pools, b.pools) and a.pool_of == b.pool_of
+  }
+
+  if measure(old_list, successors, first, min_pairs) returns a
+      and measure(old_list, successors, second, min_pairs) returns b {
+    permutation_of_equal_maps(first, second)
+    rule = Pooling { list: old_list, successors, pairs: first.values(), min_pairs }
+    reordered = Pooling { list: old_list, successors, pairs: second.values(), min_pairs }
+    heads_alike(rule, reordered, old_list.categories.size)
+    prove a.pools.size == b.pools.size
+    prove every at, pool in a.pools { identical(pool, b.pools[at]) } by {
+      pools_alike(rule, reordered, pool, b.pools[at])
+    }
+
+    prove every cause, position in a.pool_of { position == b.pool_of[cause] } by {
+      pooling.order_is_ignored(rule, reordered, cause, 0)
     }
   }
 }

@@ -1,6 +1,8 @@
 // How far a restated count could be off because its proportions come from a sample.
-import ./bridge { Bridge, Flow, Pool }
+import ./bridge { Bridge, Flow, MinPairs, Pool }
 import ./classification { Cause, Classification }
+import ./sheets { Sheets, both_coded }
+import ./succession { Successors }
 
 part proofs/sampling
 
@@ -106,6 +108,35 @@ pub fn variances(measured: Bridge, deaths: [Size], new_list: Classification) -> 
   }
 
   totals
+}
+
+// Take two samples that agree on the sheets that both teams coded. Whatever other sheets either
+// has, and in whatever order, every row gets the same variance from both.
+pub proof fn unpaired_sheets_change_no_variance(
+  old_list: Classification,
+  new_list: Classification,
+  successors: Successors,
+  min_pairs: MinPairs,
+  deaths: [Size],
+  one: (Sheets, Sheets),
+  other: (Sheets, Sheets),
+) {
+  require every id: Text {
+    both_coded(one.0, one.1, id) == both_coded(other.0, other.1, id)
+  }
+
+  claim if sheets.pair(one.0, one.1) returns first
+      and sheets.pair(other.0, other.1) returns second
+      and bridge.measure(old_list, successors, first.pairs, min_pairs) returns a
+      and bridge.measure(old_list, successors, second.pairs, min_pairs) returns b
+      and variances(a, deaths, new_list) returns from_one
+      and variances(b, deaths, new_list) returns from_other {
+    from_one == from_other
+  }
+
+  if sheets.pair(one.0, one.1) returns first and sheets.pair(other.0, other.1) returns second {
+    bridge.same_pairs_same_pools(old_list, successors, min_pairs, first.pairs, second.pairs)
+  }
 }
 
 // A pool's pairs have at most three values for a row, so they're counted and not listed. Only the

@@ -160,3 +160,48 @@ proof fn all_is_gathered(rule: Pooling, held: [List<Pair>]) {
       == cases.count(pair => stays_at(rule.successors, pair, to))
   }
 }
+
+proof fn heads_alike(a: Pooling, b: Pooling, categories: Size) {
+  require pooling.is_reordered(a, b)
+  claim heads(a, categories) == heads(b, categories)
+  claim every i in 0..heads(a, categories).size {
+    every j in 0..i { heads(a, categories)[j] < heads(a, categories)[i] }
+  }
+
+  prove every cause in 0..categories { a.gathered(cause) == b.gathered(cause) } by {
+    pooling.order_is_ignored(a, b, cause, 0)
+  }
+}
+
+proof fn pools_alike(a: Pooling, b: Pooling, one: Pool, other: Pool) {
+  require pooling.is_reordered(a, b), one.head == other.head
+  require is_as_paired(one, a), is_as_paired(other, b)
+  claim identical(one, other)
+
+  pooling.order_is_ignored(a, b, one.head, 0)
+  prove every to: Cause {
+    one.cases_to(to) == other.cases_to(to) and one.stayed_at(to) == other.stayed_at(to)
+  } by {
+    pooling.order_is_ignored(a, b, one.head, to)
+  }
+
+  prove every at, flow in one.flows { other.flows.has(flow) } by { flow_is_shared(one, other, at) }
+  prove every at, flow in other.flows { one.flows.has(flow) } by { flow_is_shared(other, one, at) }
+  same_members_sorted(one.flows, other.flows, (x, y) => x.new_cause < y.new_cause)
+}
+
+proof fn flow_is_shared(one: Pool, other: Pool, at: Int) {
+  require 0 <= at < one.flows.size
+
+  spec to = one.flows[at].new_cause
+
+  require one.cases_to(to) == other.cases_to(to), one.stayed_at(to) == other.stayed_at(to)
+
+  claim other.flows.has(one.flows[at])
+
+  flow_is_whole(one, at)
+  no_flow_no_cases(other, to)
+  if other.flows.find_where(flow => flow.new_cause == to) is some(found) {
+    flow_is_whole(other, found)
+  }
+}
