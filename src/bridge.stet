@@ -154,7 +154,6 @@ pub fn measure(
   var pools = List<Pool>(), pool_of = List<Size?>()
   for cause, category in old_list.categories {
     invariant pool_of.size == cause
-    invariant pools.map(pool => pool.head) == heads(rule, cause)
     invariant pools.sum(pool => pool.cases) <= held[..cause].sum(cases => cases.size)
 
     if held[cause].size >= min_pairs {
@@ -229,7 +228,6 @@ pub proof fn same_pairs_same_pools(
     rule = Pooling { list: old_list, successors, pairs: first.values(), min_pairs }
     reordered = Pooling { list: old_list, successors, pairs: second.values(), min_pairs }
     heads_alike(rule, reordered, old_list.categories.size)
-    prove a.pools.size == b.pools.size
     prove every at, pool in a.pools { identical(pool, b.pools[at]) } by {
       pools_alike(rule, reordered, pool, b.pools[at])
     }

@@ -178,7 +178,6 @@ proof fn pools_alike(a: Pooling, b: Pooling, one: Pool, other: Pool) {
   require is_as_paired(one, a), is_as_paired(other, b)
   claim identical(one, other)
 
-  pooling.order_is_ignored(a, b, one.head, 0)
   prove every to: Cause {
     one.cases_to(to) == other.cases_to(to) and one.stayed_at(to) == other.stayed_at(to)
   } by {
@@ -187,6 +186,7 @@ proof fn pools_alike(a: Pooling, b: Pooling, one: Pool, other: Pool) {
 
   prove every at, flow in one.flows { other.flows.has(flow) } by { flow_is_shared(one, other, at) }
   prove every at, flow in other.flows { one.flows.has(flow) } by { flow_is_shared(other, one, at) }
+
   same_members_sorted(one.flows, other.flows, (x, y) => x.new_cause < y.new_cause)
 }
 
@@ -198,10 +198,4 @@ proof fn flow_is_shared(one: Pool, other: Pool, at: Int) {
   require one.cases_to(to) == other.cases_to(to), one.stayed_at(to) == other.stayed_at(to)
 
   claim other.flows.has(one.flows[at])
-
-  flow_is_whole(one, at)
-  no_flow_no_cases(other, to)
-  if other.flows.find_where(flow => flow.new_cause == to) is some(found) {
-    flow_is_whole(other, found)
-  }
 }

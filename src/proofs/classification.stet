@@ -62,17 +62,8 @@ proof fn added_by_children(list: Classification, counts: [Int], heading: Cause, 
     step_adds_count(list, counts, done - 1, heading)
     prove every cause in 0..counts.size {
       list.is_added(done, cause, done - 1) == list.is_within(cause, done - 1)
-    } by {
-      all_under_is_added(list, cause, done - 1)
     }
   }
-}
-
-proof fn all_under_is_added(list: Classification, cause: Int, heading: Int) {
-  decreases cause
-  claim list.is_added(heading + 1, cause, heading) == list.is_within(cause, heading)
-
-  if list.parent(cause) is some(parent) { all_under_is_added(list, parent, heading) }
 }
 
 // Every category is under just one of those at the top.

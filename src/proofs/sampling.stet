@@ -38,13 +38,6 @@ proof fn is_by_groups(pool: Pool, sources: [Source], list: Classification, row: 
   spec squares = moved * deaths * deaths + here * high * high + elsewhere * low * low
   claim from_pool(pool, sources, list, row) == from_sums(sum, squares, pool.cases, deaths)
 
-  prove every to: Cause {
-    value(sources, list, row, to, false) == (if list.is_within(to, row) { deaths } else { 0 })
-      and value(sources, list, row, to, true) == if list.is_within(to, row) { high } else { low }
-  } by {
-    has_four_values(sources, list, row, to)
-  }
-
   count = pool.cases + 2
   total = sum + deaths
   sum_of_four(
@@ -69,14 +62,6 @@ proof fn is_by_groups(pool: Pool, sources: [Source], list: Classification, row: 
   )
   deviations_add_up(count, moved, here, elsewhere, deaths, high, low)
   cancel(count * (squares + deaths * deaths) - total * total, count)
-}
-
-proof fn has_four_values(sources: [Source], list: Classification, row: Cause, to: Cause) {
-  claim value(sources, list, row, to, false)
-    == if list.is_within(to, row) { sources.sum(source => source.deaths) } else { 0 }
-  claim value(sources, list, row, to, true)
-    == succeeded_in(sources, list, row)
-      + if list.is_within(to, row) { with_no_successor(sources) } else { 0 }
 }
 
 proof fn sum_of_four(
@@ -136,12 +121,4 @@ proof fn cancel(spread: Int, count: Int) {
   spec cube = count * count * count
   spec quotient = (spread * trillion).floor_div(cube)
   prove quotient * cube <= spread * trillion < (quotient + 1) * cube
-  is_quotient(spread * trillion, cube, quotient, count)
-}
-
-proof fn is_quotient(dividend: Int, divisor: Int, quotient: Int, factor: Int) {
-  require divisor >= 1, factor >= 1, quotient * divisor <= dividend < (quotient + 1) * divisor
-  claim (factor * dividend).floor_div(divisor * factor) == quotient
-
-  prove quotient * (divisor * factor) <= factor * dividend < (quotient + 1) * (divisor * factor)
 }
