@@ -3,13 +3,14 @@
 When a list of causes of death changes, some causes seem to jump overnight. Given a sample that one
 team coded under the old list and another under the new one, `causebridge` measures how old
 categories flow into new ones, restates earlier years under the new list, and says how much of each
-jump the recoding explains.
+jump the recoding explains, and whether chance could explain the rest.
 
 Build it with `stet build`, and try it on the made-up study in example/:
 
-    tmp/main example                                        # all five tables
+    tmp/main example                                        # all six tables
     tmp/main example --only jumps                           # just one
     tmp/main example --only restated --csv --min-pairs 10   # as CSV, with notes on standard error
+    tmp/main example --only margins --confidence 99         # 90, 95 (the default) or 99
 
 The second prints this, with some rows left out here:
 
@@ -24,8 +25,9 @@ was lost (141 if a pipe was closed).
 
 ## A study
 
-A study is a folder of CSV files in UTF-8. Only `restated` and `jumps` need counts, and only `jumps`
-needs new-counts.csv and the `was` column. `flows` and `restated` read `was` too, if it's there.
+A study is a folder of CSV files in UTF-8. Only `restated`, `jumps` and `margins` need counts, and
+only the last two need new-counts.csv and the `was` column. `flows` and `restated` read `was` too,
+if it's there.
 
 | File | Columns | |
 |-|-|-|
@@ -57,26 +59,62 @@ needs new-counts.csv and the `was` column. `flows` and `restated` read `was` too
   cause continues no old category, and no paired sheet was coded to it or to anything under it. The
   input can't say where its deaths came from, so its "real change" may be recoding. A heading is
   judged by the same test, and doesn't inherit the mark.
+- **margins** has the same years, rows and notes as `jumps`, and says whether each real change is
+  more than chance would explain. Its method is below.
 
 These are estimates. They assume that the sample is representative and that its proportions held in
-earlier years. No sampling error is given, and "real change" isn't adjusted for population or trend.
-Ranges go only to the causes that the list or the sample points to from an unsupported category. Any
-other cause that took some of its deaths shows them as real change, and is marked only if it's
-unlinked.
+earlier years. Only `margins` allows for chance. "Real change" isn't adjusted for population or
+trend. Ranges go only to the causes that the list or the sample points to from an unsupported
+category. Any other cause that took some of its deaths shows them as real change, and is marked only
+if it's unlinked.
 
 A pooled category with no successor, such as one that was split or that nothing continues, takes the
 pool's plain mix. That can show as recoding even where no sheet changed its label. Its own pairs all
 count as moved, so the rest of its pool sends some deaths after them.
 
+## Margins
+
+A row means its cause and all that's under it, so a heading is worked out as a whole, and not from
+its children's margins. Its *variance* is a sum over the pools that give it an exact share above
+zero in the earlier year. A category that stands alone counts as a pool.
+
+1. Each of a pool's pairs has a value: how many of the pool's deaths would be restated into the row
+   if all its pairs were like that one. A pair that moved sends them all to its new cause. One that
+   stayed sends each category's deaths to its successor, or to the pair's new cause if it has none.
+2. Two made-up values are added, 0 and all the pool's deaths, since a few pairs that agree don't
+   make a share certain. They affect nothing but the variance.
+3. The pool's variance is the sum of the values' squared differences from their mean, divided by the
+   square of how many values there are.
+
+If 6 of 8 pairs send a category's 1,000 deaths to the row, seven values are 1,000 and three are 0,
+so the variance is 21,000. The *multiplier* is 1.645, 1.96 or 2.576, for a confidence of 90, 95 or
+99%.
+
+| Column | |
+|-|-|
+| restated | The row's restated count. If unsupported deaths may belong to it, a range from none of them to all. |
+| sampling margin | The multiplier times the square root of the variance. |
+| ratio | The comparability ratio: `restated` over *before*. |
+| interval | From the low end of `restated` minus the sampling margin, but not below 0, to its high end plus that margin, each over *before*. |
+| change margin | Also allows for chance in the two years' counts. The multiplier times the square root of a sum: the variance, the high end of `restated`, and *after*. |
+| verdict | `rise` if the low end of the real change is above the change margin, `fall` if its high end is below minus that margin, and otherwise `unclear`. An unlinked row is always `unclear`. |
+
+Margins are rounded to the nearest death, and the other columns use them as printed. Ratios and
+intervals have three decimals, with halves rounded up, and are blank if *before* is 0.
+
+Margins don't cover a biased sample, a trend, or a flow that no pair showed. So a sampling margin of
+0 doesn't make a count certain. And chance alone gives some unchanged causes a verdict: at 95%, that
+could be about one row in twenty.
+
 ## What's proved, and what's tested
 
 Proved, for every input on which the calculation finishes:
 
-- **Pairing.** Each row of a team's file is a sheet of its own. The pairs are exactly the sheets that
-  both teams coded, with the causes that they gave. Every other sheet is set apart as unpaired.
+- **Pairing.** Each row of a team's file is a sheet of its own. The pairs are exactly the sheets
+  that both teams coded, with the causes that they gave. Every other sheet is set apart as unpaired.
 - **Unpaired sheets.** Two samples with the same paired sheets give every category the same pool and
   the same flows, with the same pairs that stayed, whatever other sheets they have, and in whatever
-  order.
+  order. They also give every row the same variance, and so the same sampling margin.
 - **Successors.** Given the causes that continue a category, its successor is as defined above.
 - **Pooling.** A category's pool is the nearest one, from itself upward, that gathers the minimum
   number of cases, so one with enough pairs of its own is never merged upward. It's unsupported only
@@ -93,13 +131,19 @@ Proved, for every input on which the calculation finishes:
   some that year, or that category's pool flows into it.
 - **No invented recoding.** If every pair in a pool stayed, each successor is restated with at least
   all the deaths of its categories in that pool, whatever the sample's mix.
-- **Jumps.** The years compared are the first new one and the last old one before it. *Before* is the
-  deaths of the old categories that a cause continues. The restated count and *after* are those of
-  the cause and all that's under it. Recoding and real change add up to the jump. A cause is
+- **Jumps.** The years compared are the first new one and the last old one before it. *Before* is
+  the deaths of the old categories that a cause continues. The restated count and *after* are those
+  of the cause and all that's under it. Recoding and real change add up to the jump. A cause is
   unlinked exactly if it continues nothing, and no pair went to it or to anything under it.
-- **Ranges.** A cause's range is as wide as the unsupported deaths that may belong to it, by the rule
-  in NOTES.md, and holds the answer for any number of them. That covers all the unsupported deaths
-  in its *before*, and if there are causes under it, one of those has them in its range too.
+- **Ranges.** A cause's range is as wide as the unsupported deaths that may belong to it, by the
+  rule in NOTES.md, and holds the answer for any number of them. That covers all the unsupported
+  deaths in its *before*, and if there are causes under it, one of those has them in its range too.
+- **Variances.** Given the flows, a row's variance is as defined above, with each pool's rounded
+  down to a trillionth.
+- **Margins.** Given a row's jump and variance, both margins are as defined above, to the nearest
+  death. So are the interval's ends, before they're divided by *before*.
+- **Verdicts.** A verdict follows the rule above. No row is a rise or a fall if it's unlinked, or if
+  any number of its unsupported deaths would put its real change within its change margin.
 
 The proofs begin after the CSV has been split into rows, and end before the tables are made. Each is
 about one stage, and takes the two lists as they were read. These are only tested:
@@ -110,11 +154,13 @@ about one stage, and takes the two lists as they were read. These are only teste
 - that each stage is given the right inputs, and that the tables print what was worked out
 - that rounding goes by largest remainder, how it breaks a tie, and that the order of sheets doesn't
   change it
-- the words *own* and *pooled* in the tables, the percentages, and the notes and warnings
+- that unpaired sheets don't alter a change margin, which also rests on the restated count
+- that `margins` prints the same figures as `restated` and `jumps`
+- the words *own* and *pooled* in the tables, the percentages and ratios, and the notes and warnings
 
-The tests have cases worked by hand. They also compare the rows of all five tables, and the notes on
-the last two, with a model. Its generated studies have five nested causes on each side, blank and
-missing sheets, several years, and up to a billion deaths. A script checks the flows, shares and
-totals of a million sheets, 10,000 causes and 30 years, which take about a second.
+The tests have cases worked by hand. They also compare the rows of all six tables, and the notes on
+the last three, with a model. Its generated studies have five nested causes on each side, blank and
+missing sheets, several years, and up to a billion deaths. A script checks the flows, shares, totals
+and margins of a million sheets, 10,000 causes and 30 years, which take about a second.
 
 Indexes and overflow are checked at run time.
