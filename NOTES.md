@@ -2,7 +2,10 @@
 
 ## Open questions
 
-None.
+- What should happen to a pool that has fewer than `--min-pairs` once its strays are left out? The
+  ticket on strays doesn't say. Rule 3 holds, so the pairs that remain are pooled afresh: the pool
+  moves up, or is unsupported. One slip among exactly 20 pairs can thus leave a large cause
+  unrestated. The other way to keep rule 3 would be to keep such a pool's strays.
 
 ## Rules that must always hold
 
@@ -10,13 +13,14 @@ None.
    total.
 2. A sheet that only one team coded is listed, and never influences a proportion.
 3. No proportion that is used rests on too few paired cases. A thin category is pooled with a
-   category above it, or marked unsupported.
+   category above it, or marked unsupported. Strays that are left out don't count as cases.
 4. Deaths are restated only into their category's successor, or into causes that the sample saw them
    flow into, to within one death of their share for each cause and each heading. Those of an
    unsupported category are shown as unsupported, and never guessed at.
 5. The part of a jump that recoding explains and the real change add up to the jump. Deaths that
    couldn't be restated give a range to each cause that the list or the sample points to. A cause
-   that neither links to any old category is marked `unlinked`.
+   that neither links to any old category is marked `unlinked`. A stray that's left out points
+   nowhere, and links nothing.
 6. A mistake in an input stops the run and is named. No row is skipped or counted twice in silence.
 7. If every pair in a pool stayed, each of its categories that has a successor is restated wholly
    into that successor, whatever the sample's mix.
@@ -24,6 +28,9 @@ None.
    would put its real change within its margin.
 9. `margins` never disagrees with `restated` or `jumps`.
 10. No margin depends on a sheet that only one team coded.
+11. Without `--min-flow`, or with 1, no pair is a stray, and no table mentions strays.
+12. No pair that stayed is ever left out as a stray.
+13. The note on strays counts exactly the pairs that were left out as strays.
 
 ## Other rules
 
@@ -31,7 +38,11 @@ None.
   case, and other columns are ignored. Codes and ids have to match exactly, so `007` isn't `7`.
 - A repeated id, code or count, or a code that isn't in its list, stops the run, even on an unpaired
   sheet. Nothing is printed but the first mistake.
-- A mistake in `was` stops every table but `unpaired` and `support`.
+- A mistake in `was` stops every table but `unpaired` and `support`. With `--min-flow` above 1 it
+  stops `support` too, since `was` decides the strays, and they can change the pools.
+- `support` shows the pools that the other tables use, but counts strays in `pairs` and `pool pairs`,
+  and tells *own* from *pooled* by those two. So it's the same with `--min-flow` as without, unless
+  a pool is left with too few pairs. Then a note names that pool's head.
 - A sheet that neither team coded is listed with the unpaired ones.
 - A year is from 0 to 9999, and has at most a billion deaths. A blank or suppressed count, such as
   `<5`, is refused.
