@@ -1,0 +1,61 @@
+// Sifts a sample in which a pool needs 3 pairs. Each entry is an old code, and the new causes of
+// its pairs. B1's successor is 5, and B2's is 6.
+fn sifted(cases: [(Str, [Cause])], min_flow: MinFlow) -> Sifted {
+  list = classification.read("code,title,parent\nA,,\nB,,A\nB1,,B\nB2,,B\nC,,\n")
+  var pairs = Map<Text, Pair>()
+  for (code, new_causes) in cases {
+    for new_cause in new_causes {
+      pairs["{pairs.size}"] = Pair { old_cause: list.resolve(code, 1), new_cause }
+    }
+  }
+
+  sift(list, [none, none, 5, 6, none], pairs, 3, min_flow)
+}
+
+// Each row's pool, new cause and pairs.
+fn Sifted.rows(self) -> List<(Int, Int, Int)> {
+  var rows = List<(Int, Int, Int)>()
+  for pool in @measured.pools {
+    for flow in pool.flows { rows.push((pool.head, flow.new_cause, flow.cases)) }
+  }
+
+  rows
+}
+
+test "the pairs that moved are strays if there are fewer than the minimum" {
+  cases: List<(Str, [Cause])> = [("B1", [5, 5, 5, 7, 7, 8])]
+  expect sifted(cases, 1).left_out is none
+  expect sifted(cases, 1).rows() == [(2, 5, 3), (2, 7, 2), (2, 8, 1)]
+  expect sifted(cases, 2).left_out == 1 and sifted(cases, 2).rows() == [(2, 5, 3), (2, 7, 2)]
+  expect sifted(cases, 3).left_out == 3 and sifted(cases, 3).rows() == [(2, 5, 3)]
+  expect sifted(cases, Int.max_value()).rows() == [(2, 5, 3)]
+}
+
+test "a pair that stayed is no stray, and doesn't save one in its row" {
+  found = sifted([("B1", [5, 6]), ("B2", [6, 6])], 2)
+  expect found.left_out == 1 and found.rows() == [(1, 5, 1), (1, 6, 2)]
+  expect found.all_pairs == [0, 0, 2, 2, 0] and found.thinned.is_empty()
+}
+
+test "a pool's row is judged as a whole" {
+  found = sifted([("B1", [5, 7]), ("B2", [7])], 2)
+  expect found.left_out == 0 and found.rows() == [(1, 5, 1), (1, 7, 2)]
+}
+
+test "an unsupported category's pairs aren't strays" {
+  found = sifted([("C", [7, 8])], 2)
+  expect found.left_out == 0 and found.measured.seen[4] == [7, 8]
+}
+
+test "a category that its strays leave too thin is unsupported, if nothing can pool with it" {
+  found = sifted([("B1", [5, 5, 7]), ("C", [7, 8, 9])], 2)
+  expect found.left_out == 4 and found.rows() == [] and found.thinned.keys() == [2, 4]
+}
+
+test "strays aren't picked again from a pool that leaving them out has made" {
+  found = sifted([("B1", [5, 5, 7]), ("B2", [8])], 2)
+  expect found.left_out == 1 and found.rows() == [(1, 5, 2), (1, 8, 1)]
+  expect found.thinned.keys() == [2]
+}
+
+test "an empty sample has no strays" { expect sifted([], 2).left_out == 0 }
