@@ -62,6 +62,11 @@ pub proof fn stayed_at_one(pool: Pool, to: Cause) {
 // What an old category's proportions rest on, from the strongest to the weakest.
 pub type Support = own | pooled | unsupported
 
+// A category stands alone if it has all its pool's cases.
+pub fn Support.in_pool(own_cases: Int, pool_cases: Int) -> Support {
+  if own_cases == pool_cases { :own } else { :pooled }
+}
+
 pub type Bridge {
   pub readonly min_pairs: MinPairs,
   pub readonly successors: Successors,
@@ -310,5 +315,5 @@ pub fn Bridge.pool(self, old_cause: Cause) -> read Pool? { @pools[try @pool_of[o
 
 pub fn Bridge.support(self, old_cause: Cause) -> Support {
   pool = @pool(old_cause) else return :unsupported
-  if pool.cases == @seen[old_cause].size { :own } else { :pooled }
+  Support.in_pool(@seen[old_cause].size, pool.cases)
 }

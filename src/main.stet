@@ -5,6 +5,7 @@ import ./bridge
 import ./layout { Style }
 import ./margins { Confidence }
 import ./report
+import ./strays
 import ./study { BadInput }
 import ./succession { Successors }
 
@@ -17,6 +18,7 @@ import ./succession { Successors }
 data Options {
   folder: cli.File,
   min_pairs: bridge.MinPairs = 20,  // the fewest paired cases that proportions may rest on
+  min_flow: strays.MinFlow = 1,  // in each flow, leave out the pairs that moved, if under N
   confidence: Confidence = :ninety_five,  // the margins' confidence, in percent
   only: Section?,  // print just this table
   csv: Bool,  // print that table as CSV, and its notes on standard error
@@ -34,7 +36,10 @@ fn Options.shows(self, section: Section) -> Bool { @only is none or @only == sec
 fn run(options: Options) {
   folder = options.folder.path()
   sample = study.load(folder)
+
+  // Strays depend on the successors, and can change the pools that `support` shows.
   reads_was = options.only is not some(:unpaired | :support)
+    or (options.shows(:support) and options.min_flow > 1)
   var given_heirs = if reads_was { sample.heirs_if_given(folder) } else { none }
   successors: Successors = if given_heirs is some(heirs_of) {
     succession.successors(heirs_of, sample.new_list)
@@ -42,23 +47,27 @@ fn run(options: Options) {
     List.filled(sample.old_list.size(), none)
   }
 
-  measured = bridge.measure(sample.old_list, successors, sample.pairing.pairs, options.min_pairs)
+  sifted = strays.sift(
+    sample.old_list, successors, sample.pairing.pairs, options.min_pairs, options.min_flow,
+  )
   style: Style = if options.csv { :csv } else { :terminal }
   var tables = List<layout.Table>()
   if options.shows(:unpaired) { tables.push(report.unpaired(sample)) }
-  if options.shows(:support) { tables.push(report.support(sample, measured, style)) }
-  if options.shows(:flows) { tables.push(report.flows(sample, measured, style)) }
+  if options.shows(:support) { tables.push(report.support(sample, sifted, style)) }
+  if options.shows(:flows) { tables.push(report.flows(sample, sifted, style)) }
   if options.shows(:restated) {
-    tables.push(report.restated(sample, measured, sample.old_years(folder), style))
+    tables.push(report.restated(sample, sifted, sample.old_years(folder), style))
   }
 
   if options.shows(:jumps) or options.shows(:margins) {
     // A comparison can't do without the column, so reading it again reports that it's missing.
     heirs_of = given_heirs.take() else sample.heirs(folder)
-    compared = report.compare(sample, measured, heirs_of, sample.changeover(folder))
+    compared = report.compare(sample, sifted, heirs_of, sample.changeover(folder))
     if options.shows(:jumps) { tables.push(report.explained_jumps(sample, compared, style)) }
     if options.shows(:margins) {
-      tables.push(report.margins_of_error(sample, measured, compared, options.confidence, style))
+      tables.push(
+        report.margins_of_error(sample, sifted.measured, compared, options.confidence, style)
+      )
     }
   }
 

@@ -1,5 +1,5 @@
 // The tables that the command prints.
-import ./bridge { Bridge }
+import ./bridge { Bridge, Support }
 import ./classification { Cause, Classification }
 import ./counts { Year }
 import ./jumps { Changeover, Jump, Span }
@@ -8,6 +8,7 @@ import ./margins { Confidence, Margins }
 import ./restate { restate }
 import ./sampling
 import ./sheets { Unpaired }
+import ./strays { Sifted }
 import ./study { Study }
 import ./succession { Heirs }
 
@@ -32,18 +33,25 @@ fn coded_by(sheet: Unpaired) -> Str {
   if sheet.new_cause is not none { "new team only" } else { "neither team" }
 }
 
-// Says what each old category's proportions rest on.
-pub fn support(sample: Study, measured: Bridge, style: Style) -> Table {
+// Says what each old category's proportions rest on. Its counts of pairs include strays.
+pub fn support(sample: Study, sifted: Sifted, style: Style) -> Table {
+  measured = sifted.measured
+  var pool_pairs = List.filled(measured.pools.size, 0)
+  for cause, pairs in sifted.all_pairs {
+    if measured.pool_of[cause] is some(at) { pool_pairs[at] += pairs }
+  }
+
   var rows = List<List<Text>>()
   for cause, category in sample.old_list.categories {
-    pairs = style.count(measured.seen[cause].size)
-    pool_cells: List<Text> = if measured.pool(cause) is some(pool) {
-      [sample.old_list.categories[pool.head].code, style.count(pool.cases)]
+    pairs = sifted.all_pairs[cause]
+    pool_cells: List<Text> = if measured.pool_of[cause] is some(at) {
+      head = sample.old_list.categories[measured.pools[at].head]
+      [Support.in_pool(pairs, pool_pairs[at]).name, head.code, style.count(pool_pairs[at])]
     } else {
-      ["", ""]
+      [Support.unsupported.name, "", ""]
     }
 
-    rows.push([category.code, category.title, pairs, measured.support(cause).name] + pool_cells)
+    rows.push([category.code, category.title, style.count(pairs)] + pool_cells)
   }
 
   Table {
@@ -51,7 +59,7 @@ pub fn support(sample: Study, measured: Bridge, style: Style) -> Table {
     notes: [
       "A category with fewer than {measured.min_pairs.with_noun("pair", "pairs")} is pooled with "
         + "its parent. If no pool gets that many, it's unsupported.",
-    ],
+    ] + thinned_notes(sample, sifted),
     columns: [
       words("old"),
       words("title"),
@@ -64,7 +72,8 @@ pub fn support(sample: Study, measured: Bridge, style: Style) -> Table {
   }
 }
 
-pub fn flows(sample: Study, measured: Bridge, style: Style) -> Table {
+pub fn flows(sample: Study, sifted: Sifted, style: Style) -> Table {
+  measured = sifted.measured
   var rows = List<List<Text>>()
   for pool in measured.pools {
     source = sample.old_list.categories[pool.head]
@@ -85,7 +94,7 @@ pub fn flows(sample: Study, measured: Bridge, style: Style) -> Table {
 
   Table {
     title: "Flows from old categories to new ones",
-    notes: [pairing_note(sample)],
+    notes: sample_notes(sample, sifted),
     columns: [
       words("old"),
       words("old title"),
@@ -101,7 +110,8 @@ pub fn flows(sample: Study, measured: Bridge, style: Style) -> Table {
 }
 
 // Has a column for each year, and a row for each new category that gets any deaths.
-pub fn restated(sample: Study, measured: Bridge, years: [Year], style: Style) -> Table {
+pub fn restated(sample: Study, sifted: Sifted, years: [Year], style: Style) -> Table {
+  measured = sifted.measured
   results = years.map(year => restate(measured, year.deaths, sample.new_list))
   var rows = List<List<Text>>()
   for cause, category in sample.new_list.categories {
@@ -121,7 +131,7 @@ pub fn restated(sample: Study, measured: Bridge, years: [Year], style: Style) ->
 
   Table {
     title: "Earlier counts, restated under the new list",
-    notes: [pairing_note(sample)]
+    notes: sample_notes(sample, sifted)
       + unsupported_notes(sample, measured, years)
       + subtotal_notes("old", sample.old_list, years),
     columns: [words("new"), words("title")] + years.map(year => numbers("{year.number}")),
@@ -138,13 +148,14 @@ fn yearly_row(code: Str, title: Str, deaths: [Int], style: Style) -> List<Text> 
 pub data Comparison { years: Changeover, rows: List<(Cause, Jump)>, notes: List<Text> }
 
 // Has a row for each new category that has deaths in either year, under either list.
-pub fn compare(sample: Study, measured: Bridge, heirs_of: Heirs, years: Changeover) -> Comparison {
+pub fn compare(sample: Study, sifted: Sifted, heirs_of: Heirs, years: Changeover) -> Comparison {
+  measured = sifted.measured
   var rows = List<(Cause, Jump)>()
   for cause, jump in jumps.explain(measured, sample.old_list, sample.new_list, heirs_of, years) {
     if jump.before > 0 or jump.restated > 0 or jump.after > 0 { rows.push((cause, jump)) }
   }
 
-  notes = [pairing_note(sample)]
+  notes = sample_notes(sample, sifted)
     + unsupported_notes(sample, measured, [years.before])
     + dropped_notes(sample, heirs_of, years.before)
     + subtotal_notes("old", sample.old_list, [years.before])
@@ -258,6 +269,12 @@ fn unsupported_notes(sample: Study, measured: Bridge, years: [Year]) -> List<Tex
   })
 }
 
+// Without this, a category could seem to have enough pairs, and yet not head a pool.
+fn thinned_notes(sample: Study, sifted: Sifted) -> List<Text> {
+  lead = "Old categories with too few pairs once strays are left out"
+  codes_note(lead, sample.old_list, cause => sifted.thinned.has(cause))
+}
+
 fn subtotal_notes(side: Str, list: Classification, years: [Year]) -> List<Text> {
   headings = counts.likely_subtotals(list, years)
   lead =
@@ -285,6 +302,13 @@ fn ratio(part: Int, whole: Int) -> Ratio {
   require whole != 0
 
   Ratio.from_ratio(part, whole, :half_up) else panic("a ratio of counts fits")
+}
+
+// Says which sheets a table of figures rests on.
+fn sample_notes(sample: Study, sifted: Sifted) -> List<Text> {
+  var notes: List<Text> = [pairing_note(sample)]
+  if sifted.left_out is some(count) { notes.push("Stray pairs left out: {count.with_commas()}.") }
+  notes
 }
 
 fn pairing_note(sample: Study) -> Text {
