@@ -1015,3 +1015,66 @@ test "the least flow is a whole number from 1, and above 1 even no strays get a 
       == "{pairing_note}\nStray pairs left out: 0.\n"
   })
 }
+
+test "a category that its strays leave too thin is pooled or unsupported in every table"
+    with scenarios {
+  study = SmallStudy {
+    old_list: "INF,Infections,\nTB,Tuberculosis,INF\nSEP,Septicemia,INF\nHRT,Heart disease,\n",
+    new_list: "A15,Tuberculosis,,TB\nA41,Sepsis,,SEP\nI25,Heart disease,,HRT\nB54,Malaria,,\n",
+    batches: [
+      ("TB", "A15", 4),
+      ("TB", "B54", 1),
+      ("SEP", "A15", 1),
+      ("HRT", "I25", 4),
+      ("HRT", "B54", 1),
+    ],
+    old_counts: "1998,TB,100\n1998,SEP,50\n1998,HRT,900\n",
+    new_counts: "1999,A15,110\n1999,A41,40\n1999,I25,800\n1999,B54,3\n",
+  }
+
+  study.run(() => {
+    expect run_command("s --min-pairs 5 --min-flow 2 --only support").stdout == """
+      Support for each old category
+      =============================
+      A category with fewer than 5 pairs is pooled with its parent. If no pool gets that many, it's unsupported.
+      Old categories with too few pairs once strays are left out: TB, HRT.
+
+      old  title          pairs  support      pool  pool pairs
+      INF  Infections         0  pooled       INF            6
+      TB   Tuberculosis       5  pooled       INF            6
+      SEP  Septicemia         1  pooled       INF            6
+      HRT  Heart disease      5  unsupported
+
+      """
+
+    // Septicemia's one pair was in no row when the strays were picked.
+    expect run_command("s --min-pairs 5 --min-flow 2 --only flows --csv").stdout.lines()[1..]
+      == ["INF,Infections,pooled,A15,Tuberculosis,5,100.0,4"]
+
+    // Heart disease's stray gives malaria no range.
+    expect run_command("s --min-pairs 5 --min-flow 2 --only jumps").stdout == """
+      Jumps from 1998 to 1999
+      =======================
+      Sheets coded by both teams: 11. Unpaired, and left out of all proportions: 0.
+      Stray pairs left out: 2.
+      Old categories whose deaths are unsupported, and not restated: HRT.
+
+      new  title          parent  before  after  jump   recoding   real change   explained %  caveat
+      A15  Tuberculosis              100    110   +10        +10             0         100.0  pooled
+      A41  Sepsis                     50     40   -10        -10             0         100.0  pooled
+      I25  Heart disease             900    800  -100  -900 to 0  -100 to +800  0.0 to 900.0  900 unsupported
+      B54  Malaria                     0      3    +3          0            +3           0.0  unlinked
+
+      """
+  })
+}
+
+test "a mistake in `was` stops `support` only if strays are left out" with scenarios {
+  with_study(() => {
+    write_file("s/new-list.csv", new_list + "\nB,Other,,Q\n")
+    expect run_command("s --only unpaired --min-flow 2").exit_code == 0
+    expect run_command("s --only support --min-flow 1").exit_code == 0
+    expect run_command("s --only support --min-flow 2")
+      == refusal("new-list.csv, line 7: \"Q\" isn't in the list of causes")
+  })
+}
