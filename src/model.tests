@@ -8,6 +8,7 @@ import ./main
 type Code = Int where 0 <= it < 5
 
 type Minimum = Int where 1 <= it <= 4
+type MinFlow = Int where 2 <= it <= 4
 type Copies = Int where 1 <= it <= 3
 
 // Five of these make the most deaths that a year may have.
@@ -229,6 +230,18 @@ fn World.stayed(self, pool: Int) -> List<Int> {
   codes
     .filter(code => @pool(code) == pool)
     .flat_map(code => @own_cases(code).filter(to => @successor(code) == to))
+}
+
+fn World.is_stray(self, death: Death, min_flow: Int) -> Bool {
+  (:coded(code), :coded(to)) = (death.old_team, death.new_team) else return false
+  pool = @pool(code) else return false
+  moved = @gathered(pool).count(each => each == to) - @stayed(pool).count(each => each == to)
+  @successor(code) != to and moved < min_flow
+}
+
+// The same study, with its strays' sheets deleted by hand.
+fn World.without_strays(self, min_flow: Int) -> World {
+  World { ..self, batches: [], others: @deaths().filter(death => not @is_stray(death, min_flow)) }
 }
 
 // Whether the list or the sample points from an old category to a new one.
@@ -727,5 +740,71 @@ test "neither unpaired sheets nor the order of sheets changes a figure" (world: 
     tables = sections.map(section => world.printed(section))
     World { ..world, batches: world.batches.reversed(), others: others.reversed() }.write()
     expect sections.map(section => world.printed(section)) == tables
+  })
+}
+
+test "leaving strays out is like deleting their sheets, and the note counts them" (
+  drawn: World,
+  min_flow: MinFlow,
+) with scenarios {
+  world = each(drawn, drawn.matched())
+  rest = world.without_strays(min_flow)
+  note = "Stray pairs left out: {world.deaths().size - rest.deaths().size}.\n"
+  sections = ["flows", "restated", "jumps", "margins"]
+  with_world(rest, () => {
+    tables = sections.map(section => rest.printed(section))
+    notes =
+      sections.map(section => rest.printed_notes(section).trim_prefix(rest.pairing_note()) + "")
+    world.write()
+    for at, section in sections {
+      expect world.printed("{section} --min-flow {min_flow}") == tables[at]
+      expect world.printed_notes("{section} --min-flow {min_flow}")
+        == world.pairing_note() + note + notes[at]
+    }
+
+    expect world.printed("unpaired --min-flow {min_flow}") == world.printed("unpaired")
+  })
+}
+
+test "support counts strays, and changes only if they leave a pool too thin" (
+  drawn: World,
+  min_flow: MinFlow,
+) with scenarios {
+  world = each(drawn, drawn.matched())
+  rest = world.without_strays(min_flow)
+  var rows = List<List<Text>>()
+  for code in world.old_list.order() {
+    own = world.own_cases(code).size
+    var row: List<Text> = ["O{code}", "Old {code}", "{own}"]
+    if rest.pool(code) is some(pool) {
+      pairs = codes.filter(each => rest.pool(each) == pool).sum(each => world.own_cases(each).size)
+      row.extend([if pairs == own { "own" } else { "pooled" }, "O{pool}", "{pairs}"])
+    } else {
+      row.extend(["unsupported", "", ""])
+    }
+
+    rows.push(row)
+  }
+
+  lead = "Old categories with too few pairs once strays are left out"
+  note =
+    world.old_list.note(lead, "O", code => world.pool(code) == code and rest.pool(code) != code)
+  section = "support --min-flow {min_flow}"
+  with_world(world, () => {
+    expect world.printed(section) == rows
+    expect world.printed_notes(section) == world.printed_notes("support") + note
+    if note.is_empty() { expect rows == world.printed("support") }
+  })
+}
+
+test "no printed proportion rests on too few pairs, once strays are left out" (
+  drawn: World,
+  min_flow: MinFlow,
+) with scenarios {
+  world = each(drawn, drawn.matched())
+  with_world(world, () => {
+    for pool, rows in world.printed("flows --min-flow {min_flow}").group_by(row => copy row[0]) {
+      expect rows.sum(row => figure([row], pool, 5)) >= world.minimum
+    }
   })
 }

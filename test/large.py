@@ -17,10 +17,13 @@ def write(name, header, rows):
         csv.writer(file).writerows([header, *rows])
 
 
+def run(name, *options):
+    command = [os.environ["PROGRAM"], "study", "--only", name, "--csv", *options]
+    return subprocess.run(command, check=True, capture_output=True, text=True)
+
+
 def table(name):
-    command = [os.environ["PROGRAM"], "study", "--only", name, "--csv"]
-    output = subprocess.run(command, check=True, capture_output=True, text=True).stdout
-    return list(csv.DictReader(output.splitlines()))
+    return list(csv.DictReader(run(name).stdout.splitlines()))
 
 
 def outline(side):
@@ -131,3 +134,17 @@ for row, jump in zip(margins, jumps):
     for column, extra in [("sampling margin", 0), ("change margin", counted)]:
         exact = decimal.Decimal("1.96") * (variances[row["new"]] + extra).sqrt()
         assert abs(int(row[column]) - exact) <= 0.501, row
+
+# Leaving strays out gives the figures that deleting their sheets does.
+strays = {
+    n
+    for n, (a, b) in enumerate(pairs, 300)
+    if a in pool_of and a[1:] != b[1:] and flows[pool_of[a], b] - stayed[pool_of[a], b] < 3
+}
+assert "too few pairs once strays" in run("support", "--min-flow", "3").stderr
+sifted = {name: run(name, "--min-flow", "3") for name in ["flows", "restated", "jumps", "margins"]}
+remaining = [(n, f"N{cause}") for n, cause in enumerate(new[:-200]) if n not in strays]
+write("new-sheets", ["id", "cause"], remaining)
+for name, outcome in sifted.items():
+    assert outcome.stderr.splitlines()[1] == f"Stray pairs left out: {len(strays):,}.", name
+    assert outcome.stdout == run(name).stdout, name
