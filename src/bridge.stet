@@ -83,7 +83,7 @@ spec fn heads_a_pool(pools: [Pool], pool_of: [Size?], cause: Int) -> Bool {
   pool_of.get(cause) is some(some(at)) and at < pools.size and pools[at].head == cause
 }
 
-spec fn follows(pools: [Pool], pool_of: [Size?], rule: Pooling) -> Bool {
+pub spec fn follows(pools: [Pool], pool_of: [Size?], rule: Pooling) -> Bool {
   every cause, position in pool_of {
     if position is some(at) {
       at < pools.size and rule.head(cause) == pools[at].head
@@ -93,7 +93,7 @@ spec fn follows(pools: [Pool], pool_of: [Size?], rule: Pooling) -> Bool {
   }
 }
 
-spec fn is_as_paired(pool: Pool, rule: Pooling) -> Bool {
+pub spec fn is_as_paired(pool: Pool, rule: Pooling) -> Bool {
   pool.cases == rule.gathered(pool.head) and every to: Cause {
     pool.cases_to(to) == rule.flow(pool.head, to)
       and pool.stayed_at(to) == rule.stayed(pool.head, to)
@@ -135,6 +135,7 @@ pub fn measure(
     }
   }
 
+  claim every pair in pairs.values() { pair.old_cause < result.seen.size }
   claim result.pools.sum(pool => pool.cases) <= pairs.size
 
   // A category that has enough cases is never merged into another, or left unsupported.

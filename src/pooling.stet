@@ -45,6 +45,13 @@ pub spec fn stays_at(successors: [Cause?], pair: Pair, new_cause: Cause) -> Bool
     and successor == new_cause
 }
 
+// Whether a pair moved, and is in a pool's flow in which too few did.
+pub spec fn Pooling.is_stray(self, pair: Pair, min_flow: Int) -> Bool {
+  @head(pair.old_cause) is some(head)
+    and not stays_at(@successors, pair, pair.new_cause)
+    and @flow(head, pair.new_cause) - @stayed(head, pair.new_cause) < min_flow
+}
+
 // A pool is made of just the categories that climb to its head.
 pub proof fn members_climb(rule: Pooling, cause: Cause, head: Cause) {
   decreases cause

@@ -1,6 +1,7 @@
 // Leaves out the pairs of flows so rare that they may be a coder's slip, and measures the rest.
-import ./bridge { Bridge, MinPairs }
+import ./bridge { Bridge, MinPairs, Pool }
 import ./classification { Cause, Classification }
+import ./pooling { Pooling, stays_at }
 import ./sheets { Pair }
 import ./succession { Successors }
 
@@ -21,6 +22,33 @@ pub fn sift(
   min_pairs: MinPairs,
   min_flow: MinFlow,
 ) -> Sifted {
+  spec rule = Pooling { list: old_list, successors, pairs: pairs.values(), min_pairs }
+
+  // With a minimum of 1, the whole sample is measured, and there's nothing to report.
+  claim if min_flow == 1 {
+    identical(result.measured, bridge.measure(old_list, successors, pairs, min_pairs))
+      and result.left_out is none
+      and result.thinned.size == 0
+  }
+
+  // Otherwise the pairs that remain are, and the strays are counted.
+  claim if min_flow > 1
+      and bridge.measure(old_list, successors, pairs, min_pairs) returns first
+      and without_strays(first, pairs, min_flow) returns rest {
+    identical(result.measured, bridge.measure(old_list, successors, rest, min_pairs))
+      and result.left_out is some(count)
+      and count == pairs.size - rest.size
+      and count == pairs.values().count(pair => rule.is_stray(pair, min_flow))
+  }
+
+  // However many strays there are, no proportion rests on too few pairs.
+  claim every pool in result.measured.pools { pool.cases >= min_pairs }
+
+  claim result.all_pairs.size == old_list.categories.size
+  claim every cause, count in result.all_pairs {
+    count == pairs.values().count(pair => pair.old_cause == cause)
+  }
+
   whole = bridge.measure(old_list, successors, pairs, min_pairs)
   all_pairs: List<Size> = whole.seen.map(cases => cases.size)
   if min_flow == 1 {
@@ -28,6 +56,7 @@ pub fn sift(
   }
 
   remaining = without_strays(whole, pairs, min_flow)
+  proof strays_follow_rule(whole, rule, min_flow)
   measured = bridge.measure(old_list, successors, remaining, min_pairs)
   thinned = heads(whole).difference(heads(measured))
   Sifted { measured, left_out: pairs.size - remaining.size, all_pairs, thinned }
@@ -35,14 +64,88 @@ pub fn sift(
 
 fn heads(measured: Bridge) -> Set<Cause> { Set.of(measured.pools.map(pool => pool.head)) }
 
+// The pairs that remain are exactly those that aren't strays, with the causes that they had.
+pub proof fn just_strays_are_left_out(
+  old_list: Classification,
+  successors: Successors,
+  pairs: Map<Text, Pair>,
+  min_pairs: MinPairs,
+  min_flow: MinFlow,
+  id: Text,
+) {
+  spec rule = Pooling { list: old_list, successors, pairs: pairs.values(), min_pairs }
+  claim if bridge.measure(old_list, successors, pairs, min_pairs) returns whole
+      and without_strays(whole, pairs, min_flow) returns rest {
+    if pairs.get(id) is some(pair) and not rule.is_stray(pair, min_flow) {
+      rest.get(id) == pair
+    } else {
+      not rest.has(id)
+    }
+  }
+
+  if bridge.measure(old_list, successors, pairs, min_pairs) returns whole {
+    strays_follow_rule(whole, rule, min_flow)
+  }
+}
+
+spec fn is_stray_in(whole: Bridge, pair: Pair, min_flow: Int) -> Bool {
+  whole.pool_of.get(pair.old_cause) is some(some(at))
+    and whole.pools.get(at) is some(pool)
+    and not stays_at(whole.successors, pair, pair.new_cause)
+    and pool.cases_to(pair.new_cause) - pool.stayed_at(pair.new_cause) < min_flow
+}
+
+proof fn strays_follow_rule(whole: Bridge, rule: Pooling, min_flow: Int) {
+  require whole.successors == rule.successors, whole.pool_of.size == rule.list.categories.size
+  require rule.min_pairs >= 1, every pair in rule.pairs { pair.old_cause < whole.pool_of.size }
+  require bridge.follows(whole.pools, whole.pool_of, rule)
+  require every pool in whole.pools { bridge.is_as_paired(pool, rule) }
+  claim every pair in rule.pairs {
+    is_stray_in(whole, pair, min_flow) == rule.is_stray(pair, min_flow)
+  }
+}
+
 // `whole` was measured from all these pairs.
 fn without_strays(whole: Bridge, pairs: Map<Text, Pair>, min_flow: MinFlow) -> Map<Text, Pair> {
+  claim every id: Text {
+    if pairs.get(id) is some(pair) and not is_stray_in(whole, pair, min_flow) {
+      result.get(id) == pair
+    } else {
+      not result.has(id)
+    }
+  }
+
+  claim pairs.size - result.size == pairs.values().count(pair => is_stray_in(whole, pair, min_flow))
+
+  // No pair that stayed is left out.
+  claim every id, pair in pairs {
+    if whole.successors.get(pair.old_cause) is some(some(successor))
+        and successor == pair.new_cause {
+      result.has(id)
+    }
+  }
+
   common = whole.pools.map(pool => common_flows(pool, min_flow))
   var remaining = Map<Text, Pair>()
   for id, pair in pairs {
+    invariant every key: Text {
+      if pairs.get(key) is some(done)
+          and not _rest.has(key)
+          and not is_stray_in(whole, done, min_flow) {
+        remaining.get(key) == done
+      } else {
+        not remaining.has(key)
+      }
+    }
+
+    invariant remaining.size
+        + _rest.entry_list().count(entry => not is_stray_in(whole, entry.value, min_flow))
+      == pairs.size - pairs.values().count(each => is_stray_in(whole, each, min_flow))
+
     is_left_out = whole.pool_of[pair.old_cause] is some(at)
       and whole.successors[pair.old_cause] != pair.new_cause
       and not common[at].has(pair.new_cause)
+    prove is_left_out == is_stray_in(whole, pair, min_flow)
     if not is_left_out { remaining[id] = pair }
   }
 
@@ -50,7 +153,11 @@ fn without_strays(whole: Bridge, pairs: Map<Text, Pair>, min_flow: MinFlow) -> M
 }
 
 // Returns the new causes that enough of a pool's pairs moved to.
-fn common_flows(pool: bridge.Pool, min_flow: MinFlow) -> Set<Cause> {
+fn common_flows(pool: Pool, min_flow: MinFlow) -> Set<Cause> {
+  claim every to: Cause {
+    result.has(to) == (pool.cases_to(to) - pool.stayed_at(to) >= min_flow)
+  }
+
   var causes = Set<Cause>()
   for flow in pool.flows {
     if flow.cases - flow.stayed >= min_flow { causes.add(flow.new_cause) }
