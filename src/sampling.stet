@@ -2,6 +2,7 @@
 import ./bridge { Bridge, Flow, MinPairs, Pool }
 import ./classification { Cause, Classification }
 import ./sheets { Sheets, both_coded }
+import ./strays { MinFlow }
 import ./succession { Successors }
 
 part proofs/sampling
@@ -117,6 +118,7 @@ pub proof fn unpaired_sheets_change_no_variance(
   new_list: Classification,
   successors: Successors,
   min_pairs: MinPairs,
+  min_flow: MinFlow,
   deaths: [Size],
   one: (Sheets, Sheets),
   other: (Sheets, Sheets),
@@ -127,15 +129,17 @@ pub proof fn unpaired_sheets_change_no_variance(
 
   claim if sheets.pair(one.0, one.1) returns first
       and sheets.pair(other.0, other.1) returns second
-      and bridge.measure(old_list, successors, first.pairs, min_pairs) returns a
-      and bridge.measure(old_list, successors, second.pairs, min_pairs) returns b
-      and variances(a, deaths, new_list) returns from_one
-      and variances(b, deaths, new_list) returns from_other {
+      and strays.sift(old_list, successors, first.pairs, min_pairs, min_flow) returns a
+      and strays.sift(old_list, successors, second.pairs, min_pairs, min_flow) returns b
+      and variances(a.measured, deaths, new_list) returns from_one
+      and variances(b.measured, deaths, new_list) returns from_other {
     from_one == from_other
   }
 
   if sheets.pair(one.0, one.1) returns first and sheets.pair(other.0, other.1) returns second {
-    bridge.same_pairs_same_pools(old_list, successors, min_pairs, first.pairs, second.pairs)
+    strays.same_pairs_same_pools(
+      old_list, successors, min_pairs, min_flow, first.pairs, second.pairs,
+    )
   }
 }
 

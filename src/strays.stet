@@ -44,6 +44,7 @@ pub fn sift(
   // However many strays there are, no proportion rests on too few pairs.
   claim every pool in result.measured.pools { pool.cases >= min_pairs }
 
+  claim result.measured.successors == successors
   claim result.all_pairs.size == old_list.categories.size
   claim every cause, count in result.all_pairs {
     count == pairs.values().count(pair => pair.old_cause == cause)
@@ -85,6 +86,33 @@ pub proof fn just_strays_are_left_out(
 
   if bridge.measure(old_list, successors, pairs, min_pairs) returns whole {
     strays_follow_rule(whole, rule, min_flow)
+  }
+}
+
+// The same pairs, in any order, have the same strays, and leave the very same lists of pools.
+pub proof fn same_pairs_same_pools(
+  old_list: Classification,
+  successors: Successors,
+  min_pairs: MinPairs,
+  min_flow: MinFlow,
+  first: Map<Text, Pair>,
+  second: Map<Text, Pair>,
+) {
+  require first == second
+  claim if sift(old_list, successors, first, min_pairs, min_flow) returns a
+      and sift(old_list, successors, second, min_pairs, min_flow) returns b {
+    identical(a.measured.pools, b.measured.pools)
+      and a.measured.pool_of == b.measured.pool_of
+      and a.left_out == b.left_out
+  }
+
+  bridge.same_pairs_same_pools(old_list, successors, min_pairs, first, second)
+  if bridge.measure(old_list, successors, first, min_pairs) returns a
+      and bridge.measure(old_list, successors, second, min_pairs) returns b
+      and without_strays(a, first, min_flow) returns one
+      and without_strays(b, second, min_flow) returns other {
+    prove every id: Text { one.get(id) == other.get(id) }
+    bridge.same_pairs_same_pools(old_list, successors, min_pairs, one, other)
   }
 }
 
