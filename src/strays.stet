@@ -83,10 +83,6 @@ pub proof fn just_strays_are_left_out(
       not rest.has(id)
     }
   }
-
-  if bridge.measure(old_list, successors, pairs, min_pairs) returns whole {
-    strays_follow_rule(whole, rule, min_flow)
-  }
 }
 
 // The same pairs, in any order, have the same strays, and leave the very same lists of pools.
