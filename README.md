@@ -11,6 +11,7 @@ Build it with `stet build`, and try it on the made-up study in example/:
     tmp/main example --only jumps                           # just one
     tmp/main example --only restated --csv --min-pairs 10   # as CSV, with notes on standard error
     tmp/main example --only margins --confidence 99         # 90, 95 (the default) or 99
+    tmp/main example --min-flow 2                           # without flows that one pair made
 
 The second prints this, with some rows left out here:
 
@@ -27,7 +28,7 @@ was lost (141 if a pipe was closed).
 
 A study is a folder of CSV files in UTF-8. Only `restated`, `jumps` and `margins` need counts, and
 only the last two need new-counts.csv and the `was` column. `flows` and `restated` read `was` too,
-if it's there.
+if it's there, and so does `support` with `--min-flow` above 1.
 
 | File | Columns | |
 |-|-|-|
@@ -72,6 +73,26 @@ A pooled category with no successor, such as one that was split or that nothing 
 pool's plain mix. That can show as recoding even where no sheet changed its label. Its own pairs all
 count as moved, so the rest of its pool sends some deaths after them.
 
+## Stray flows
+
+One coder's slip can swamp a rare cause. If 1 of 40 heart disease pairs is coded to malaria, 500 of
+20,000 heart deaths are restated as malaria. `--min-flow N` leaves such pairs out. N is a whole
+number from 1, and the default of 1 leaves none out.
+
+- Strays are picked once, from `flows` as it is without the option. Where fewer than N of a row's
+  pairs moved, those that moved are *strays*. A pool's row is judged as a whole. A pair that stayed
+  is never a stray, and doesn't count toward N. Nor is a pair of an unsupported category a stray.
+- `flows`, `restated`, `jumps` and `margins` are worked out from the pairs that remain, as if the
+  strays' sheets had been deleted. So a stray gives no cause a range, and doesn't keep one from
+  being unlinked. If N is above 1, a note on each of those tables says how many were left out.
+- The pairs that remain are pooled afresh. A category or pool that now has fewer than `--min-pairs`
+  is merged upward or unsupported, and `support` shows that, with a note. It still counts strays
+  among its pairs. `unpaired` is unchanged.
+
+The option can't tell a slip from a flow that's real but rare. That is left out too, and the margins
+don't allow for it. Every pair of a category with no successor has moved, so without `was`, any row
+of fewer than N pairs is left out.
+
 ## Margins
 
 A row means its cause and all that's under it, so a heading is worked out as a whole, and not from
@@ -114,7 +135,12 @@ Proved, for every input on which the calculation finishes:
   that both teams coded, with the causes that they gave. Every other sheet is set apart as unpaired.
 - **Unpaired sheets.** Two samples with the same paired sheets give every category the same pool and
   the same flows, with the same pairs that stayed, whatever other sheets they have, and in whatever
-  order. They also give every row the same variance, and so the same sampling margin.
+  order. They also give every row the same variance, and so the same sampling margin. All that holds
+  with any `--min-flow`.
+- **Strays.** The pairs that are left out are exactly the strays, as defined above, and their count
+  is the number left out. No pair that stayed is among them. With a `--min-flow` of 1, the whole
+  sample is measured. Otherwise the pairs that remain are, and "pairs" below means those. Either
+  way, every pool has at least the minimum number of cases.
 - **Successors.** Given the causes that continue a category, its successor is as defined above.
 - **Pooling.** A category's pool is the nearest one, from itself upward, that gathers the minimum
   number of cases, so one with enough pairs of its own is never merged upward. It's unsupported only
@@ -155,12 +181,14 @@ about one stage, and takes the two lists as they were read. These are only teste
 - that rounding goes by largest remainder, how it breaks a tie, and that the order of sheets doesn't
   change it
 - that unpaired sheets don't alter a change margin, which also rests on the restated count
+- the pool pairs in `support`, and which categories its note on strays names
 - that `margins` prints the same figures as `restated` and `jumps`
 - the words *own* and *pooled* in the tables, the percentages and ratios, and the notes and warnings
 
 The tests have cases worked by hand. They also compare the rows of all six tables, and the notes on
 the last three, with a model. Its generated studies have five nested causes on each side, blank and
-missing sheets, several years, and up to a billion deaths. A script checks the flows, shares, totals
-and margins of a million sheets, 10,000 causes and 30 years, which take about a second.
+missing sheets, several years, and up to a billion deaths. On those, `--min-flow` is compared with
+deleting the strays' sheets. A script checks the flows, shares, totals, margins and strays of a
+million sheets, 10,000 causes and 30 years, which take about a second.
 
 Indexes and overflow are checked at run time.

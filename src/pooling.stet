@@ -1,5 +1,5 @@
-// The rule for pooling, in terms of the pairs alone. Only claims use it, and bridge.stet is proved
-// to follow it.
+// The rules for pooling and for strays, in terms of the pairs alone. Only claims use them, and
+// bridge.stet and strays.stet are proved to follow them.
 import ./classification { Cause, Classification }
 import ./sheets { Pair }
 
