@@ -129,58 +129,58 @@ could be about one row in twenty.
 
 ## What's proved, and what's tested
 
-Proved, for every input on which the calculation finishes:
+The proofs begin after the CSV has been split into rows, and end before the tables are made. Each is
+about one stage, and takes the two lists as they were read. They show that the method above is
+followed, and not that its estimates are true. These hold for every input on which the calculation
+finishes:
 
 - **Pairing.** Each row of a team's file is a sheet of its own. The pairs are exactly the sheets
   that both teams coded, with the causes that they gave. Every other sheet is set apart as unpaired.
-- **Unpaired sheets.** Two samples with the same paired sheets give every category the same pool and
-  the same flows, with the same pairs that stayed, whatever other sheets they have, and in whatever
-  order. They also give every row the same variance, and so the same sampling margin. All that holds
-  with any `--min-flow`.
-- **Strays.** The pairs that are left out are exactly the strays, as defined above, and their count
-  is the number left out. No pair that stayed is among them. With a `--min-flow` of 1, the whole
-  sample is measured. Otherwise the pairs that remain are, and "pairs" below means those. Either
-  way, every pool has at least the minimum number of cases.
+- **Unpaired sheets.** Neither unpaired sheets nor the order of sheets changes a pool, a flow or a
+  sampling margin, with any `--min-flow`.
+- **Strays.** Exactly the strays are left out, and they're counted correctly. No pair that stayed is
+  left out, and with a `--min-flow` of 1, no pair is. In the rules below, "pairs" means those that
+  remain.
 - **Successors.** Given the causes that continue a category, its successor is as defined above.
-- **Pooling.** A category's pool is the nearest one, from itself upward, that gathers the minimum
-  number of cases, so one with enough pairs of its own is never merged upward. It's unsupported only
-  if no heading above it has that many cases that aren't in another pool.
+- **Pooling.** Every pool has at least `--min-pairs` pairs. A category with that many of its own is
+  never merged upward. A thinner one joins the nearest pool, from itself upward. It's unsupported
+  only if no heading above it has enough pairs that aren't in another pool.
 - **Flows.** A pool's flow to a new cause is the number of pairs that have their old cause in that
-  pool, and that new cause. *Stayed* counts those whose old cause has it as its successor. Every
-  pool has at least the minimum number of cases.
+  pool, and that new cause. *Stayed* counts those whose old cause has it as its successor.
 - **Totals.** A year's total is the sum of its rows. Its restated counts are whole numbers, none is
   negative, and with the unsupported deaths they add up to that total. The unsupported deaths are
   exactly those of unsupported categories.
-- **Shares.** Each restated count is less than one death from its exact share, give or take a
-  billionth for each pool. So is the total under each heading. A category that stands alone has the
-  shares of its own pairs. A cause gets no deaths unless it's the successor of a category that had
-  some that year, or that category's pool flows into it.
-- **No invented recoding.** If every pair in a pool stayed, each successor is restated with at least
-  all the deaths of its categories in that pool, whatever the sample's mix.
+- **Shares.** Each restated count, and the total under each heading, is less than one death from its
+  exact share, apart from a billionth of a death for each pool and cause. A category that stands
+  alone is shared out by its own pairs. A cause gets deaths only if a category that had some that
+  year has it as its successor, or is in a pool that flows into it.
+- **Pools where every pair stayed.** Each successor gets at least all the deaths of its categories
+  in such a pool. Other pools can show recoding where there was none, as when one of their
+  categories was split.
 - **Jumps.** The years compared are the first new one and the last old one before it. *Before* is
   the deaths of the old categories that a cause continues. The restated count and *after* are those
   of the cause and all that's under it. Recoding and real change add up to the jump. A cause is
   unlinked exactly if it continues nothing, and no pair went to it or to anything under it.
 - **Ranges.** A cause's range is as wide as the unsupported deaths that may belong to it, by the
-  rule in NOTES.md, and holds the answer for any number of them. That covers all the unsupported
-  deaths in its *before*, and if there are causes under it, one of those has them in its range too.
+  rule in NOTES.md, and runs from none of them to all. Every unsupported death in its *before* is in
+  its range, and if it's a heading, in the range of some cause under it too.
 - **Variances.** Given the flows, a row's variance is as defined above, with each pool's rounded
   down to a trillionth.
 - **Margins.** Given a row's jump and variance, both margins are as defined above, to the nearest
   death. So are the interval's ends, before they're divided by *before*.
 - **Verdicts.** A verdict follows the rule above. No row is a rise or a fall if it's unlinked, or if
-  any number of its unsupported deaths would put its real change within its change margin.
+  any number of the unsupported deaths in its range would put its real change within its change
+  margin.
 
-The proofs begin after the CSV has been split into rows, and end before the tables are made. Each is
-about one stage, and takes the two lists as they were read. These are only tested:
+These are only tested:
 
 - reading CSV and the lists, which year and cause a row of counts is filed under, and the messages
   for mistakes
 - which old categories a cause continues, as worked out from `was`
 - that each stage is given the right inputs, and that the tables print what was worked out
-- that rounding goes by largest remainder, how it breaks a tie, and that the order of sheets doesn't
-  change it
-- that unpaired sheets don't alter a change margin, which also rests on the restated count
+- that rounding goes by largest remainder, and how it breaks a tie
+- that neither unpaired sheets nor the order of sheets changes how a restated count is rounded, and
+  so the figures that rest on it, such as a change margin
 - the pool pairs in `support`, and which categories its note on strays names
 - that `margins` prints the same figures as `restated` and `jumps`
 - the words *own* and *pooled* in the tables, the percentages and ratios, and the notes and warnings
