@@ -808,3 +808,47 @@ test "no printed proportion rests on too few pairs, once strays are left out" (
     }
   })
 }
+
+// The same study, but nothing really changed, and the sample is an exact miniature. Each of a
+// category's pairs stands for as many deaths, which the later year has under that pair's new cause.
+// A category with no pairs has them under a cause that continues it.
+fn World.unchanged(self) -> World {
+  var before: Yearly = [0; 5], after: Yearly = [0; 5]
+  for code in codes {
+    var targets = @own_cases(code)
+    if targets.is_empty() and (@successor(code) else @lowest_heirs(code).first()) is some(heir) {
+      targets.push(heir)
+    }
+
+    for to in targets {
+      deaths = @old_counts[0][code] / (5 * targets.size)
+      before[code] += deaths
+      after[to] += deaths
+    }
+  }
+
+  World { ..self, old_counts: [before; 3], after }
+}
+
+// Returns the new categories that are called a rise or a fall.
+fn World.printed_changes(self) -> List<Text> {
+  @printed("margins").filter(row => row[13] != "unclear").map(row => copy row[0])
+}
+
+test "if nothing changed, pooling with a category that has no successor reports no change" (
+  drawn: World,
+  split: Code,
+) with scenarios {
+  var world = World { ..drawn.matched(), others: [] }
+  if each(false, true) { world = World { ..drawn, others: [] } }
+  world.was[0] = [split]
+  world.was[1] = [split]
+
+  // The categories that have a successor weren't recoded, so they lend their pools no recoding.
+  world.batches = world.batches.map(batch => {
+    Batch { ..batch, new_code: Code(world.successor(batch.old_code) else batch.new_code) }
+  })
+
+  study = world.unchanged()
+  with_world(study, () => { expect study.printed_changes() == [] })
+}
