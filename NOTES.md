@@ -24,8 +24,8 @@
 6. A mistake in an input stops the run and is named. No row is skipped or counted twice in silence.
 7. If every pair in a pool stayed, each of its categories that has a successor is restated wholly
    into that successor, whatever the sample's mix.
-8. No row is called a rise or a fall if it's unlinked, or if any number of its unsupported deaths
-   would put its real change within its margin.
+8. No row is a rise or a fall unless its real change exceeds its change margin plus its unplaced
+   deaths, however many of its unsupported deaths belong to it. Nor is a row that's unlinked.
 9. `margins` never disagrees with `restated` or `jumps`.
 10. No margin depends on a sheet that only one team coded.
 11. Without `--min-flow`, or with 1, no pair is a stray, and no table mentions strays.

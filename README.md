@@ -73,6 +73,19 @@ A pooled category with no successor, such as one that was split or that nothing 
 pool's plain mix. That can show as recoding even where no sheet changed its label. Its own pairs all
 count as moved, so the rest of its pool sends some deaths after them.
 
+## Unplaced deaths
+
+Some deaths are restated although the sample can't settle where they belong. The figures are kept,
+and the row's caveat in `jumps` and `margins` ends with how many, as in `pooled and 2,000 unplaced`.
+A rise or a fall has to exceed the change margin plus that number. A row's *unplaced* deaths are:
+
+- All the earlier year's deaths in each pool that earns the row its `pooled` mark, if any of that
+  pool's categories lacks a successor. Only categories with pairs that remain, or with deaths that
+  year, count.
+
+Only the verdict allows for them. Such a row's restated count may still be far off, and so may its
+recoding, real change, ratio and interval.
+
 ## Stray flows
 
 One coder's slip can swamp a rare cause. If 1 of 40 heart disease pairs is coded to malaria, 500 of
@@ -118,7 +131,7 @@ so the variance is 21,000. The *multiplier* is 1.645, 1.96 or 2.576, for a confi
 | ratio | The comparability ratio: `restated` over *before*. |
 | interval | From the low end of `restated` minus the sampling margin, but not below 0, to its high end plus that margin, each over *before*. |
 | change margin | Also allows for chance in the two years' counts. The multiplier times the square root of a sum: the variance, the high end of `restated`, and *after*. |
-| verdict | `rise` if the low end of the real change is above the change margin, `fall` if its high end is below minus that margin, and otherwise `unclear`. An unlinked row is always `unclear`. |
+| verdict | `rise` if the low end of the real change is above the change margin plus the unplaced deaths, `fall` if its high end is below minus that sum, and otherwise `unclear`. An unlinked row is always `unclear`. |
 
 Margins are rounded to the nearest death, and the other columns use them as printed. Ratios and
 intervals have three decimals, with halves rounded up, and are blank if *before* is 0.
@@ -170,7 +183,7 @@ finishes:
   death. So are the interval's ends, before they're divided by *before*.
 - **Verdicts.** A verdict follows the rule above. No row is a rise or a fall if it's unlinked, or if
   any number of the unsupported deaths in its range would put its real change within its change
-  margin.
+  margin plus its unplaced deaths.
 
 These are only tested:
 

@@ -318,3 +318,13 @@ pub fn Bridge.support(self, old_cause: Cause) -> Support {
   pool = @pool(old_cause) else return :unsupported
   Support.in_pool(@seen[old_cause].size, pool.cases)
 }
+
+// For each pool, lists the old categories that are in it.
+pub fn Bridge.members(self) -> List<List<Cause>> {
+  var members = List.filled(@pools.size, List<Cause>())
+  for cause, position in @pool_of {
+    if position is some(at) { members[at].push(cause) }
+  }
+
+  members
+}

@@ -5,6 +5,7 @@ import ./counts { Year }
 import ./doubt { doubtful, doubtful_deaths }
 import ./restate { is_fair_within, restate }
 import ./succession { Heirs }
+import ./unplaced
 
 // The years on each side of the change.
 pub data Changeover { before: Year, after: Year }
@@ -33,6 +34,7 @@ pub data Jump {
   before: Int,        // The published deaths of the old categories that it continues.
   restated: Int,      // What that year would have shown under the new list.
   unsupported: Size,  // The deaths that couldn't be restated, and may belong in `restated`.
+  unplaced: Size,     // The deaths that were restated, but that `restated` may be off by.
   after: Int,
   uses_pool: Bool,  // Whether a pooled category is behind `before` or `restated`.
   is_linked: Bool,  // Whether the list or the sample ties it to any old category.
@@ -126,14 +128,15 @@ pub fn explain(
   restated = new_list.roll_up(restate(measured, deaths, new_list).deaths)
   unsupported = doubtful_deaths(measured, old_list, new_list, heirs_of, deaths)
   after = new_list.roll_up(years.after.deaths.map(count => Int(count)))
-  pooled = pooled_causes(measured, new_list, heirs_of, deaths)
+  pooled = unplaced.from_pools(measured, new_list, heirs_of, deaths)
   linked = linked_causes(measured, new_list, heirs_of)
   List.filled_by(new_list.size(), cause => Jump {
     before: before[cause],
     restated: restated[cause],
     unsupported: unsupported[cause],
+    unplaced: pooled.unplaced[cause],
     after: after[cause],
-    uses_pool: pooled.has(cause),
+    uses_pool: pooled.marked.has(cause),
     is_linked: linked.has(cause),
   })
 }
@@ -146,30 +149,6 @@ fn continued_deaths(heirs_of: Heirs, deaths: [Size], new_categories: Size) -> Li
   for source, count in deaths { add_to_each(edit totals, heirs_of[source], count) }
 
   totals
-}
-
-// Returns the new causes that have a pooled category behind their earlier or restated figure.
-fn pooled_causes(
-  measured: Bridge,
-  new_list: Classification,
-  heirs_of: Heirs,
-  deaths: [Size],
-) -> Set<Cause> {
-  var causes = Set<Cause>(), pools_used = Set<Size>()
-  for source, count in deaths {
-    if count > 0
-        and measured.support(source) is :pooled
-        and measured.pool_of[source] is some(pool) {
-      causes.add_all(heirs_of[source])
-      pools_used.add(pool)
-    }
-  }
-
-  for pool in pools_used {
-    causes.extend(measured.pools[pool].flows.map(flow => flow.new_cause))
-  }
-
-  new_list.with_headings(causes.keys())
 }
 
 fn linked_causes(measured: Bridge, new_list: Classification, heirs_of: Heirs) -> Set<Cause> {

@@ -563,10 +563,10 @@ test "a split category's margins follow the pairs, and its parts have no ratio" 
         Margins are at 90% confidence.
 
         new  title         parent  restated  sampling margin  ratio        interval  real change  change margin  verdict  caveat
-        A15  Tuberculosis               150               71  1.500  0.790 to 2.210          -10             77  unclear  pooled
-        B    Hepatitis                  150               71  0.750  0.395 to 1.105          -50             76  unclear  pooled
-        B15  Hepatitis A   B             90               67                                  +5             71  unclear  pooled
-        B16  Hepatitis B   B             60               62                                 -55             63  unclear  pooled
+        A15  Tuberculosis               150               71  1.500  0.790 to 2.210          -10             77  unclear  pooled and 300 unplaced
+        B    Hepatitis                  150               71  0.750  0.395 to 1.105          -50             76  unclear  pooled and 300 unplaced
+        B15  Hepatitis A   B             90               67                                  +5             71  unclear  pooled and 300 unplaced
+        B16  Hepatitis B   B             60               62                                 -55             63  unclear  pooled and 300 unplaced
 
         """,
     }

@@ -46,15 +46,16 @@ pub fn assess(jump: Jump, variance: Variance, confidence: Confidence) -> Margins
   claim result.interval.low == max(jump.restated - result.sampling, 0)
     and result.interval.high == most + result.sampling
 
-  claim (result.verdict is :rise) == (jump.is_linked and jump.after - most > result.change)
+  claim (result.verdict is :rise)
+    == (jump.is_linked and jump.after - most > result.change + jump.unplaced)
   claim (result.verdict is :fall)
-    == (jump.is_linked and jump.after - jump.restated < -result.change)
+    == (jump.is_linked and jump.after - jump.restated < -(result.change + jump.unplaced))
 
-  // No verdict could be undone by learning where the unsupported deaths belong, and none is given
-  // for a cause whose earlier deaths nothing measured.
+  // No verdict could be undone by learning where the unsupported and unplaced deaths belong, and
+  // none is given for a cause whose earlier deaths nothing measured.
   claim result.verdict is :unclear or jump.is_linked
   claim result.verdict is :unclear or every belonging in 0..=jump.unsupported {
-    (jump.after - (jump.restated + belonging)).abs() > result.change
+    (jump.after - (jump.restated + belonging)).abs() > result.change + jump.unplaced
   }
 
   restated = jump.restated_range()
@@ -80,6 +81,7 @@ fn margin(variance: Variance, confidence: Confidence) -> Int {
 
 fn verdict(jump: Jump, change_margin: Int) -> Verdict {
   if not jump.is_linked { return :unclear }
-  if jump.real_change().low > change_margin { return :rise }
-  if jump.real_change().high < -change_margin { :fall } else { :unclear }
+  threshold = change_margin + jump.unplaced
+  if jump.real_change().low > threshold { return :rise }
+  if jump.real_change().high < -threshold { :fall } else { :unclear }
 }

@@ -1,5 +1,13 @@
 fn linked_jump(restated: Int, unsupported: Size, after: Int) -> Jump {
-  Jump { before: 1000, restated, unsupported, after, uses_pool: false, is_linked: true }
+  Jump {
+    before: 1000,
+    restated,
+    unsupported,
+    unplaced: 0,
+    after,
+    uses_pool: false,
+    is_linked: true,
+  }
 }
 
 test "a margin is the multiplier times the root of the variance, to the nearest death" {
@@ -31,6 +39,14 @@ test "the interval covers the unsupported deaths, and stops at 0" {
 
 test "a verdict needs the whole of the real change to be outside the margin" {
   verdicts = [89, 90, 130, 131].map(after => verdict(linked_jump(100, 20, after), 10))
+  expect verdicts[..] == [:fall, :unclear, :unclear, :rise]
+}
+
+test "a verdict has to clear the unplaced deaths as well" {
+  verdicts = [84, 85, 135, 136].map(after => {
+    verdict(Jump { ..linked_jump(100, 20, after), unplaced: 5 }, 10)
+  })
+
   expect verdicts[..] == [:fall, :unclear, :unclear, :rise]
 }
 

@@ -264,6 +264,24 @@ fn World.pools_into(self, code: Int, to: Int) -> Bool {
   @support(code) == "pooled" and (@continues(to, code) or @gathered(pool).has(to))
 }
 
+fn World.unplaced(self, row: Int) -> Int {
+  counts = @counts(@year_before())
+  within = codes.filter(each => @new_list.is_within(each, row))
+  var unplaced = 0
+  for pool in codes {
+    members = codes.filter(code => {
+      @pool(code) == pool and (counts[code] > 0 or not @own_cases(code).is_empty())
+    })
+
+    if members.any(code => counts[code] > 0 and within.any(to => @pools_into(code, to)))
+        and members.any(code => @successor(code) is none) {
+      unplaced += members.sum(code => Int(counts[code]))
+    }
+  }
+
+  unplaced
+}
+
 fn World.is_unlinked(self, heading: Int) -> Bool {
   codes.all(code => {
     not @continues(heading, code)
@@ -301,6 +319,7 @@ fn World.jump_row(self, code: Int) -> List<Text>? {
   if @is_unlinked(code) { caveats.push("unlinked") }
   if sources.any(source => within.any(to => @pools_into(source, to))) { caveats.push("pooled") }
   if doubtful > 0 { caveats.push("{doubtful} unsupported") }
+  if @unplaced(code) > 0 { caveats.push("{@unplaced(code)} unplaced") }
   row.push(caveats.join(" and "))
   row
 }
@@ -636,8 +655,8 @@ test "the margins table is the model's" (drawn: World) with scenarios {
       expect (F64(change) - multiplier * (variance + F64(high + after)).sqrt()).abs() <= 0.501
 
       var verdict = "unclear"
-      if after - high > change { verdict = "rise" }
-      if after - low < -change { verdict = "fall" }
+      if after - high > change + world.unplaced(code) { verdict = "rise" }
+      if after - low < -change - world.unplaced(code) { verdict = "fall" }
       if world.is_unlinked(code) { verdict = "unclear" }
 
       var row = copy jump[..3]

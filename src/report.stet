@@ -252,6 +252,7 @@ fn caveat(jump: Jump, style: Style) -> Text {
   if not jump.is_linked { caveats.push("unlinked") }
   if jump.uses_pool { caveats.push("pooled") }
   if jump.unsupported > 0 { caveats.push("{style.count(jump.unsupported)} unsupported") }
+  if jump.unplaced > 0 { caveats.push("{style.count(jump.unplaced)} unplaced") }
   caveats.join(" and ")
 }
 
