@@ -1139,3 +1139,43 @@ test "a heading's own deaths leave its pool's unplaced, and a larger change stil
     ]
   })
 }
+
+const under_one_heading = "I,Infections,,\nT,Tuberculosis,I,TB\nS,Sepsis,I,SEP\n"
+
+test "sheets that are coarser than the counts give no rise" with scenarios {
+  study = SmallStudy {
+    old_list: "TB,Tuberculosis,\nSEP,Septicemia,\n",
+    new_list: under_one_heading,
+    batches: [("TB", "I", 40), ("SEP", "I", 40)],
+    old_counts: "1998,TB,600\n1998,SEP,1000\n",
+    new_counts: "1999,T,600\n1999,S,1000\n",
+  }
+
+  study.run(() => {
+    expect run_command("s --only margins --csv").stdout.lines()[1..] == [
+      "I,Infections,,1600,1600,54,1.000,1.000,0.966,1.034,0,0,123,unclear,",
+      "T,Tuberculosis,I,0,0,0,0.000,0.000,0.000,0.000,600,600,48,unclear,1600 unplaced",
+      "S,Sepsis,I,0,0,0,0.000,0.000,0.000,0.000,1000,1000,62,unclear,1600 unplaced",
+    ]
+
+    expect run_command("s --only jumps").stdout.count("  1,600 unplaced\n") == 2
+  })
+}
+
+test "a rise has to exceed the margin plus what its heading has no later count for" with scenarios {
+  study = SmallStudy {
+    old_list: "TB,Tuberculosis,\nSEP,Septicemia,\n",
+    new_list: under_one_heading,
+    batches: [("TB", "T", 19), ("TB", "I", 1), ("SEP", "S", 19), ("SEP", "I", 1)],
+    old_counts: "1998,TB,1000\n1998,SEP,1000\n",
+    new_counts: "1999,I,40\n1999,T,1160\n1999,S,1161\n",
+  }
+
+  study.run(() => {
+    expect run_command("s --only margins --csv").stdout.lines()[1..] == [
+      "I,Infections,,2000,2000,123,1.000,1.000,0.939,1.062,361,361,179,rise,",
+      "T,Tuberculosis,I,950,950,120,0.950,0.950,0.830,1.070,210,210,150,unclear,60 unplaced",
+      "S,Sepsis,I,950,950,120,0.950,0.950,0.830,1.070,211,211,150,rise,60 unplaced",
+    ]
+  })
+}
