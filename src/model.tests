@@ -871,3 +871,24 @@ test "if nothing changed, pooling with a category that has no successor reports 
   study = world.unchanged()
   with_world(study, () => { expect study.printed_changes() == [] })
 }
+
+test "if nothing changed, sheets that are coded to headings report no change" (
+  drawn: World,
+  steps_up: [Code; 5],
+) with scenarios {
+  // Every category with deaths has pairs and stands alone, so nothing else could mislead.
+  var world = World { ..each(drawn, drawn.matched()), others: [], minimum: 1 }
+  for code in codes.filter(each => world.own_cases(each).is_empty()) {
+    world.old_counts[0][code] = 0
+  }
+
+  var study = world.unchanged()
+  for at in 0..study.batches.size {
+    edit batch = study.batches[at]
+    for _ in 0..steps_up[at % 5] {
+      if world.new_list.parent(batch.new_code) is some(heading) { batch.new_code = Code(heading) }
+    }
+  }
+
+  with_world(study, () => { expect study.printed_changes() == [] })
+}
