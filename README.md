@@ -77,11 +77,14 @@ count as moved, so the rest of its pool sends some deaths after them.
 
 Some deaths are restated although the sample can't settle where they belong. The figures are kept,
 and the row's caveat in `jumps` and `margins` ends with how many, as in `pooled and 2,000 unplaced`.
-A rise or a fall has to exceed the change margin plus that number. A row's *unplaced* deaths are:
+A rise or a fall has to exceed the change margin plus that number. A row's *unplaced* deaths are the
+sum of:
 
 - All the earlier year's deaths in each pool that earns the row its `pooled` mark, if any of that
   pool's categories lacks a successor. Only categories with pairs that remain, or with deaths that
   year, count.
+- For each heading above the row, the deaths restated into that heading itself, less its own count
+  in the later year, if that's above 0. This happens when the sheets are coarser than the counts.
 
 Only the verdict allows for them. Such a row's restated count may still be far off, and so may its
 recoding, real change, ratio and interval.

@@ -125,16 +125,18 @@ pub fn explain(
 
   deaths = years.before.deaths
   before = continued_deaths(heirs_of, deaths, new_list.size())
-  restated = new_list.roll_up(restate(measured, deaths, new_list).deaths)
+  own_restated = restate(measured, deaths, new_list).deaths
+  restated = new_list.roll_up(own_restated)
   unsupported = doubtful_deaths(measured, old_list, new_list, heirs_of, deaths)
   after = new_list.roll_up(years.after.deaths.map(count => Int(count)))
   pooled = unplaced.from_pools(measured, new_list, heirs_of, deaths)
+  in_headings = unplaced.from_headings(new_list, own_restated, years.after.deaths)
   linked = linked_causes(measured, new_list, heirs_of)
   List.filled_by(new_list.size(), cause => Jump {
     before: before[cause],
     restated: restated[cause],
     unsupported: unsupported[cause],
-    unplaced: pooled.unplaced[cause],
+    unplaced: pooled.unplaced[cause] + in_headings[cause],
     after: after[cause],
     uses_pool: pooled.marked.has(cause),
     is_linked: linked.has(cause),

@@ -279,7 +279,9 @@ fn World.unplaced(self, row: Int) -> Int {
     }
   }
 
-  unplaced
+  restated = @restated(@year_before())
+  headings = codes.filter(code => code != row and @new_list.is_within(row, code))
+  unplaced + headings.sum(heading => max(restated[heading] - @after[heading], 0))
 }
 
 fn World.is_unlinked(self, heading: Int) -> Bool {

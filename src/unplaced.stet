@@ -54,3 +54,18 @@ fn is_settled(measured: Bridge, deaths: [Size], members: [Cause]) -> Bool {
       or (deaths[member] == 0 and measured.seen[member].is_empty())
   })
 }
+
+// For each new cause, adds up what was restated into the headings above it, beyond their own later
+// counts. Both lists have each cause's own deaths, without those under it.
+pub fn from_headings(new_list: Classification, restated: [Int], after: [Size]) -> List<Int> {
+  var totals = List<Int>()
+  for category in new_list.categories {
+    if category.parent is some(parent) {
+      totals.push(totals[parent] + max(restated[parent] - after[parent], 0))
+    } else {
+      totals.push(0)
+    }
+  }
+
+  totals
+}
