@@ -1179,3 +1179,32 @@ test "a rise has to exceed the margin plus what its heading has no later count f
     ]
   })
 }
+
+test "a cause that moved to another chapter keeps its count" with scenarios {
+  study = SmallStudy {
+    old_list: "END,Endocrine diseases,\nDIA,Diabetes,END\nHIV,HIV disease,END\n",
+    new_list: """
+      E,Endocrine diseases,,END
+      D,Diabetes,E,DIA
+      X,Other endocrine diseases,E,END
+      V,HIV disease,,HIV
+      """,
+    batches: [("DIA", "D", 10), ("HIV", "V", 10)],
+    old_counts: "1998,DIA,9000\n1998,HIV,1000\n",
+    new_counts: "1999,D,9000\n1999,V,1000\n",
+  }
+
+  study.run(() => {
+    expect run_command("s --only jumps --csv").stdout.lines()[1..] == [
+      `"E","Endocrine diseases","","10000","9000","-1000","-1000","-1000","0","0","100.0","100.0","pooled"`,
+      "D,Diabetes,E,9000,9000,0,0,0,0,0,,,pooled",
+      `"X","Other endocrine diseases","E","10000","0","-10000","-10000","-10000","0","0","100.0","100.0","pooled"`,
+      "V,HIV disease,,1000,1000,0,0,0,0,0,,,pooled",
+    ]
+
+    without_others = study.new_list.replace("X,Other endocrine diseases,E,END\n", "")
+    write_file("s/new-list.csv", "code,title,parent,was\n{without_others}")
+    expect run_command("s --only restated --csv").stdout.lines()[1..3]
+      == ["D,Diabetes,9000", "V,HIV disease,1000"]
+  })
+}
