@@ -894,3 +894,39 @@ test "if nothing changed, sheets that are coded to headings report no change" (
 
   with_world(study, () => { expect study.printed_changes() == [] })
 }
+
+test "a category whose pairs all went to the one cause that names it keeps its count" (
+  drawn: World,
+  homes: [Code; 5],
+) with scenarios {
+  // Any cause may also name old headings, which have no deaths or pairs of their own.
+  var world = World { ..drawn, old_list: drawn.matched().old_list, batches: [], others: [] }
+  old_headings = codes.filter_map(code => world.old_list.parent(code))
+  new_headings = codes.filter_map(code => world.new_list.parent(code))
+  for to in codes {
+    world.was[to] = drawn.was[to].filter(code => old_headings.has(code))
+  }
+
+  var expected = List.filled(5, 0)
+  for code, home in homes {
+    if old_headings.has(code) or new_headings.has(home) or world.was[home].size == 3 {
+      world.old_counts[0][code] = 0
+      continue
+    }
+
+    world.was[home] = world.was[home] + [Code(code)]
+    for batch in drawn.batches.filter(each => each.old_code == code).first_items(1) {
+      world.batches.push(Batch { ..batch, new_code: home })
+    }
+  }
+
+  for code in codes.filter(each => world.pool(each) is not none) {
+    expected[homes[code]] += world.old_counts[0][code]
+  }
+
+  column = 2 + old_years.count(year => year < old_years[0])
+  with_world(world, () => {
+    rows = world.printed("restated")
+    expect codes.map(code => figure(rows, "N{code}", column)) == expected
+  })
+}
