@@ -44,9 +44,12 @@ if it's there, and so does `support` with `--min-flow` above 1.
   (`--min-pairs`) is merged into its parent, with its thin siblings, and so on upward until there
   are enough. It's then *pooled*. If there never are enough, it's *unsupported*.
 - **flows** has the proportions for each category that stands alone and each pool. *Stayed* is
-  how many of a row's pairs went to their own old category's *successor*. The rest *moved*. A
-  category has a successor if just one new cause continues it, leaving aside the headings above that
-  cause, and that cause has nothing under it. Without `was`, none has.
+  how many of a row's pairs went to their own old category's *successor*. The rest *moved*. To
+  find it, go up from the category, itself first, to the first code that any `was` names. The causes
+  that name that code, less any that's a heading above another of them, are the category's *nearest*
+  causes. If there's exactly one, with nothing under it, that's the successor. Without `was`, no
+  category has any. *Before*, the marks and the ranges go by every cause that continues a category,
+  and not just the nearest.
 - **restated** shares out each earlier year's deaths in those proportions, and rounds by largest
   remainder, from the top of the new list down. Unsupported deaths stay in a row of their own, so
   the total is kept. A pool lends a category only its rate of recoding: the successor gets the share
@@ -157,7 +160,7 @@ finishes:
 - **Strays.** Exactly the strays are left out, and they're counted correctly. No pair that stayed is
   left out, and with a `--min-flow` of 1, no pair is. In the rules below, "pairs" means those that
   remain.
-- **Successors.** Given the causes that continue a category, its successor is as defined above.
+- **Successors.** Given a category's nearest causes, its successor is as defined above.
 - **Pooling.** Every pool has at least `--min-pairs` pairs. A category with that many of its own is
   never merged upward. A thinner one joins the nearest pool, from itself upward. It's unsupported
   only if no heading above it has enough pairs that aren't in another pool.

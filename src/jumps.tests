@@ -23,9 +23,9 @@ fn jumps_of(cases: [(Cause, Cause)], before: [Size], after: [Size]) -> List<Jump
     after: Year { number: 1999, deaths: after },
   }
 
-  heirs_of = succession.read(text, old_list, new_list)
-  measured = bridge.measure(old_list, succession.successors(heirs_of, new_list), pairs, 2)
-  explain(measured, old_list, new_list, heirs_of, years)
+  was = succession.read(text, old_list, new_list)
+  measured = bridge.measure(old_list, succession.successors(was.nearest, new_list), pairs, 2)
+  explain(measured, old_list, new_list, was.heirs_of, years)
 }
 
 // Returns the jump, and the two ends of its recoding and of its real change.

@@ -7,7 +7,7 @@ import ./margins { Confidence }
 import ./report
 import ./strays
 import ./study { BadInput }
-import ./succession { Successors }
+import ./succession { Nearest }
 
 // Separates real changes in causes of death from changes in how they're coded.
 // STUDY is a folder with these CSV files, which have these columns:
@@ -40,13 +40,14 @@ fn run(options: Options) {
   // Strays depend on the successors, and can change the pools that `support` shows.
   reads_was = options.only is not some(:unpaired | :support)
     or (options.shows(:support) and options.min_flow > 1)
-  var given_heirs = if reads_was { sample.heirs_if_given(folder) } else { none }
-  successors: Successors = if given_heirs is some(heirs_of) {
-    succession.successors(heirs_of, sample.new_list)
+  var given = if reads_was { sample.succession_if_given(folder) } else { none }
+  nearest: Nearest = if given is some(found) {
+    found.nearest
   } else {
-    List.filled(sample.old_list.size(), none)
+    List.filled(sample.old_list.size(), Frozen.of(Set()))
   }
 
+  successors = succession.successors(nearest, sample.new_list)
   sifted = strays.sift(
     sample.old_list, successors, sample.pairing.pairs, options.min_pairs, options.min_flow,
   )
@@ -61,8 +62,8 @@ fn run(options: Options) {
 
   if options.shows(:jumps) or options.shows(:margins) {
     // A comparison can't do without the column, so reading it again reports that it's missing.
-    heirs_of = given_heirs.take() else sample.heirs(folder)
-    compared = report.compare(sample, sifted, heirs_of, sample.changeover(folder))
+    was = given.take() else sample.succession(folder)
+    compared = report.compare(sample, sifted, was.heirs_of, sample.changeover(folder))
     if options.shows(:jumps) { tables.push(report.explained_jumps(sample, compared, style)) }
     if options.shows(:margins) {
       tables.push(

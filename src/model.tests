@@ -220,8 +220,14 @@ fn World.lowest_heirs(self, code: Int) -> List<Int> {
   heirs.filter(heir => heirs.count(other => @new_list.is_within(other, heir)) == 1)
 }
 
+fn World.nearest(self, code: Int) -> List<Int> {
+  naming = codes.filter(to => @was[to].any(named => named == code))
+  if naming.is_empty() and @old_list.parent(code) is some(parent) { return @nearest(parent) }
+  naming.filter(to => naming.count(other => @new_list.is_within(other, to)) == 1)
+}
+
 fn World.successor(self, code: Int) -> Int? {
-  [only] = @lowest_heirs(code) else return none
+  [only] = @nearest(code) else return none
   if codes.any(each => @new_list.parent(each) == only) { none } else { only }
 }
 

@@ -5,7 +5,7 @@ import ./counts { Year }
 import ./jumps { Changeover }
 import ./records { Mistake }
 import ./sheets { Pairing }
-import ./succession { Heirs }
+import ./succession { Succession }
 
 // A file can't be read, or has a mistake in it.
 pub data BadInput { message: Text }
@@ -34,13 +34,13 @@ pub fn Study.changeover(self, folder: Path) -> Changeover {
   }
 }
 
-pub fn Study.heirs(self, folder: Path) -> Heirs {
+pub fn Study.succession(self, folder: Path) -> Succession {
   parse_file(folder, "new-list.csv", text => succession.read(text, @old_list, @new_list))
 }
 
 // The same, or none if the new list has no `was` column.
-pub fn Study.heirs_if_given(self, folder: Path) -> Heirs? {
-  parse_file<Heirs?>(folder, "new-list.csv", text => {
+pub fn Study.succession_if_given(self, folder: Path) -> Succession? {
+  parse_file<Succession?>(folder, "new-list.csv", text => {
     if succession.has_was_column(text) { succession.read(text, @old_list, @new_list) } else { none }
   })
 }

@@ -7,6 +7,13 @@ import ./records
 // For each old category, the new ones whose earlier figure includes its deaths.
 pub type Heirs = List<Set<Cause>>
 
+// For each old category, the lowest new causes that name it, or else its nearest heading that any
+// names. Those under a heading share its set, which may be large.
+pub type Nearest = List<Frozen<Set<Cause>>>
+
+// What the column `was` says.
+pub data Succession { heirs_of: Heirs, nearest: Nearest }
+
 // For each old category, the one new cause that keeps its label, if there is one.
 pub type Successors = List<Cause?>
 
@@ -14,7 +21,7 @@ pub fn has_was_column(text: Str) -> Bool { records.has_columns(text, ["code", "w
 
 // Reads the column `was` of the file that `new_list` came from. It has old codes, with semicolons
 // between them, and each stands for itself and all that's under it.
-pub fn read(text: Str, old_list: Classification, new_list: Classification) -> Heirs {
+pub fn read(text: Str, old_list: Classification, new_list: Classification) -> Succession {
   var was = List.filled(new_list.size(), List<Cause>())
   for row in records.read(text, ["code", "was"]) {
     new_cause = new_list.resolve(row.cells[0], row.line)
@@ -25,6 +32,7 @@ pub fn read(text: Str, old_list: Classification, new_list: Classification) -> He
   }
 
   var heirs_of = List.filled(old_list.size(), Set<Cause>())
+  var named_by = List.filled(old_list.size(), Set<Cause>())
   for new_cause, old_causes in was {
     // A heading that names no old categories was whatever those under it were.
     var heirs: List<Cause> = [new_cause]
@@ -33,7 +41,10 @@ pub fn read(text: Str, old_list: Classification, new_list: Classification) -> He
       heirs.push(heading)
     }
 
-    for old_cause in old_causes { heirs_of[old_cause].extend(heirs) }
+    for old_cause in old_causes {
+      heirs_of[old_cause].extend(heirs)
+      named_by[old_cause].add(new_cause)
+    }
   }
 
   for old_cause, category in old_list.categories {
@@ -43,33 +54,52 @@ pub fn read(text: Str, old_list: Classification, new_list: Classification) -> He
     }
   }
 
-  heirs_of
+  Succession { heirs_of, nearest: nearest_causes(named_by, old_list, new_list) }
 }
 
-// Whether just this cause continues an old category, leaving aside the headings above it, and it
-// has nothing under it.
-spec fn is_successor(new_list: Classification, heirs: Set<Cause>, cause: Cause) -> Bool {
-  heirs.has(cause)
-    and (every heir in heirs { new_list.is_within(cause, heir) })
+// `named_by` has, for each old category, the new causes that have its own code in their `was`.
+fn nearest_causes(
+  named_by: [Set<Cause>],
+  old_list: Classification,
+  new_list: Classification,
+) -> Nearest {
+  var nearest = Nearest()
+  for source, category in old_list.categories {
+    if named_by[source].is_empty() and category.parent is some(parent) {
+      nearest.push(nearest[parent])
+    } else {
+      nearest.push(Frozen.of(lowest(named_by[source], new_list)))
+    }
+  }
+
+  nearest
+}
+
+// Leaves out each cause that's a heading above another of them.
+fn lowest(causes: Set<Cause>, list: Classification) -> Set<Cause> {
+  parents = causes.keys().filter_map(cause => list.categories[cause].parent)
+  causes.difference(list.with_headings(parents))
+}
+
+// Whether this is an old category's only nearest cause, and has nothing under it.
+spec fn is_successor(new_list: Classification, nearest: Set<Cause>, cause: Cause) -> Bool {
+  nearest.has(cause)
+    and (every other in nearest { other == cause })
     and new_list.children_of(cause).size == 0
 }
 
-pub fn successors(heirs_of: Heirs, new_list: Classification) -> Successors {
-  claim result.size == heirs_of.size
+pub fn successors(nearest: Nearest, new_list: Classification) -> Successors {
+  claim result.size == nearest.size
   claim every source, successor in result {
     every cause: Cause {
-      (successor == cause) == is_successor(new_list, heirs_of[source], cause)
+      (successor == cause) == is_successor(new_list, nearest[source].value, cause)
     }
   }
 
   children = new_list.children()
-  heirs_of.map(heirs => {
-    // Headings come before what's under them, so only the last heir can be under all the others.
-    last = try heirs.keys().max()
-    if children[last].is_empty() and new_list.with_headings([last]).has_all(heirs) {
-      last
-    } else {
-      none
-    }
+  nearest.map(causes => {
+    if causes.size != 1 { return none }
+    only = causes.key_at(0)
+    if children[only].is_empty() { only } else { none }
   })
 }

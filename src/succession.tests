@@ -1,29 +1,38 @@
 import ./records { Mistake }
 
 // The old categories are A, A1, A2 and B.
-fn read_rows(new_rows: Str) -> (Heirs, Classification) {
+fn read_rows(new_rows: Str) -> (Succession, Classification) {
   text = "code,title,parent,was\n{new_rows}"
   new_list = classification.read(text)
   old_list = classification.read("code,title,parent\nA,,\nA1,,A\nA2,,A\nB,,\n")
   (read(text, old_list, new_list), new_list)
 }
 
-// Returns the heirs of each old category, with a bar after each.
-fn heirs_in(new_rows: Str) -> Text {
-  (heirs_of, new_list) = read_rows(new_rows)
+// Returns the codes of each old category's causes, with a bar after each.
+fn codes_of(causes_of: [Set<Cause>], new_list: Classification) -> Text {
   var shown = ""
-  for causes in heirs_of {
+  for causes in causes_of {
     shown.add("{causes.keys().sorted().map(cause => new_list.categories[cause].code).join(" ")}|")
   }
 
   shown
 }
 
+fn heirs_in(new_rows: Str) -> Text {
+  (was, new_list) = read_rows(new_rows)
+  codes_of(was.heirs_of, new_list)
+}
+
+fn nearest_in(new_rows: Str) -> Text {
+  (was, new_list) = read_rows(new_rows)
+  codes_of(was.nearest.map(causes => copy causes.value), new_list)
+}
+
 // The same for their successors.
 fn successors_in(new_rows: Str) -> Text {
-  (heirs_of, new_list) = read_rows(new_rows)
+  (was, new_list) = read_rows(new_rows)
   var shown = ""
-  for successor in successors(heirs_of, new_list) {
+  for successor in successors(was.nearest, new_list) {
     if successor is some(cause) { shown.add(new_list.categories[cause].code) }
     shown.add("|")
   }
@@ -60,9 +69,21 @@ test "merged categories share a successor, and one that was split or dropped has
 
 test "the headings above a successor are left aside, and no others" {
   expect successors_in("P,,,\nP1,,P,\nP11,,P1,A1\n") == "|P11|||"
-  expect successors_in("P,,,A\nP1,,P,A1\nQ,,,A2\n") == "|P1|||"
+  expect successors_in("P,,,A\nP1,,P,A1\nQ,,,A2\n") == "|P1|Q||"
+  expect successors_in("P,,,A1\nP1,,P,A1\nQ,,,A2\nR,,,\nR1,,R,A2\n") == "|P1|||"
 }
 
 test "a cause that has anything under it isn't a successor" {
   expect successors_in("P,,,B\nP1,,P,\n") == "||||"
+}
+
+test "the nearest causes name the first code that's named, going up" {
+  expect nearest_in("P,,,A\nQ,,,A\nR,,,A1\n") == "P Q|R|P Q||"
+  expect nearest_in("P,,,A1\nP1,,P,A\n") == "P1|P|P1||"
+  expect successors_in("P,,,A1\nP1,,P,A\n") == "P1||P1||"
+}
+
+test "a heading isn't a nearest cause if one under it names the same code, or if it names none" {
+  expect nearest_in("P,,,B\nP1,,P,\nP11,,P1,B\nQ,,,B;B\nQ1,,Q,\n") == "|||P11 Q|"
+  expect nearest_in("P,,,\nP1,,P,B\n") == "|||P1|"
 }
