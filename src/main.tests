@@ -1208,3 +1208,64 @@ test "a cause that moved to another chapter keeps its count" with scenarios {
       == ["D,Diabetes,9000", "V,HIV disease,1000"]
   })
 }
+
+test "a cause that was only subdivided loses no pairs as strays" with scenarios {
+  parts = List.filled_by(30, number => "D{number}")
+  study = SmallStudy {
+    old_list: "DIA,Diabetes,\nHRT,Heart disease,\n",
+    new_list: "H,Heart disease,,HRT\nD,Diabetes,,DIA\n"
+      + parts.map(code => "{code},A type,D,\n").join(""),
+    batches: parts.map(code => ("DIA", code[..], 1)) + [("DIA", "H", 20)],
+    old_counts: "1998,DIA,5000\n",
+    new_counts: "1999,H,2000\n" + parts.map(code => "1999,{code},100\n").join(""),
+  }
+
+  study.run(() => {
+    outcome = run_command("s --only jumps --csv --min-flow 2")
+    expect csv.rows(outcome.stdout, ',')[2].join(",")
+      == "D,Diabetes,,5000,3000,-2000,-2000,-2000,0,0,100.0,100.0,"
+    expect outcome.stderr.lines()[1] == "Stray pairs left out: 0."
+  })
+}
+
+test "a pair is safe under its category's nearest causes, and not under its other ones"
+    with scenarios {
+  study = SmallStudy {
+    old_list: "END,Endocrine diseases,\nDIA,Diabetes,END\nHEP,Hepatitis,\nHRT,Heart disease,\n",
+    new_list: """
+      E,Endocrine diseases,,END
+      D,Diabetes,E,DIA
+      D1,Type 1,D,
+      D2,Type 2,D,
+      G,Gout,E,
+      A,Hepatitis A,,HEP
+      B,Hepatitis B,,HEP
+      H,Heart disease,,HRT
+      """,
+    batches: [
+      ("DIA", "D1", 1),
+      ("DIA", "D2", 1),
+      ("DIA", "G", 1),
+      ("DIA", "H", 3),
+      ("HEP", "A", 4),
+      ("HEP", "B", 1),
+      ("HEP", "H", 1),
+    ],
+    old_counts: "",
+    new_counts: "",
+  }
+
+  study.run(() => {
+    outcome = run_command("s --only flows --csv --min-pairs 5 --min-flow 2")
+    expect outcome.exit_code == 0 and outcome.stderr.lines()[1] == "Stray pairs left out: 2."
+    expect outcome.stdout == """
+      old,old title,support,new,new title,pairs,percent,stayed
+      DIA,Diabetes,own,D1,Type 1,1,20.0,0
+      DIA,Diabetes,own,D2,Type 2,1,20.0,0
+      DIA,Diabetes,own,H,Heart disease,3,60.0,0
+      HEP,Hepatitis,own,A,Hepatitis A,4,80.0,0
+      HEP,Hepatitis,own,B,Hepatitis B,1,20.0,0
+
+      """
+  })
+}
