@@ -226,6 +226,10 @@ fn World.nearest(self, code: Int) -> List<Int> {
   naming.filter(to => naming.count(other => @new_list.is_within(other, to)) == 1)
 }
 
+fn World.is_near(self, code: Int, to: Int) -> Bool {
+  @nearest(code).any(cause => @new_list.is_within(to, cause))
+}
+
 fn World.successor(self, code: Int) -> Int? {
   [only] = @nearest(code) else return none
   if codes.any(each => @new_list.parent(each) == only) { none } else { only }
@@ -934,5 +938,25 @@ test "a category whose pairs all went to the one cause that names it keeps its c
   with_world(world, () => {
     rows = world.printed("restated")
     expect codes.map(code => figure(rows, "N{code}", column)) == expected
+  })
+}
+
+test "every pair that kept to its category's nearest causes is still in the flows" (
+  drawn: World,
+  min_flow: MinFlow,
+) with scenarios {
+  world = each(drawn, drawn.matched())
+  with_world(world, () => {
+    support = world.printed("support --min-flow {min_flow}")
+    flows = world.printed("flows --min-flow {min_flow}")
+    for pool in codes {
+      members =
+        codes.filter(code => support.any(row => row[0] == "O{code}" and row[4] == "O{pool}"))
+      kept = members.flat_map(code => world.own_cases(code).filter(to => world.is_near(code, to)))
+      for to in codes {
+        into = flows.filter(row => row[3] == "N{to}")
+        expect figure(into, "O{pool}", 5) >= kept.count(each => each == to)
+      }
+    }
   })
 }
