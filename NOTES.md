@@ -1,12 +1,5 @@
 # Notes
 
-## Open questions
-
-- What should happen to a pool that has fewer than `--min-pairs` once its strays are left out? The
-  ticket on strays doesn't say. Rule 3 holds, so the pairs that remain are pooled afresh: the pool
-  moves up, or is unsupported. One slip among exactly 20 pairs can thus leave a large cause
-  unrestated. The other way to keep rule 3 would be to keep such a pool's strays.
-
 ## Rules that must always hold
 
 1. Restated counts are whole numbers, none is negative, and they add up to each year's original
@@ -29,7 +22,8 @@
 9. `margins` never disagrees with `restated` or `jumps`.
 10. No margin depends on a sheet that only one team coded.
 11. Without `--min-flow`, or with 1, no pair is a stray, and no table mentions strays.
-12. No pair that stayed is ever left out as a stray.
+12. No pair that stayed is ever left out as a stray. Nor is any pair that was coded to or under one
+    of its category's nearest causes.
 13. The note on strays counts exactly the pairs that were left out as strays.
 
 ## Other rules

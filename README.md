@@ -101,16 +101,19 @@ number from 1, and the default of 1 leaves none out.
 - Strays are picked once, from `flows` as it is without the option. Where fewer than N of a row's
   pairs moved, those that moved are *strays*. A pool's row is judged as a whole. A pair that stayed
   is never a stray, and doesn't count toward N. Nor is a pair of an unsupported category a stray.
+- A pair coded to one of its own category's nearest causes, or to anything under one, is never a
+  stray. It still counts toward N if it moved.
 - `flows`, `restated`, `jumps` and `margins` are worked out from the pairs that remain, as if the
   strays' sheets had been deleted. So a stray gives no cause a range, and doesn't keep one from
   being unlinked. If N is above 1, a note on each of those tables says how many were left out.
 - The pairs that remain are pooled afresh. A category or pool that now has fewer than `--min-pairs`
   is merged upward or unsupported, and `support` shows that, with a note. It still counts strays
-  among its pairs. `unpaired` is unchanged.
+  among its pairs. `unpaired` is unchanged. Strays aren't picked again, so the new pool can bring in
+  a flow of fewer than N pairs.
 
 The option can't tell a slip from a flow that's real but rare. That is left out too, and the margins
-don't allow for it. Every pair of a category with no successor has moved, so without `was`, any row
-of fewer than N pairs is left out.
+don't allow for it. Without `was`, every pair has moved and no cause is nearest, so any row of fewer
+than N pairs is left out.
 
 ## Margins
 
@@ -158,8 +161,8 @@ finishes:
 - **Unpaired sheets.** Neither unpaired sheets nor the order of sheets changes a pool, a flow or a
   sampling margin, with any `--min-flow`.
 - **Strays.** Exactly the strays are left out, and they're counted correctly. No pair that stayed is
-  left out, and with a `--min-flow` of 1, no pair is. In the rules below, "pairs" means those that
-  remain.
+  left out, nor any that was coded to or under one of its category's nearest causes. With a
+  `--min-flow` of 1, no pair is. In the rules below, "pairs" means those that remain.
 - **Successors.** Given a category's nearest causes, its successor is as defined above.
 - **Pooling.** Every pool has at least `--min-pairs` pairs. A category with that many of its own is
   never merged upward. A thinner one joins the nearest pool, from itself upward. It's unsupported

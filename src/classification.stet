@@ -163,6 +163,13 @@ pub fn Classification.ancestors(self, cause: Cause) -> List<Cause> {
   ancestors
 }
 
+// Whether a category is one of these, or is under one.
+pub fn Classification.is_within_any(self, cause: Cause, headings: Set<Cause>) -> Bool {
+  claim result == any heading in headings { @is_within(cause, heading) }
+
+  headings.has(cause) or @ancestors(cause).any(heading => headings.has(heading))
+}
+
 // Returns these categories, and all the headings above them.
 pub fn Classification.with_headings(self, causes: [Cause]) -> Set<Cause> {
   claim every heading: Cause {

@@ -37,7 +37,7 @@ fn run(options: Options) {
   folder = options.folder.path()
   sample = study.load(folder)
 
-  // Strays depend on the successors, and can change the pools that `support` shows.
+  // Strays depend on `was`, and can change the pools that `support` shows.
   reads_was = options.only is not some(:unpaired | :support)
     or (options.shows(:support) and options.min_flow > 1)
   var given = if reads_was { sample.succession_if_given(folder) } else { none }
@@ -49,7 +49,8 @@ fn run(options: Options) {
 
   successors = succession.successors(nearest, sample.new_list)
   sifted = strays.sift(
-    sample.old_list, successors, sample.pairing.pairs, options.min_pairs, options.min_flow,
+    sample.old_list, sample.new_list, nearest, successors, sample.pairing.pairs, options.min_pairs,
+    options.min_flow,
   )
   style: Style = if options.csv { :csv } else { :terminal }
   var tables = List<layout.Table>()

@@ -246,7 +246,7 @@ fn World.is_stray(self, death: Death, min_flow: Int) -> Bool {
   (:coded(code), :coded(to)) = (death.old_team, death.new_team) else return false
   pool = @pool(code) else return false
   moved = @gathered(pool).count(each => each == to) - @stayed(pool).count(each => each == to)
-  @successor(code) != to and moved < min_flow
+  @successor(code) != to and not @is_near(code, to) and moved < min_flow
 }
 
 // The same study, with its strays' sheets deleted by hand.

@@ -3,7 +3,7 @@ import ./bridge { Bridge, Flow, MinPairs, Pool }
 import ./classification { Cause, Classification }
 import ./sheets { Sheets, both_coded }
 import ./strays { MinFlow }
-import ./succession { Successors }
+import ./succession { Nearest, Successors }
 
 part proofs/sampling
 
@@ -116,6 +116,7 @@ pub fn variances(measured: Bridge, deaths: [Size], new_list: Classification) -> 
 pub proof fn unpaired_sheets_change_no_variance(
   old_list: Classification,
   new_list: Classification,
+  nearest: Nearest,
   successors: Successors,
   min_pairs: MinPairs,
   min_flow: MinFlow,
@@ -129,8 +130,12 @@ pub proof fn unpaired_sheets_change_no_variance(
 
   claim if sheets.pair(one.0, one.1) returns first
       and sheets.pair(other.0, other.1) returns second
-      and strays.sift(old_list, successors, first.pairs, min_pairs, min_flow) returns a
-      and strays.sift(old_list, successors, second.pairs, min_pairs, min_flow) returns b
+      and strays.sift(
+        old_list, new_list, nearest, successors, first.pairs, min_pairs, min_flow,
+      ) returns a
+      and strays.sift(
+        old_list, new_list, nearest, successors, second.pairs, min_pairs, min_flow,
+      ) returns b
       and variances(a.measured, deaths, new_list) returns from_one
       and variances(b.measured, deaths, new_list) returns from_other {
     from_one == from_other
@@ -138,7 +143,7 @@ pub proof fn unpaired_sheets_change_no_variance(
 
   if sheets.pair(one.0, one.1) returns first and sheets.pair(other.0, other.1) returns second {
     strays.same_pairs_same_pools(
-      old_list, successors, min_pairs, min_flow, first.pairs, second.pairs,
+      old_list, new_list, nearest, successors, min_pairs, min_flow, first.pairs, second.pairs,
     )
   }
 }

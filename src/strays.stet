@@ -1,9 +1,9 @@
 // Leaves out the pairs of flows so rare that they may be a coder's slip, and measures the rest.
 import ./bridge { Bridge, MinPairs, Pool }
 import ./classification { Cause, Classification }
-import ./pooling { Pooling, stays_at }
+import ./pooling { Pooling, is_near, stays_at }
 import ./sheets { Pair }
-import ./succession { Successors }
+import ./succession { Nearest, Successors }
 
 pub type MinFlow = Int where it >= 1, "has to be at least 1"
 
@@ -17,6 +17,8 @@ pub data Sifted {
 // The pairs that remain are pooled afresh, since a pool may have too few without its strays.
 pub fn sift(
   old_list: Classification,
+  new_list: Classification,
+  nearest: Nearest,
   successors: Successors,
   pairs: Map<Text, Pair>,
   min_pairs: MinPairs,
@@ -34,11 +36,11 @@ pub fn sift(
   // Otherwise the pairs that remain are, and the strays are counted.
   claim if min_flow > 1
       and bridge.measure(old_list, successors, pairs, min_pairs) returns first
-      and without_strays(first, pairs, min_flow) returns rest {
+      and without_strays(first, new_list, nearest, pairs, min_flow) returns rest {
     identical(result.measured, bridge.measure(old_list, successors, rest, min_pairs))
       and result.left_out is some(count)
       and count == pairs.size - rest.size
-      and count == pairs.values().count(pair => rule.is_stray(pair, min_flow))
+      and count == pairs.values().count(pair => rule.is_stray(new_list, nearest, pair, min_flow))
   }
 
   // However many strays there are, no proportion rests on too few pairs.
@@ -56,8 +58,8 @@ pub fn sift(
     return Sifted { measured: whole, left_out: none, all_pairs, thinned: Set() }
   }
 
-  remaining = without_strays(whole, pairs, min_flow)
-  proof strays_follow_rule(whole, rule, min_flow)
+  remaining = without_strays(whole, new_list, nearest, pairs, min_flow)
+  proof strays_follow_rule(whole, new_list, nearest, rule, min_flow)
   measured = bridge.measure(old_list, successors, remaining, min_pairs)
   thinned = heads(whole).difference(heads(measured))
   Sifted { measured, left_out: pairs.size - remaining.size, all_pairs, thinned }
@@ -68,6 +70,8 @@ fn heads(measured: Bridge) -> Set<Cause> { Set.of(measured.pools.map(pool => poo
 // The pairs that remain are exactly those that aren't strays, with the causes that they had.
 pub proof fn just_strays_are_left_out(
   old_list: Classification,
+  new_list: Classification,
+  nearest: Nearest,
   successors: Successors,
   pairs: Map<Text, Pair>,
   min_pairs: MinPairs,
@@ -76,8 +80,8 @@ pub proof fn just_strays_are_left_out(
 ) {
   spec rule = Pooling { list: old_list, successors, pairs: pairs.values(), min_pairs }
   claim if bridge.measure(old_list, successors, pairs, min_pairs) returns whole
-      and without_strays(whole, pairs, min_flow) returns rest {
-    if pairs.get(id) is some(pair) and not rule.is_stray(pair, min_flow) {
+      and without_strays(whole, new_list, nearest, pairs, min_flow) returns rest {
+    if pairs.get(id) is some(pair) and not rule.is_stray(new_list, nearest, pair, min_flow) {
       rest.get(id) == pair
     } else {
       not rest.has(id)
@@ -88,6 +92,8 @@ pub proof fn just_strays_are_left_out(
 // The same pairs, in any order, have the same strays, and leave the very same lists of pools.
 pub proof fn same_pairs_same_pools(
   old_list: Classification,
+  new_list: Classification,
+  nearest: Nearest,
   successors: Successors,
   min_pairs: MinPairs,
   min_flow: MinFlow,
@@ -95,8 +101,8 @@ pub proof fn same_pairs_same_pools(
   second: Map<Text, Pair>,
 ) {
   require first == second
-  claim if sift(old_list, successors, first, min_pairs, min_flow) returns a
-      and sift(old_list, successors, second, min_pairs, min_flow) returns b {
+  claim if sift(old_list, new_list, nearest, successors, first, min_pairs, min_flow) returns a
+      and sift(old_list, new_list, nearest, successors, second, min_pairs, min_flow) returns b {
     identical(a.measured.pools, b.measured.pools)
       and a.measured.pool_of == b.measured.pool_of
       and a.left_out == b.left_out
@@ -105,41 +111,62 @@ pub proof fn same_pairs_same_pools(
   bridge.same_pairs_same_pools(old_list, successors, min_pairs, first, second)
   if bridge.measure(old_list, successors, first, min_pairs) returns a
       and bridge.measure(old_list, successors, second, min_pairs) returns b
-      and without_strays(a, first, min_flow) returns one
-      and without_strays(b, second, min_flow) returns other {
+      and without_strays(a, new_list, nearest, first, min_flow) returns one
+      and without_strays(b, new_list, nearest, second, min_flow) returns other {
     prove every id: Text { one.get(id) == other.get(id) }
     bridge.same_pairs_same_pools(old_list, successors, min_pairs, one, other)
   }
 }
 
-spec fn is_stray_in(whole: Bridge, pair: Pair, min_flow: Int) -> Bool {
+spec fn is_stray_in(
+  whole: Bridge,
+  new_list: Classification,
+  nearest: Nearest,
+  pair: Pair,
+  min_flow: Int,
+) -> Bool {
   whole.pool_of.get(pair.old_cause) is some(some(at))
     and whole.pools.get(at) is some(pool)
     and not stays_at(whole.successors, pair, pair.new_cause)
+    and not is_near(new_list, nearest, pair)
     and pool.cases_to(pair.new_cause) - pool.stayed_at(pair.new_cause) < min_flow
 }
 
-proof fn strays_follow_rule(whole: Bridge, rule: Pooling, min_flow: Int) {
+proof fn strays_follow_rule(
+  whole: Bridge,
+  new_list: Classification,
+  nearest: Nearest,
+  rule: Pooling,
+  min_flow: Int,
+) {
   require whole.successors == rule.successors, whole.pool_of.size == rule.list.categories.size
   require rule.min_pairs >= 1, every pair in rule.pairs { pair.old_cause < whole.pool_of.size }
   require bridge.follows(whole.pools, whole.pool_of, rule)
   require every pool in whole.pools { bridge.is_as_paired(pool, rule) }
   claim every pair in rule.pairs {
-    is_stray_in(whole, pair, min_flow) == rule.is_stray(pair, min_flow)
+    is_stray_in(whole, new_list, nearest, pair, min_flow)
+      == rule.is_stray(new_list, nearest, pair, min_flow)
   }
 }
 
 // `whole` was measured from all these pairs.
-fn without_strays(whole: Bridge, pairs: Map<Text, Pair>, min_flow: MinFlow) -> Map<Text, Pair> {
+fn without_strays(
+  whole: Bridge,
+  new_list: Classification,
+  nearest: Nearest,
+  pairs: Map<Text, Pair>,
+  min_flow: MinFlow,
+) -> Map<Text, Pair> {
   claim every id: Text {
-    if pairs.get(id) is some(pair) and not is_stray_in(whole, pair, min_flow) {
+    if pairs.get(id) is some(pair) and not is_stray_in(whole, new_list, nearest, pair, min_flow) {
       result.get(id) == pair
     } else {
       not result.has(id)
     }
   }
 
-  claim pairs.size - result.size == pairs.values().count(pair => is_stray_in(whole, pair, min_flow))
+  claim pairs.size - result.size
+    == pairs.values().count(pair => is_stray_in(whole, new_list, nearest, pair, min_flow))
 
   // No pair that stayed is left out.
   claim every id, pair in pairs {
@@ -149,27 +176,34 @@ fn without_strays(whole: Bridge, pairs: Map<Text, Pair>, min_flow: MinFlow) -> M
     }
   }
 
+  // Nor is one that was coded to or under one of its category's nearest causes.
+  claim every id, pair in pairs {
+    if is_near(new_list, nearest, pair) { result.get(id) == pair }
+  }
+
   common = whole.pools.map(pool => common_flows(pool, min_flow))
   var remaining = Map<Text, Pair>()
   for id, pair in pairs {
     invariant every key: Text {
       if pairs.get(key) is some(done)
           and not _rest.has(key)
-          and not is_stray_in(whole, done, min_flow) {
+          and not is_stray_in(whole, new_list, nearest, done, min_flow) {
         remaining.get(key) == done
       } else {
         not remaining.has(key)
       }
     }
 
-    invariant remaining.size
-        + _rest.entry_list().count(entry => not is_stray_in(whole, entry.value, min_flow))
-      == pairs.size - pairs.values().count(each => is_stray_in(whole, each, min_flow))
+    invariant remaining.size + _rest.entry_list()
+        .count(entry => not is_stray_in(whole, new_list, nearest, entry.value, min_flow))
+      == pairs.size
+        - pairs.values().count(each => is_stray_in(whole, new_list, nearest, each, min_flow))
 
     is_left_out = whole.pool_of[pair.old_cause] is some(at)
       and whole.successors[pair.old_cause] != pair.new_cause
       and not common[at].has(pair.new_cause)
-    prove is_left_out == is_stray_in(whole, pair, min_flow)
+      and not new_list.is_within_any(pair.new_cause, nearest[pair.old_cause].value)
+    prove is_left_out == is_stray_in(whole, new_list, nearest, pair, min_flow)
     if not is_left_out { remaining[id] = pair }
   }
 

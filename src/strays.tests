@@ -1,5 +1,5 @@
 // Sifts a sample in which a pool needs 3 pairs. Each entry is an old code, and the new causes of
-// its pairs. B1's successor is 5, and B2's is 6.
+// its pairs. B1's successor is 5, and B2's is 6. B's nearest cause is 1, the heading over 2 and 3.
 fn sifted(cases: [(Str, [Cause])], min_flow: MinFlow) -> Sifted {
   list = classification.read("code,title,parent\nA,,\nB,,A\nB1,,B\nB2,,B\nC,,\n")
   var pairs = Map<Text, Pair>()
@@ -9,7 +9,11 @@ fn sifted(cases: [(Str, [Cause])], min_flow: MinFlow) -> Sifted {
     }
   }
 
-  sift(list, [none, none, 5, 6, none], pairs, 3, min_flow)
+  text =
+    "code,title,parent,was\n0,,,\n1,,0,B\n2,,1,\n3,,2,\n4,,0,\n5,,,B1\n6,,,B2\n7,,,\n8,,,\n9,,,\n"
+  new_list = classification.read(text)
+  nearest = succession.read(text, list, new_list).nearest
+  sift(list, new_list, nearest, succession.successors(nearest, new_list), pairs, 3, min_flow)
 }
 
 // Each row's pool, new cause and pairs.
@@ -40,6 +44,18 @@ test "a pair that stayed is no stray, and doesn't save one in its row" {
 test "a pool's row is judged as a whole" {
   found = sifted([("B1", [5, 7]), ("B2", [7])], 2)
   expect found.left_out == 0 and found.rows() == [(1, 5, 1), (1, 7, 2)]
+}
+
+test "a pair at or under a nearest cause is no stray, but one above or beside it is" {
+  found = sifted([("B", [0, 1, 2, 3, 4])], each(2, Int.max_value()))
+  expect found.left_out == 2 and found.rows() == [(1, 1, 1), (1, 2, 1), (1, 3, 1)]
+}
+
+test "such a pair is safe only for its own category, and counts toward its row's minimum" {
+  cases: List<(Str, [Cause])> = [("B", [2]), ("B1", [5, 2]), ("B2", [6])]
+  expect sifted(cases, 2).left_out == 0
+  expect sifted(cases, 3).left_out == 1
+  expect sifted(cases, 3).rows() == [(1, 2, 1), (1, 5, 1), (1, 6, 1)]
 }
 
 test "an unsupported category's pairs aren't strays" {
