@@ -1269,3 +1269,40 @@ test "a pair is safe under its category's nearest causes, and not under its othe
       """
   })
 }
+
+fn with_sources(rows: Str, scene: fn()) {
+  study = SmallStudy {
+    old_list: "TB,Tuberculosis,\nPNE,Pneumonia,\nBRO,Bronchitis,\n",
+    new_list: "T,Tuberculosis,,TB\nP,Pneumonia,,PNE\nB,Bronchitis,,BRO\n",
+    batches: [("TB", "T", 5), ("PNE", "P", 5), ("BRO", "B", 5)],
+    old_counts: "",
+    new_counts: "",
+  }
+
+  study.run(() => {
+    write_file("s/old-counts.csv", "year,cause,deaths,source\n{rows}")
+    scene()
+  })
+}
+
+test "ditto marks stop the run, and don't swallow a row" with scenarios {
+  with_sources("1998,TB,598,yearbook\n1998,PNE,8251,\"\n1998,BRO,4475,\"\n", () => {
+    expect run_command("s --only restated --csv --min-pairs 5") == refusal(
+      "old-counts.csv, line 3: a quote that looks like a ditto mark would join this row to the next"
+    )
+  })
+}
+
+test "other quoted cells are read, even if they span lines" with scenarios {
+  rows = "1998,TB,598,\"yearbook,\ntable 4\"\n1998,PNE,8251,\"\"\"\"\n1998,BRO,4475,\",\"\n"
+  with_sources(rows, () => {
+    expect run_command("s --only restated --csv --min-pairs 5").stdout == """
+      new,title,1998
+      T,Tuberculosis,598
+      P,Pneumonia,8251
+      B,Bronchitis,4475
+      "","(unsupported)","0"
+
+      """
+  })
+}
