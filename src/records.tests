@@ -55,3 +55,46 @@ test "other columns change nothing that's read" (others: List<OtherColumn>) {
   writer.write_row(cells)
   expect read(writer.take_text(), ["id", "cause"]) == [Record { line: 2, cells: ["7", "A"] }]
 }
+
+// What a person might type in a cell by hand. A bar stands for the separator.
+table Typed           | text: Str {
+  blank               | ""
+  word                | "yearbook"
+  ditto               | "\""
+  ditto_and_spaces    | "\" \u{a0}"
+  quoted_nothing      | "\"\""
+  quoted_quote        | "\"\"\"\""
+  quoted_separator    | "\"|\""
+  two_lines           | "\"a|\nb\""
+  quotes_on_two_lines | "\"\"\"\n\"\"|\"\"\n\""
+}
+
+data TypedRow { first: Typed, last: Typed }
+
+test "every row that was typed is read, or else the first ditto mark is named" (
+  rows: List<TypedRow>,
+) {
+  line_end = each("\n", "\r\n")
+  var text = "first|id|last{line_end}", expected = List<Record>(), ditto: Size? = none
+  for id, row in rows {
+    expected.push(Record { line: text.count("\n") + 1, cells: ["{id}"] })
+    for (cell, after) in [(row.first, "|{id}|"), (row.last, "{line_end}")] {
+      if ditto is none and cell is :ditto | :ditto_and_spaces { ditto = text.count("\n") + 1 }
+      text.add(cell.text + after)
+    }
+  }
+
+  file = text.replace("|", each(",", ";", "\t", "|"))
+  if ditto is some(first) {
+    named = {
+      _ = read(file, ["id"])
+      0
+    } catch mistake {
+      mistake.line
+    }
+
+    expect named == first
+  } else {
+    expect read(file, ["id"]) == expected
+  }
+}
