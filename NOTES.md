@@ -15,6 +15,7 @@
    that neither links to any old category is marked `unlinked`. A stray that's left out points
    nowhere, and links nothing.
 6. A mistake in an input stops the run and is named. No row is skipped or counted twice in silence.
+   Lines inside a quoted cell aren't rows, and README.md says when such a cell is a mistake.
 7. If every pair in a pool stayed, each of its categories that has a successor is restated wholly
    into that successor, whatever the sample's mix.
 8. No row is a rise or a fall unless its real change exceeds its change margin plus its unplaced
@@ -32,6 +33,8 @@
   case, and other columns are ignored. Codes and ids have to match exactly, so `007` isn't `7`.
 - A repeated id, code or count, or a code that isn't in its list, stops the run, even on an unpaired
   sheet. Nothing is printed but the first mistake.
+- The spaces that may follow a ditto mark are any that cells are trimmed of, such as a no-break
+  space, or a tab that isn't the separator.
 - A mistake in `was` stops every table but `unpaired` and `support`. With `--min-flow` above 1 it
   stops `support` too, since `was` decides the strays, and they can change the pools.
 - `support` shows the pools that the other tables use, but counts strays in `pairs` and `pool pairs`,

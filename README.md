@@ -37,6 +37,11 @@ if it's there, and so does `support` with `--min-flow` above 1.
 | old-sheets.csv, new-sheets.csv | id, cause | Sheets are paired by id. A blank cause means that the team didn't code it. |
 | old-counts.csv, new-counts.csv | year, cause, deaths | The counts as published, without subtotals. A missing row is 0. |
 
+A lone `"`, as a ditto mark, would open a quoted cell and swallow the rows up to the next quote. So
+in any file, a quoted cell that spans lines is a mistake if its opening quote is followed, spaces
+aside, by the separator or the line's end. Any other quoted cell may span lines. So a stray quote
+with text after it, as in `"ditto`, can still hide rows, if a later cell ends with a quote.
+
 ## The tables
 
 - **unpaired** lists the sheets that weren't coded by both teams. No figure uses them.

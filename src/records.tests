@@ -98,3 +98,21 @@ test "every row that was typed is read, or else the first ditto mark is named" (
     expect read(file, ["id"]) == expected
   }
 }
+
+test "a ditto mark is refused in a header, in a blank row, and before spaces" {
+  expect read("id,\"\n1,\"\n2,\n", ["id"]) fails Mistake { line: 1, .. }
+  expect read("id\n\n\"\n\"\n", ["id"]) fails Mistake { line: 3, .. }
+  expect read("id,a,b\n1,\" \t,x\n2,\",y\n", ["id"]) fails Mistake { line: 2, .. }
+}
+
+test "a mistake that comes before a ditto mark is named first" {
+  expect read("id,note\n1\n2,\"\n3,\"\n", ["id"]) fails Mistake { line: 2, .. }
+  expect read("id,note\n1,5\"\n2,\"\n", ["id"]) fails Mistake {
+    line: 2,
+    message: "an unquoted cell contains a quote",
+  }
+}
+
+test "only the file's own separator makes a quote a ditto mark" {
+  expect read("id;note\n1;\", and\nmore\"\n", ["id"]) == [Record { line: 2, cells: ["1"] }]
+}
