@@ -148,3 +148,49 @@ write("new-sheets", ["id", "cause"], remaining)
 for name, outcome in sifted.items():
     assert outcome.stderr.splitlines()[1] == f"Stray pairs left out: {len(strays):,}.", name
     assert outcome.stdout == run(name).stdout, name
+
+# Now every seventh cause is named only through its block, so it has no successor, and one new sheet
+# in fifty is coded to a block.
+lacking = {f"O{n}" for n in range(0, CAUSES, 7)}
+was = {code: "O" + code[1:] for code in parent_of if "O" + code[1:] not in lacking}
+write("new-list", ["code", "title", "parent", "was"], [(*r, was.get(r[0])) for r in outline("N")])
+coded = [f"Nb{cause // 10}" if n % 50 == 0 else f"N{cause}" for n, cause in enumerate(new[:-200])]
+write("new-sheets", ["id", "cause"], enumerate(coded))
+
+
+def upward(code):
+    return [code, *upward(parent_of[code])] if code else []
+
+
+deaths_of = {code: deaths for year, code, deaths in counts if year == 1998}
+unsettled, marked = set(), collections.defaultdict(set)
+for row in support:
+    code, pool = row["old"], row["pool"]
+    if pool and code in lacking and (deaths_of[code] or int(row["pairs"])):
+        unsettled.add(pool)
+    if row["support"] == "pooled" and deaths_of.get(code):
+        marked[pool].update(upward("N" + code[1:])[code in lacking :])
+for row in table("flows"):
+    if row["old"] in marked:
+        marked[row["old"]].update(upward(row["new"]))
+from_pools = collections.Counter()
+for pool in unsettled:
+    from_pools.update({code: pool_deaths[pool] for code in marked[pool]})
+
+# No heading has a later count of its own, so all that's restated into one is unplaced.
+own = collections.Counter({row["new"]: int(row["1998"]) for row in table("restated")})
+for row in table("margins"):
+    unplaced = from_pools[row["new"]] + sum(own[code] for code in upward(row["parent"]))
+    last = row["caveat"].split(" and ")[-1]
+    assert last == f"{unplaced} unplaced" if unplaced else "unplaced" not in last, row
+    threshold = int(row["change margin"]) + unplaced
+    is_clear = int(row["real change low"]) > threshold or int(row["real change high"]) < -threshold
+    assert (row["verdict"] != "unclear") == (is_clear and "unlinked" not in row["caveat"]), row
+
+# A ditto mark is found after a million quoted cells.
+with open("study/new-sheets.csv", "w") as file:
+    file.write("id,cause,source\n")
+    file.writelines(f'{n},{code},"a, b"\n' for n, code in enumerate(coded))
+    file.write('x,N1,"\ny,N1,"\n')
+refused = subprocess.run([os.environ["PROGRAM"], "study"], capture_output=True, text=True)
+assert refused.returncode == 1 and f"new-sheets.csv, line {len(coded) + 2}:" in refused.stderr
