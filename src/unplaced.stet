@@ -16,22 +16,22 @@ pub fn from_pools(
   heirs_of: Heirs,
   deaths: [Size],
 ) -> FromPools {
-  var marked = Set<Cause>(), unplaced = List.filled(new_list.size(), 0)
+  var touched = Set<Cause>(), unplaced = List.filled(new_list.size(), 0)
   for at, members in measured.members() {
-    rows = marked_by(measured, new_list, heirs_of, deaths, measured.pools[at], members)
-    marked.add_all(rows)
+    causes = touched_by(measured, heirs_of, deaths, measured.pools[at], members)
+    touched.add_all(causes)
     if not is_settled(measured, deaths, members) {
+      rows = new_list.with_headings(causes.keys())
       add_to_each(edit unplaced, rows, members.sum(member => deaths[member]))
     }
   }
 
-  FromPools { marked, unplaced }
+  FromPools { marked: new_list.with_headings(touched.keys()), unplaced }
 }
 
-// Returns the rows that a pool earns the mark `pooled`.
-fn marked_by(
+// Returns the causes that a pool earns the mark `pooled`, without the headings above them.
+fn touched_by(
   measured: Bridge,
-  new_list: Classification,
   heirs_of: Heirs,
   deaths: [Size],
   pool: Pool,
@@ -43,7 +43,7 @@ fn marked_by(
   var causes = Set.of(pool.flows.map(flow => flow.new_cause))
   for source in sources { causes.add_all(heirs_of[source]) }
 
-  new_list.with_headings(causes.keys())
+  causes
 }
 
 // A category with no successor takes its pool's plain mix, and its pairs draw the others' deaths
