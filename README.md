@@ -168,7 +168,8 @@ finishes:
 - **Strays.** Exactly the strays are left out, and they're counted correctly. No pair that stayed is
   left out, nor any that was coded to or under one of its category's nearest causes. With a
   `--min-flow` of 1, no pair is. In the rules below, "pairs" means those that remain.
-- **Successors.** Given a category's nearest causes, its successor is as defined above.
+- **Successors.** Given which codes each `was` names, a category's nearest causes and its successor
+  are as defined above.
 - **Pooling.** Every pool has at least `--min-pairs` pairs. A category with that many of its own is
   never merged upward. A thinner one joins the nearest pool, from itself upward. It's unsupported
   only if no heading above it has enough pairs that aren't in another pool.
@@ -203,7 +204,7 @@ These are only tested:
 
 - reading CSV and the lists, which year and cause a row of counts is filed under, and the messages
   for mistakes
-- which old categories a cause continues, as worked out from `was`
+- which codes each `was` names, and which old categories a cause continues
 - that each stage is given the right inputs, and that the tables print what was worked out
 - that rounding goes by largest remainder, and how it breaks a tie
 - that neither unpaired sheets nor the order of sheets changes how a restated count is rounded, and

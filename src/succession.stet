@@ -57,12 +57,48 @@ pub fn read(text: Str, old_list: Classification, new_list: Classification) -> Su
   Succession { heirs_of, nearest: nearest_causes(named_by, old_list, new_list) }
 }
 
+// The first code that any `was` names, going up from an old category.
+spec fn first_named(named_by: [Set<Cause>], old_list: Classification, source: Cause) -> Cause? {
+  decreases source
+
+  if named_by.get(source) is some(causes) and causes.size > 0 { return source }
+  if old_list.parent(source) is some(parent) {
+    first_named(named_by, old_list, parent)
+  } else {
+    none
+  }
+}
+
+// Whether a cause is one of these, and isn't a heading above another.
+spec fn is_lowest(list: Classification, causes: Set<Cause>, cause: Cause) -> Bool {
+  causes.has(cause) and every other in causes { other == cause or not list.is_within(other, cause) }
+}
+
+spec fn is_nearest(
+  named_by: [Set<Cause>],
+  old_list: Classification,
+  new_list: Classification,
+  source: Cause,
+  cause: Cause,
+) -> Bool {
+  first_named(named_by, old_list, source) is some(code)
+    and named_by.get(code) is some(causes)
+    and is_lowest(new_list, causes, cause)
+}
+
 // `named_by` has, for each old category, the new causes that have its own code in their `was`.
 fn nearest_causes(
   named_by: [Set<Cause>],
   old_list: Classification,
   new_list: Classification,
 ) -> Nearest {
+  claim result.size == old_list.categories.size
+  claim every source, causes in result {
+    every cause: Cause {
+      causes.has(cause) == is_nearest(named_by, old_list, new_list, source, cause)
+    }
+  }
+
   var nearest = Nearest()
   for source, category in old_list.categories {
     if named_by[source].is_empty() and category.parent is some(parent) {
@@ -77,6 +113,8 @@ fn nearest_causes(
 
 // Leaves out each cause that's a heading above another of them.
 fn lowest(causes: Set<Cause>, list: Classification) -> Set<Cause> {
+  claim every cause: Cause { result.has(cause) == is_lowest(list, causes, cause) }
+
   parents = causes.keys().filter_map(cause => list.categories[cause].parent)
   causes.difference(list.with_headings(parents))
 }
