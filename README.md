@@ -192,6 +192,8 @@ finishes:
 - **Ranges.** A cause's range is as wide as the unsupported deaths that may belong to it, by the
   rule in NOTES.md, and runs from none of them to all. Every unsupported death in its *before* is in
   its range, and if it's a heading, in the range of some cause under it too.
+- **Unplaced deaths.** A row is marked `pooled` exactly as NOTES.md says, and its unplaced deaths
+  are as defined above. It isn't proved that they cover all that its restated count is off by.
 - **Variances.** Given the flows, a row's variance is as defined above, with each pool's rounded
   down to a trillionth.
 - **Margins.** Given a row's jump and variance, both margins are as defined above, to the nearest
@@ -202,8 +204,8 @@ finishes:
 
 These are only tested:
 
-- reading CSV and the lists, which year and cause a row of counts is filed under, and the messages
-  for mistakes
+- reading CSV and the lists, ditto marks, which year and cause a row of counts is filed under, and
+  the messages for mistakes
 - which codes each `was` names, and which old categories a cause continues
 - that each stage is given the right inputs, and that the tables print what was worked out
 - that rounding goes by largest remainder, and how it breaks a tie
@@ -211,12 +213,15 @@ These are only tested:
   so the figures that rest on it, such as a change margin
 - the pool pairs in `support`, and which categories its note on strays names
 - that `margins` prints the same figures as `restated` and `jumps`
-- the words *own* and *pooled* in the tables, the percentages and ratios, and the notes and warnings
+- the words *own* and *pooled* in `support` and `flows`, the percentages and ratios, and the notes
+  and warnings
 
 The tests have cases worked by hand. They also compare the rows of all six tables, and the notes on
 the last three, with a model. Its generated studies have five nested causes on each side, blank and
 missing sheets, several years, and up to a billion deaths. On those, `--min-flow` is compared with
-deleting the strays' sheets. A script checks the flows, shares, totals, margins and strays of a
-million sheets, 10,000 causes and 30 years, which take about a second.
+deleting the strays' sheets. In others nothing really changed, and pooling with a split category, or
+coding sheets to headings, has to give no rise or fall. A script checks the flows, shares, totals,
+margins, strays and unplaced deaths of a million sheets, 10,000 causes and 30 years, which take
+about a second.
 
 Indexes and overflow are checked at run time.

@@ -319,10 +319,22 @@ pub fn Bridge.support(self, old_cause: Cause) -> Support {
   Support.in_pool(@seen[old_cause].size, pool.cases)
 }
 
+pub spec fn Bridge.members_of(self, at: Int) -> [Int] {
+  range_list(0, @pool_of.size).filter(cause => @pool_of[cause] is some(found) and found == at)
+}
+
 // For each pool, lists the old categories that are in it.
 pub fn Bridge.members(self) -> List<List<Cause>> {
+  claim result.size == @pools.size
+  claim every at, members in result { members == @members_of(at) }
+
   var members = List.filled(@pools.size, List<Cause>())
   for cause, position in @pool_of {
+    invariant members.size == @pools.size
+    invariant every at, found in members {
+      found == range_list(0, cause).filter(each => @pool_of[each] is some(pool) and pool == at)
+    }
+
     if position is some(at) { members[at].push(cause) }
   }
 

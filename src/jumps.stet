@@ -118,6 +118,23 @@ pub fn explain(
     jump.is_linked == is_linked(measured, new_list, heirs_of, cause)
   }
 
+  claim every cause, jump in result {
+    jump.uses_pool == any at in 0..measured.pools.size {
+      unplaced.marks(measured, new_list, heirs_of, years.before.deaths, at, cause)
+    }
+  }
+
+  claim every cause, jump in result {
+    jump.unplaced
+      == unplaced.in_pools(measured, new_list, heirs_of, years.before.deaths, cause)
+        + unplaced.in_headings(
+          new_list,
+          restate(measured, years.before.deaths, new_list).deaths,
+          years.after.deaths,
+          cause,
+        )
+  }
+
   // Rounding isn't passed off as recoding, in a cause's row or a heading's.
   claim every cause, jump in result {
     is_fair_within(measured, years.before.deaths, new_list, cause, jump.restated)
