@@ -330,7 +330,6 @@ pub fn Bridge.members(self) -> List<List<Cause>> {
 
   var members = List.filled(@pools.size, List<Cause>())
   for cause, position in @pool_of {
-    invariant members.size == @pools.size
     invariant every at, found in members {
       found == range_list(0, cause).filter(each => @pool_of[each] is some(pool) and pool == at)
     }
