@@ -1306,3 +1306,169 @@ test "other quoted cells are read, even if they span lines" with scenarios {
       """
   })
 }
+
+test "a category that loses a stray can make a pool for its thin sibling" with scenarios {
+  study = SmallStudy {
+    old_list: """
+      INF,Infections,
+      TB,Tuberculosis,INF
+      SEP,Septicemia,INF
+      PNE,Pneumonia,
+      HRT,Heart disease,
+      """,
+    new_list: """
+      T,Tuberculosis,,TB
+      S,Sepsis,,SEP
+      P,Pneumonia,,PNE
+      H,Heart disease,,HRT
+      M,Malaria,,
+      """,
+    batches: [
+      ("TB", "T", 4),
+      ("TB", "M", 1),
+      ("SEP", "S", 2),
+      ("PNE", "P", 5),
+      ("PNE", "M", 1),
+      ("HRT", "H", 4),
+      ("HRT", "M", 1),
+    ],
+    old_counts: "",
+    new_counts: "",
+  }
+
+  study.run(() => {
+    expect run_command("s --only support --min-pairs 5 --min-flow 2") == CommandResult {
+      stdout: """
+        Support for each old category
+        =============================
+        A category with fewer than 5 pairs is pooled with its parent. If no pool gets that many, it's unsupported.
+        Old categories with too few pairs once strays are left out: TB, HRT.
+
+        old  title          pairs  support      pool  pool pairs
+        INF  Infections         0  pooled       INF            7
+        TB   Tuberculosis       5  pooled       INF            7
+        SEP  Septicemia         2  pooled       INF            7
+        PNE  Pneumonia          6  own          PNE            6
+        HRT  Heart disease      5  unsupported
+
+        """,
+    }
+  })
+}
+
+test "sheets are read as a spreadsheet writes them, and ids have to match exactly" with scenarios {
+  tuberculosis.run(() => {
+    write_file(
+      "s/old-sheets.csv",
+      "\u{feff}Cause ;coder; ID\r\nTB;a;1\r\n TB ;a;007\r\n;b;3\r\nTB;b;=4\r\n",
+    )
+    write_file("s/new-sheets.csv", "id\tcause\n1\tT\n7\tT\n3\t\n")
+    expect run_command("s --only unpaired --csv") == CommandResult {
+      stdout: """
+        id,coded by,old,new
+        007,old team only,TB,
+        3,neither team,,
+        "'=4","old team only","TB",""
+        7,new team only,,T
+
+        """,
+      stderr: "Sheets coded by both teams: 1. Unpaired, and left out of all proportions: 4.\n",
+    }
+  })
+}
+
+test "a count that looks like a subtotal is still restated" with scenarios {
+  study = SmallStudy {
+    old_list: "RES,Respiratory,\nPNE,Pneumonia,RES\nBRO,Bronchitis,RES\n",
+    new_list: "J12,Pneumonia,,PNE\nJ40,Bronchitis,,BRO\n",
+    batches: [("PNE", "J12", 3), ("BRO", "J40", 2)],
+    old_counts: "1998,RES,101\n1998,PNE,60\n1998,BRO,41\n",
+    new_counts: "",
+  }
+
+  study.run(() => {
+    expect run_command("s --only restated --min-pairs 5") == CommandResult {
+      stdout: """
+        Earlier counts, restated under the new list
+        ===========================================
+        Sheets coded by both teams: 5. Unpaired, and left out of all proportions: 0.
+        Warning: old headings whose counts look like subtotals, but are taken as their own deaths: RES.
+
+        new  title          1998
+        J12  Pneumonia       121
+        J40  Bronchitis       81
+             (unsupported)     0
+             (total)         202
+
+        """,
+    }
+  })
+}
+
+test "unsupported deaths that nothing points from may belong to any cause" with scenarios {
+  study = SmallStudy {
+    old_list: "PNE,Pneumonia,\nSEN,Senility,\nILL,Ill-defined,\n",
+    new_list: "J12,Pneumonia,,PNE\nF01,Dementia,,\n",
+    batches: [("PNE", "J12", 5), ("SEN", "F01", 4), ("SEN", "J12", 1)],
+    old_counts: "1999,PNE,900\n1997,PNE,300\n1998,PNE,100\n1998,SEN,50\n1998,ILL,7\n",
+    new_counts: "2000,J12,1\n1999,J12,120\n1999,F01,45\n",
+  }
+
+  study.run(() => {
+    expect run_command("s --only jumps --min-pairs 5") == CommandResult {
+      stdout: """
+        Jumps from 1998 to 1999
+        =======================
+        Sheets coded by both teams: 10. Unpaired, and left out of all proportions: 0.
+        Old categories whose deaths are unsupported, and not restated: ILL.
+        Old categories with deaths that no new one continues: SEN, ILL.
+
+        new  title      parent  before  after  jump    recoding  real change    explained %  caveat
+        J12  Pneumonia             100    120   +20  +10 to +17    +3 to +10   50.0 to 85.0  7 unsupported
+        F01  Dementia                0     45   +45  +40 to +47     -2 to +5  88.9 to 104.4  7 unsupported
+
+        """,
+    }
+  })
+}
+
+const tuberculosis = SmallStudy {
+  old_list: "TB,Tuberculosis,\n",
+  new_list: "T,Tuberculosis,,TB\n",
+  batches: [("TB", "T", 5)],
+  old_counts: "1998,TB,10\n",
+  new_counts: "1999,T,12\n",
+}
+
+test "`support` is printed in full if it doesn't read the `was` that has a mistake" with scenarios {
+  study = SmallStudy { ..tuberculosis, new_list: "T,Tuberculosis,,TBX\n" }
+  study.run(() => {
+    outcome = run_command("s --only support --csv --min-pairs 5")
+    expect outcome.exit_code == 0
+    expect outcome.stdout == "old,title,pairs,support,pool,pool pairs\nTB,Tuberculosis,5,own,TB,5\n"
+    expect run_command("s --only support --csv --min-pairs 5 --min-flow 2")
+      == refusal("new-list.csv, line 2: \"TBX\" isn't in the list of causes")
+  })
+}
+
+test "a missing `was` column is named only once a table needs it" with scenarios {
+  study = SmallStudy { ..tuberculosis, old_counts: "1998,TB,10\n1998,HEP,4\n" }
+  study.run(() => {
+    write_file("s/new-list.csv", "code,title,parent\nT,Tuberculosis,\n")
+
+    // `restated` comes before `jumps`, and reads the counts.
+    expect run_command("s --min-pairs 5")
+      == refusal("old-counts.csv, line 3: \"HEP\" isn't in the list of causes")
+    expect run_command("s --only jumps --min-pairs 5")
+      == refusal("new-list.csv, line 1: there's no column called \"was\"")
+  })
+}
+
+test "without `was`, a header is judged by its likeliest separator" with scenarios {
+  tuberculosis.run(() => {
+    write_file("s/new-list.csv", "code;title;parent;a,b,c,d,e\nT;Tuberculosis;;1,2,3,4,5\n")
+    expect run_command("s --only restated").exit_code == 0
+    expect run_command("s --only jumps")
+      == refusal("new-list.csv, line 1: there's no column called \"code\"")
+  })
+}
