@@ -23,8 +23,8 @@ fn jumps_of(cases: [(Cause, Cause)], before: [Size], after: [Size]) -> List<Jump
     after: Year { number: 1999, deaths: after },
   }
 
-  was = succession.read(text, old_list, new_list)
-  measured = bridge.measure(old_list, succession.successors(was.nearest, new_list), pairs, 2)
+  was = succession.read(text, old_list, Frozen.of(new_list))
+  measured = bridge.measure(old_list, was.successors, pairs, 2)
   explain(measured, old_list, new_list, was.heirs_of, years)
 }
 

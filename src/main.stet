@@ -6,8 +6,7 @@ import ./layout { Style }
 import ./margins { Confidence }
 import ./report
 import ./strays
-import ./study { BadInput }
-import ./succession { Nearest }
+import ./study { BadInput, Study }
 
 // Separates real changes in causes of death from changes in how they're coded.
 // STUDY is a folder with these CSV files, which have these columns:
@@ -32,25 +31,20 @@ type Section = unpaired | support | flows | restated | jumps | margins
 
 fn Options.shows(self, section: Section) -> Bool { @only is none or @only == section }
 
+// `support` depends on `was` only through the strays, which can change its pools.
+fn Options.reads_was(self) -> Bool {
+  match @only {
+    some(:unpaired) => false
+    some(:support) => @min_flow > 1
+    else => true
+  }
+}
+
 // Prints nothing until all the input has been read and found sound.
 fn run(options: Options) {
-  folder = options.folder.path()
-  sample = study.load(folder)
-
-  // Strays depend on `was`, and can change the pools that `support` shows.
-  reads_was = options.only is not some(:unpaired | :support)
-    or (options.shows(:support) and options.min_flow > 1)
-  var given = if reads_was { sample.succession_if_given(folder) } else { none }
-  nearest: Nearest = if given is some(found) {
-    found.nearest
-  } else {
-    List.filled(sample.old_list.size(), Frozen.of(Set()))
-  }
-
-  successors = succession.successors(nearest, sample.new_list)
+  sample = Study.load(options.folder.path(), options.reads_was())
   sifted = strays.sift(
-    sample.old_list, sample.new_list, nearest, successors, sample.pairing.pairs, options.min_pairs,
-    options.min_flow,
+    sample.old_list, sample.was, sample.pairing.pairs, options.min_pairs, options.min_flow,
   )
   style: Style = if options.csv { :csv } else { :terminal }
   var tables = List<layout.Table>()
@@ -58,13 +52,11 @@ fn run(options: Options) {
   if options.shows(:support) { tables.push(report.support(sample, sifted, style)) }
   if options.shows(:flows) { tables.push(report.flows(sample, sifted, style)) }
   if options.shows(:restated) {
-    tables.push(report.restated(sample, sifted, sample.old_years(folder), style))
+    tables.push(report.restated(sample, sifted, sample.old_years(), style))
   }
 
   if options.shows(:jumps) or options.shows(:margins) {
-    // A comparison can't do without the column, so reading it again reports that it's missing.
-    was = given.take() else sample.succession(folder)
-    compared = report.compare(sample, sifted, was.heirs_of, sample.changeover(folder))
+    compared = report.compare(sample, sifted, sample.changeover())
     if options.shows(:jumps) { tables.push(report.explained_jumps(sample, compared, style)) }
     if options.shows(:margins) {
       tables.push(

@@ -2,7 +2,7 @@
 // bridge.stet and strays.stet are proved to follow them.
 import ./classification { Cause, Classification }
 import ./sheets { Pair }
-import ./succession { Nearest }
+import ./succession { Succession }
 
 pub spec data Pooling { list: Classification, successors: [Cause?], pairs: [Pair], min_pairs: Int }
 
@@ -47,23 +47,17 @@ pub spec fn stays_at(successors: [Cause?], pair: Pair, new_cause: Cause) -> Bool
 }
 
 // Whether a pair was coded to one of its own category's nearest causes, or to anything under one.
-pub spec fn is_near(new_list: Classification, nearest: Nearest, pair: Pair) -> Bool {
-  nearest.get(pair.old_cause) is some(causes)
-    and any cause in causes.value { new_list.is_within(pair.new_cause, cause) }
+pub spec fn is_near(was: Succession, pair: Pair) -> Bool {
+  was.nearest.get(pair.old_cause) is some(causes)
+    and any cause in causes.value { was.new_list.is_within(pair.new_cause, cause) }
 }
 
 // Whether a pair moved away from its nearest causes, and is in a pool's flow in which too few
 // moved.
-pub spec fn Pooling.is_stray(
-  self,
-  new_list: Classification,
-  nearest: Nearest,
-  pair: Pair,
-  min_flow: Int,
-) -> Bool {
+pub spec fn Pooling.is_stray(self, was: Succession, pair: Pair, min_flow: Int) -> Bool {
   @head(pair.old_cause) is some(head)
     and not stays_at(@successors, pair, pair.new_cause)
-    and not is_near(new_list, nearest, pair)
+    and not is_near(was, pair)
     and @flow(head, pair.new_cause) - @stayed(head, pair.new_cause) < min_flow
 }
 

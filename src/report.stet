@@ -10,7 +10,6 @@ import ./sampling
 import ./sheets { Unpaired }
 import ./strays { Sifted }
 import ./study { Study }
-import ./succession { Heirs }
 
 pub fn unpaired(sample: Study) -> Table {
   var rows = List<List<Text>>()
@@ -148,16 +147,18 @@ fn yearly_row(code: Str, title: Str, deaths: [Int], style: Style) -> List<Text> 
 pub data Comparison { years: Changeover, rows: List<(Cause, Jump)>, notes: List<Text> }
 
 // Has a row for each new category that has deaths in either year, under either list.
-pub fn compare(sample: Study, sifted: Sifted, heirs_of: Heirs, years: Changeover) -> Comparison {
+pub fn compare(sample: Study, sifted: Sifted, years: Changeover) -> Comparison {
   measured = sifted.measured
   var rows = List<(Cause, Jump)>()
-  for cause, jump in jumps.explain(measured, sample.old_list, sample.new_list, heirs_of, years) {
+  for cause, jump in jumps.explain(
+    measured, sample.old_list, sample.new_list, sample.was.heirs_of, years,
+  ) {
     if jump.before > 0 or jump.restated > 0 or jump.after > 0 { rows.push((cause, jump)) }
   }
 
   notes = sample_notes(sample, sifted)
     + unsupported_notes(sample, measured, [years.before])
-    + dropped_notes(sample, heirs_of, years.before)
+    + dropped_notes(sample, years.before)
     + subtotal_notes("old", sample.old_list, [years.before])
     + subtotal_notes("new", sample.new_list, [years.after])
   Comparison { years, rows, notes }
@@ -257,9 +258,9 @@ fn caveat(jump: Jump, style: Style) -> Text {
 }
 
 // A code that was forgotten in the `was` column would show as a jump that recoding explains.
-fn dropped_notes(sample: Study, heirs_of: Heirs, year: Year) -> List<Text> {
+fn dropped_notes(sample: Study, year: Year) -> List<Text> {
   codes_note("Old categories with deaths that no new one continues", sample.old_list, cause => {
-    year.deaths[cause] > 0 and heirs_of[cause].is_empty()
+    year.deaths[cause] > 0 and sample.was.heirs_of[cause].is_empty()
   })
 }
 

@@ -3,7 +3,7 @@ import ./bridge { Bridge, Flow, MinPairs, Pool }
 import ./classification { Cause, Classification }
 import ./sheets { Sheets, both_coded }
 import ./strays { MinFlow }
-import ./succession { Nearest, Successors }
+import ./succession { Succession }
 
 part proofs/sampling
 
@@ -115,9 +115,7 @@ pub fn variances(measured: Bridge, deaths: [Size], new_list: Classification) -> 
 // has, and in whatever order, every row gets the same variance from both.
 pub proof fn unpaired_sheets_change_no_variance(
   old_list: Classification,
-  new_list: Classification,
-  nearest: Nearest,
-  successors: Successors,
+  was: Succession,
   min_pairs: MinPairs,
   min_flow: MinFlow,
   deaths: [Size],
@@ -130,21 +128,15 @@ pub proof fn unpaired_sheets_change_no_variance(
 
   claim if sheets.pair(one.0, one.1) returns first
       and sheets.pair(other.0, other.1) returns second
-      and strays.sift(
-        old_list, new_list, nearest, successors, first.pairs, min_pairs, min_flow,
-      ) returns a
-      and strays.sift(
-        old_list, new_list, nearest, successors, second.pairs, min_pairs, min_flow,
-      ) returns b
-      and variances(a.measured, deaths, new_list) returns from_one
-      and variances(b.measured, deaths, new_list) returns from_other {
+      and strays.sift(old_list, was, first.pairs, min_pairs, min_flow) returns a
+      and strays.sift(old_list, was, second.pairs, min_pairs, min_flow) returns b
+      and variances(a.measured, deaths, was.new_list) returns from_one
+      and variances(b.measured, deaths, was.new_list) returns from_other {
     from_one == from_other
   }
 
   if sheets.pair(one.0, one.1) returns first and sheets.pair(other.0, other.1) returns second {
-    strays.same_pairs_same_pools(
-      old_list, new_list, nearest, successors, min_pairs, min_flow, first.pairs, second.pairs,
-    )
+    strays.same_pairs_same_pools(old_list, was, min_pairs, min_flow, first.pairs, second.pairs)
   }
 }
 

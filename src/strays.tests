@@ -11,9 +11,8 @@ fn sifted(cases: [(Str, [Cause])], min_flow: MinFlow) -> Sifted {
 
   text =
     "code,title,parent,was\n0,,,\n1,,0,B\n2,,1,\n3,,2,\n4,,0,\n5,,,B1\n6,,,B2\n7,,,\n8,,,\n9,,,\n"
-  new_list = classification.read(text)
-  nearest = succession.read(text, list, new_list).nearest
-  sift(list, new_list, nearest, succession.successors(nearest, new_list), pairs, 3, min_flow)
+  was = succession.read(text, list, Frozen.of(classification.read(text)))
+  sift(list, was, pairs, 3, min_flow)
 }
 
 // Each row's pool, new cause and pairs.

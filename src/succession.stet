@@ -3,25 +3,46 @@
 import unicode
 import ./classification { Cause, Classification }
 import ./records
+import ./sheets { Pair }
 
 // For each old category, the new ones whose earlier figure includes its deaths.
 pub type Heirs = List<Set<Cause>>
 
-// For each old category, the lowest new causes that name it, or else its nearest heading that any
-// names. Those under a heading share its set, which may be large.
+// For each old category, its nearest causes, which are all in the new list. A category that no
+// `was` names shares its parent's set, which may be large.
 pub type Nearest = List<Frozen<Set<Cause>>>
-
-// What the column `was` says.
-pub data Succession { heirs_of: Heirs, nearest: Nearest }
 
 // For each old category, the one new cause that keeps its label, if there is one.
 pub type Successors = List<Cause?>
+
+// What the column `was` of a new list says.
+pub data Succession {
+  new_list: Frozen<Classification>,  // The study shares this, since a copy would take time.
+  heirs_of: Heirs,
+  nearest: Nearest,
+  successors: Successors,
+}
+
+// What a blank column would say: that nothing continues any old category.
+pub fn Succession.blank(old_list: Classification, new_list: Frozen<Classification>) -> Succession {
+  Succession {
+    new_list,
+    heirs_of: List.filled(old_list.size(), Set()),
+    nearest: List.filled(old_list.size(), Frozen.of(Set())),
+    successors: List.filled(old_list.size(), none),
+  }
+}
+
+// Whether a pair was coded to one of its own category's nearest causes, or to anything under one.
+pub fn Succession.is_near(self, pair: Pair) -> Bool {
+  @new_list.is_within_any(pair.new_cause, @nearest[pair.old_cause].value)
+}
 
 pub fn has_was_column(text: Str) -> Bool { records.has_columns(text, ["code", "was"]) }
 
 // Reads the column `was` of the file that `new_list` came from. It has old codes, with semicolons
 // between them, and each stands for itself and all that's under it.
-pub fn read(text: Str, old_list: Classification, new_list: Classification) -> Succession {
+pub fn read(text: Str, old_list: Classification, new_list: Frozen<Classification>) -> Succession {
   var was = List.filled(new_list.size(), List<Cause>())
   for row in records.read(text, ["code", "was"]) {
     new_cause = new_list.resolve(row.cells[0], row.line)
@@ -54,7 +75,8 @@ pub fn read(text: Str, old_list: Classification, new_list: Classification) -> Su
     }
   }
 
-  Succession { heirs_of, nearest: nearest_causes(named_by, old_list, new_list) }
+  nearest = nearest_causes(named_by, old_list, new_list)
+  Succession { new_list, heirs_of, nearest, successors: successors(nearest, new_list) }
 }
 
 // The first code that any `was` names, going up from an old category.
@@ -126,7 +148,7 @@ spec fn is_successor(new_list: Classification, nearest: Set<Cause>, cause: Cause
     and new_list.children_of(cause).size == 0
 }
 
-pub fn successors(nearest: Nearest, new_list: Classification) -> Successors {
+fn successors(nearest: Nearest, new_list: Classification) -> Successors {
   claim result.size == nearest.size
   claim every source, successor in result {
     every cause: Cause {

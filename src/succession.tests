@@ -1,11 +1,13 @@
 import ./records { Mistake }
 
-// The old categories are A, A1, A2 and B.
-fn read_rows(new_rows: Str) -> (Succession, Classification) {
+fn old_categories() -> Classification {
+  classification.read("code,title,parent\nA,,\nA1,,A\nA2,,A\nB,,\n")
+}
+
+fn read_rows(new_rows: Str) -> Succession {
   text = "code,title,parent,was\n{new_rows}"
-  new_list = classification.read(text)
-  old_list = classification.read("code,title,parent\nA,,\nA1,,A\nA2,,A\nB,,\n")
-  (read(text, old_list, new_list), new_list)
+  new_list = Frozen.of(classification.read(text))
+  read(text, old_categories(), new_list)
 }
 
 // Returns the codes of each old category's causes, with a bar after each.
@@ -19,21 +21,21 @@ fn codes_of(causes_of: [Set<Cause>], new_list: Classification) -> Text {
 }
 
 fn heirs_in(new_rows: Str) -> Text {
-  (was, new_list) = read_rows(new_rows)
-  codes_of(was.heirs_of, new_list)
+  was = read_rows(new_rows)
+  codes_of(was.heirs_of, was.new_list)
 }
 
 fn nearest_in(new_rows: Str) -> Text {
-  (was, new_list) = read_rows(new_rows)
-  codes_of(was.nearest.map(causes => copy causes.value), new_list)
+  was = read_rows(new_rows)
+  codes_of(was.nearest.map(causes => copy causes.value), was.new_list)
 }
 
 // The same for their successors.
 fn successors_in(new_rows: Str) -> Text {
-  (was, new_list) = read_rows(new_rows)
+  was = read_rows(new_rows)
   var shown = ""
-  for successor in successors(was.nearest, new_list) {
-    if successor is some(cause) { shown.add(new_list.categories[cause].code) }
+  for successor in was.successors {
+    if successor is some(cause) { shown.add(was.new_list.categories[cause].code) }
     shown.add("|")
   }
 
@@ -51,6 +53,11 @@ test "an old heading stands for all that's under it, once" {
 test "a new heading was what its categories were, unless it says otherwise" {
   expect heirs_in("P,,,\nP1,,P,A1\nP2,,P,B\n") == "|P P1||P P2|"
   expect heirs_in("P,,,A\nP1,,P,A1\nP2,,P,B\n") == "P|P P1|P|P2|"
+}
+
+test "having no column says what a blank one does" {
+  was = read_rows("P,,,\nP1,,P,\n")
+  expect Succession.blank(old_categories(), was.new_list) == was
 }
 
 test "an unknown old code is refused" {
