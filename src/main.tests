@@ -1,61 +1,17 @@
 // These tests run the real main on a simulated machine, with a study small enough to work by hand.
 import csv
 import server/scenarios { CommandResult, run_command, write_file }
-
-const old_list = """
-  code,title,parent
-  R,Respiratory,
-  R1,Pneumonia,R
-  R2,Asthma,R
-  R3,Influenza,R
-  D,Dementia,
-  X,Anthrax,
-  """
-
-const new_list = """
-  code,title,parent,was
-  J,Respiratory,,
-  J1,Pneumonia,J,R1
-  J2,Other respiratory,J,R2;R3
-  F,Dementia,,D
-  A,Anthrax,,X
-  """
-
-const old_sheets =
-  "id,cause\n1,R1\n2,R1\n3,R1\n4,R1\n5,R2\n6,R2\n7,R3\n8,D\n9,D\n10,D\n11,X\n" + "12,X\n13,\n"
-
-const new_sheets =
-  "id,cause\n14,J1\n11,A\n10,F\n9,F\n8,F\n7,J1\n6,J2\n5,J2\n4,F\n3,J1\n2,J1\n1,J1\n"
-
-const old_counts =
-  "year,cause,deaths\n1998,R1,1000\n1998,R2,60\n1998,R3,40\n1998,D,200\n1998,X,7\n" + "1997,R1,10\n"
-
-const new_counts = "year,cause,deaths\n1999,J1,800\n1999,J2,100\n1999,F,500\n1999,A,2\n2000,F,1\n"
-
-const pairing_note = "Sheets coded by both teams: 11. Unpaired, and left out of all proportions: 3."
-
-fn with_study(scene: fn()) {
-  scenarios.run(main, autostart: false, () => {
-    write_file("s/old-list.csv", old_list)
-    write_file("s/new-list.csv", new_list)
-    write_file("s/old-sheets.csv", old_sheets)
-    write_file("s/new-sheets.csv", new_sheets)
-    write_file("s/old-counts.csv", old_counts)
-    write_file("s/new-counts.csv", new_counts)
-    scene()
-  })
-}
-
-fn refusal(message: Str) -> CommandResult {
-  CommandResult { exit_code: 1, stderr: "causebridge: {message}\n" }
+import ./small_study {
+  SheetRows, SmallStudy, in_batches, infections, refusal, respiratory, respiratory_note,
+  tuberculosis,
 }
 
 test "sheets that aren't coded by both teams are listed" with scenarios {
-  with_study(() => {
+  respiratory.run(() => {
     expect run_command("s --only unpaired").stdout == """
       Unpaired sheets
       ===============
-      {pairing_note}
+      {respiratory_note}
 
       id  coded by       old  new
       12  old team only  X
@@ -65,13 +21,13 @@ test "sheets that aren't coded by both teams are listed" with scenarios {
       """
     expect run_command("s --only unpaired --csv") == CommandResult {
       stdout: "id,coded by,old,new\n12,old team only,X,\n13,neither team,,\n14,new team only,,J1\n",
-      stderr: "{pairing_note}\n",
+      stderr: "{respiratory_note}\n",
     }
   })
 }
 
 test "each old category stands alone, is pooled or is unsupported" with scenarios {
-  with_study(() => {
+  respiratory.run(() => {
     expect run_command("s --min-pairs 3 --only support --csv").stdout == """
       old,title,pairs,support,pool,pool pairs
       R,Respiratory,0,pooled,R,3
@@ -87,7 +43,7 @@ test "each old category stands alone, is pooled or is unsupported" with scenario
 }
 
 test "flows are measured for each pool" with scenarios {
-  with_study(() => {
+  respiratory.run(() => {
     expect run_command("s --min-pairs 3 --only flows --csv").stdout == """
       old,old title,support,new,new title,pairs,percent,stayed
       R,Respiratory,pooled,J1,Pneumonia,1,33.3,0
@@ -101,11 +57,11 @@ test "flows are measured for each pool" with scenarios {
 }
 
 test "earlier years are restated, and keep their totals" with scenarios {
-  with_study(() => {
+  respiratory.run(() => {
     expect run_command("s --min-pairs 3 --only restated").stdout == """
       Earlier counts, restated under the new list
       ===========================================
-      {pairing_note}
+      {respiratory_note}
       Old categories whose deaths are unsupported, and not restated: X.
 
       new  title              1997   1998
@@ -122,11 +78,11 @@ test "earlier years are restated, and keep their totals" with scenarios {
 }
 
 test "each jump is split into recoding and real change" with scenarios {
-  with_study(() => {
+  respiratory.run(() => {
     expect run_command("s --min-pairs 3 --only jumps").stdout == """
       Jumps from 1998 to 1999
       =======================
-      {pairing_note}
+      {respiratory_note}
       Old categories whose deaths are unsupported, and not restated: X.
 
       new  title              parent  before  after  jump  recoding  real change   explained %  caveat
@@ -148,12 +104,15 @@ test "each jump is split into recoding and real change" with scenarios {
 }
 
 test "rounding isn't taken for recoding between headings that no sheet crosses" with scenarios {
-  with_study(() => {
-    write_file("s/new-list.csv", new_list + "\nF1,Alzheimer,F,\nF2,Vascular,F,\n")
-    write_file("s/old-sheets.csv", "id,cause\n1,R1\n2,R1\n3,D\n4,D\n")
-    write_file("s/new-sheets.csv", "id,cause\n1,J1\n2,J2\n3,F1\n4,F2\n")
-    write_file("s/old-counts.csv", "year,cause,deaths\n1998,R1,3\n1998,D,3\n")
-    write_file("s/new-counts.csv", "year,cause,deaths\n1999,J1,4\n1999,F1,2\n")
+  study = SmallStudy {
+    ..respiratory,
+    new_list: respiratory.new_list + "\nF1,Alzheimer,F,\nF2,Vascular,F,\n",
+    sheets: in_batches([("R1", "J1", 1), ("R1", "J2", 1), ("D", "F1", 1), ("D", "F2", 1)]),
+    old_counts: "1998,R1,3\n1998,D,3\n",
+    new_counts: "1999,J1,4\n1999,F1,2\n",
+  }
+
+  study.run(() => {
     rows = csv.rows(run_command("s --min-pairs 2 --only jumps --csv").stdout, ',')
     expect rows.filter(cells => cells[2].is_empty()).map(cells => cells.join(",")) == [
       "J,Respiratory,,3,4,1,0,0,1,1,0.0,0.0,",
@@ -164,9 +123,13 @@ test "rounding isn't taken for recoding between headings that no sheet crosses" 
 
 test "an unsupported category that was split isn't taken for a real rise in its parts"
     with scenarios {
-  with_study(() => {
-    write_file("s/new-list.csv", new_list + "\nA1,Skin anthrax,A,\nA2,Lung anthrax,A,\n")
-    write_file("s/new-counts.csv", "year,cause,deaths\n1999,A1,4\n1999,A2,3\n")
+  study = SmallStudy {
+    ..respiratory,
+    new_list: respiratory.new_list + "\nA1,Skin anthrax,A,\nA2,Lung anthrax,A,\n",
+    new_counts: "1999,A1,4\n1999,A2,3\n",
+  }
+
+  study.run(() => {
     rows = csv.rows(run_command("s --min-pairs 3 --only jumps --csv").stdout, ',')
     expect rows.last_items(3).map(cells => cells.join(",")) == [
       "A,Anthrax,,7,7,0,-7,0,0,7,,,7 unsupported",
@@ -177,11 +140,16 @@ test "an unsupported category that was split isn't taken for a real rise in its 
 }
 
 test "an unsupported heading's deaths may belong where the cases under it went" with scenarios {
-  with_study(() => {
-    // R1 has enough pairs to stand alone, so R has too few. One of R1's went to F.
-    write_file("s/new-list.csv", new_list.replace("J,Respiratory,,", "J,Respiratory,,R"))
-    write_file("s/old-sheets.csv", old_sheets.replace("5,R2\n6,R2\n7,R3\n", ""))
-    write_file("s/old-counts.csv", "year,cause,deaths\n1998,R,1100\n1998,D,200\n")
+  // R1 has enough pairs to stand alone, so R has too few. One of R1's went to F.
+  old_team = respiratory.sheets.old_team.replace("5,R2\n6,R2\n7,R3\n", "")
+  study = SmallStudy {
+    ..respiratory,
+    new_list: respiratory.new_list.replace("J,Respiratory,,", "J,Respiratory,,R"),
+    sheets: SheetRows { ..respiratory.sheets, old_team },
+    old_counts: "1998,R,1100\n1998,D,200\n",
+  }
+
+  study.run(() => {
     rows = csv.rows(run_command("s --min-pairs 3 --only jumps --csv").stdout, ',')
     expect rows.last_items(2).map(cells => cells.join(",")) == [
       "F,Dementia,,200,500,300,0,1100,-800,300,0.0,366.7,1100 unsupported",
@@ -191,16 +159,21 @@ test "an unsupported heading's deaths may belong where the cases under it went" 
 }
 
 test "an old category that the new list doesn't continue is pointed out" with scenarios {
-  with_study(() => {
-    write_file("s/new-list.csv", new_list.replace("R2;R3", "R2"))
+  study = SmallStudy { ..respiratory, new_list: respiratory.new_list.replace("R2;R3", "R2") }
+
+  study.run(() => {
     expect run_command("s --only jumps").stdout.contains("that no new one continues: R3.\n")
   })
 }
 
 test "counts that look like subtotals get a warning" with scenarios {
-  with_study(() => {
-    write_file("s/old-counts.csv", old_counts + "1998,R,1100\n")
-    write_file("s/new-counts.csv", new_counts + "1999,J,900\n")
+  study = SmallStudy {
+    ..respiratory,
+    old_counts: respiratory.old_counts.map(rows => rows + "1998,R,1100\n"),
+    new_counts: respiratory.new_counts.map(rows => rows + "1999,J,900\n"),
+  }
+
+  study.run(() => {
     warning = "headings whose counts look like subtotals, but are taken as their own deaths"
     expect run_command("s --only restated").stdout.contains("Warning: old {warning}: R.\n")
     expect run_command("s --only jumps --csv").stderr
@@ -209,8 +182,9 @@ test "counts that look like subtotals get a warning" with scenarios {
 }
 
 test "a jump needs a year on each side, and the other tables don't" with scenarios {
-  with_study(() => {
-    write_file("s/new-counts.csv", "year,cause,deaths\n1997,F,1\n")
+  study = SmallStudy { ..respiratory, new_counts: "1997,F,1\n" }
+
+  study.run(() => {
     expect run_command(each("s", "s --only margins")) == refusal(
       "a jump needs a first year in new-counts.csv, and an earlier one in old-counts.csv"
     )
@@ -219,16 +193,22 @@ test "a jump needs a year on each side, and the other tables don't" with scenari
 }
 
 test "a mistake in `was` stops the tables that read it, and no others" with scenarios {
-  (list, message) = each(
-    (new_list.replace("R2;R3", "R2;R9"), "line 4: \"R9\" isn't in the list of causes"),
+  (study, message) = each(
     (
-      "code,title,parent,was,was\nJ1,,,,\nJ2,,,,\nF,,,,\nA,,,,\n",
+      SmallStudy { ..respiratory, new_list: respiratory.new_list.replace("R2;R3", "R2;R9") },
+      "line 4: \"R9\" isn't in the list of causes",
+    ),
+    (
+      SmallStudy {
+        ..respiratory,
+        new_list_header: "code,title,parent,was,was",
+        new_list: "J1,,,,\nJ2,,,,\nF,,,,\nA,,,,\n",
+      },
       "line 1: {csv.ErrorKind.duplicate_column.message()}",
     ),
   )
 
-  with_study(() => {
-    write_file("s/new-list.csv", list)
+  study.run(() => {
     for section in ["flows", "restated", "jumps", "margins"] {
       expect run_command("s --only {section}") == refusal("new-list.csv, {message}")
     }
@@ -241,8 +221,9 @@ test "a mistake in `was` stops the tables that read it, and no others" with scen
 
 test "only the jumps and margins need a `was` column, and without one no pair stayed"
     with scenarios {
-  with_study(() => {
-    write_file("s/new-list.csv", new_list.replace(",was", ",note"))
+  study = SmallStudy { ..respiratory, new_list_header: "code,title,parent,note" }
+
+  study.run(() => {
     rows = csv.rows(run_command("s --min-pairs 3 --only flows --csv").stdout, ',')
     expect rows.map(cells => cells[7]) == ["stayed", "0", "0", "0", "0", "0"]
     expect run_command("s --only restated").exit_code == 0
@@ -252,7 +233,7 @@ test "only the jumps and margins need a `was` column, and without one no pair st
 }
 
 test "with no table named, all six are printed" with scenarios {
-  with_study(() => {
+  respiratory.run(() => {
     tables = ["unpaired", "support", "flows", "restated", "jumps", "margins"]
     expected = tables.map(name => run_command("s --min-pairs 3 --only {name}").stdout).join("\n")
     expect run_command("s --min-pairs 3") == CommandResult { stdout: expected }
@@ -260,8 +241,12 @@ test "with no table named, all six are printed" with scenarios {
 }
 
 test "an id can't run as a formula, or control the terminal" with scenarios {
-  with_study(() => {
-    write_file("s/old-sheets.csv", "id,cause\n=1+1,X\n\u{1b}[2J,X\n")
+  study = SmallStudy {
+    ..respiratory,
+    sheets: SheetRows { ..respiratory.sheets, old_team: "=1+1,X\n\u{1b}[2J,X\n" },
+  }
+
+  study.run(() => {
     expect run_command("s --only unpaired --csv").stdout.lines()[1]
       == `"'=1+1","old team only","X",""`
     expect not run_command("s --only unpaired").stdout.contains("\u{1b}")
@@ -269,62 +254,30 @@ test "an id can't run as a formula, or control the terminal" with scenarios {
 }
 
 test "a mistake is named with its file and line, and nothing is printed" with scenarios {
-  with_study(() => {
+  study = SmallStudy {
+    ..respiratory,
+    sheets: SheetRows { ..respiratory.sheets, new_team: "1,J1\n2,R1\n" },
+  }
+
+  study.run(() => {
     expect run_command("t") == refusal("t/old-list.csv: no such file or folder")
-    write_file("s/new-sheets.csv", "id,cause\n1,J1\n2,R1\n")
     expect run_command("s") == refusal("new-sheets.csv, line 3: \"R1\" isn't in the list of causes")
   })
 }
 
 test "a wrong command line exits with 2" with scenarios {
-  with_study(() => {
+  respiratory.run(() => {
     expect run_command(each("", "s --csv", "s --only everything", "s --min-pairs 0")).exit_code == 2
   })
 }
 
-// A study of infections, in which sheets are numbered in order. Each batch is an old code, a new
-// code, and how many sheets have both.
-fn with_infections(batches: [(Str, Str, Int)], counts: Str, scene: fn()) {
-  var old_rows = "id,cause\n", new_rows = "id,cause\n", id = 0
-  for (old_code, new_code, copies) in batches {
-    for _ in 0..copies {
-      id += 1
-      old_rows.add("{id},{old_code}\n")
-      new_rows.add("{id},{new_code}\n")
-    }
+test "pooled categories whose sheets all kept their label keep their counts" with scenarios {
+  study = SmallStudy {
+    ..infections,
+    old_counts: "1997,TB,7\n1997,HEP,30\n1998,TB,100\n1998,SEP,10\n",
   }
 
-  scenarios.run(main, autostart: false, () => {
-    write_file("s/old-list.csv", old_infections)
-    write_file("s/new-list.csv", new_infections)
-    write_file("s/old-sheets.csv", old_rows)
-    write_file("s/new-sheets.csv", new_rows)
-    write_file("s/old-counts.csv", "year,cause,deaths\n{counts}")
-    scene()
-  })
-}
-
-const old_infections = """
-  code,title,parent
-  INF,Infections,
-  TB,Tuberculosis,INF
-  SEP,Septicemia,INF
-  HEP,Hepatitis,INF
-  PNE,Pneumonia,
-  """
-
-const new_infections = """
-  code,title,parent,was
-  A,Infections,,
-  A15,Tuberculosis,A,TB
-  A41,Sepsis,A,SEP
-  B15,Hepatitis,A,HEP
-  J12,Pneumonia,,PNE
-  """
-
-test "pooled categories whose sheets all kept their label keep their counts" with scenarios {
-  counts = "1997,TB,7\n1997,HEP,30\n1998,TB,100\n1998,SEP,10\n"
-  with_infections([("TB", "A15", 2), ("SEP", "A41", 3)], counts, () => {
+  study.run(() => {
     expect run_command("s --only restated --csv --min-pairs 5").stdout == """
       new,title,1997,1998
       A15,Tuberculosis,7,100
@@ -337,15 +290,20 @@ test "pooled categories whose sheets all kept their label keep their counts" wit
 }
 
 test "a pool lends its rate of recoding, even to a category with no pairs" with scenarios {
-  batches = [
-    ("TB", "A15", 4),
-    ("SEP", "A41", 3),
-    ("SEP", "A15", 1),
-    ("SEP", "J12", 2),
-    ("PNE", "J12", 9),
-    ("PNE", "A41", 1),
-  ]
-  with_infections(batches, "1998,TB,100\n1998,SEP,50\n1998,HEP,20\n", () => {
+  study = SmallStudy {
+    ..infections,
+    sheets: in_batches([
+      ("TB", "A15", 4),
+      ("SEP", "A41", 3),
+      ("SEP", "A15", 1),
+      ("SEP", "J12", 2),
+      ("PNE", "J12", 9),
+      ("PNE", "A41", 1),
+    ]),
+    old_counts: "1998,TB,100\n1998,SEP,50\n1998,HEP,20\n",
+  }
+
+  study.run(() => {
     expect run_command("s --only flows --csv --min-pairs 10").stdout == """
       old,old title,support,new,new title,pairs,percent,stayed
       INF,Infections,pooled,A15,Tuberculosis,5,50.0,4
@@ -368,12 +326,17 @@ test "a pool lends its rate of recoding, even to a category with no pairs" with 
 }
 
 test "a pooled category that was split or dropped takes the pool's plain mix" with scenarios {
-  batches = [("TB", "A15", 5), ("SEP", "A41", 3), ("HEP", "B15", 1), ("HEP", "B16", 1)]
-  with_infections(batches, "1998,INF,10\n1998,TB,100\n1998,HEP,20\n", () => {
-    write_file(
-      "s/new-list.csv",
-      new_infections.replace("Hepatitis,A,HEP", "Hepatitis A,A,HEP\nB16,Hepatitis B,A,HEP"),
-    )
+  study = SmallStudy {
+    ..infections,
+    new_list: infections.new_list.replace(
+      "Hepatitis,A,HEP",
+      "Hepatitis A,A,HEP\nB16,Hepatitis B,A,HEP",
+    ),
+    sheets: in_batches([("TB", "A15", 5), ("SEP", "A41", 3), ("HEP", "B15", 1), ("HEP", "B16", 1)]),
+    old_counts: "1998,INF,10\n1998,TB,100\n1998,HEP,20\n",
+  }
+
+  study.run(() => {
     expect run_command("s --only restated --csv --min-pairs 10").stdout == """
       new,title,1998
       A15,Tuberculosis,95
@@ -387,11 +350,13 @@ test "a pooled category that was split or dropped takes the pool's plain mix" wi
 }
 
 test "without a `was` column, every pooled category takes the plain mix" with scenarios {
-  with_infections([("TB", "A15", 2), ("SEP", "A41", 3)], "1998,TB,100\n1998,SEP,10\n", () => {
-    write_file(
-      "s/new-list.csv",
-      "code,title,parent\nA,Infections,\nA15,Tuberculosis,A\nA41,Sepsis,A\n",
-    )
+  study = SmallStudy {
+    ..infections,
+    new_list_header: "code,title,parent",
+    new_list: "A,Infections,\nA15,Tuberculosis,A\nA41,Sepsis,A\n",
+  }
+
+  study.run(() => {
     expect run_command("s --only restated --csv --min-pairs 5").stdout == """
       new,title,1998
       A15,Tuberculosis,44
@@ -403,10 +368,14 @@ test "without a `was` column, every pooled category takes the plain mix" with sc
 }
 
 test "a new cause that neither the list nor a paired sheet links is marked" with scenarios {
-  with_infections([("TB", "A15", 2), ("SEP", "A41", 3)], "1998,TB,100\n1998,SEP,10\n", () => {
-    write_file("s/new-list.csv", new_infections + "\nA90,Dengue,A,\n")
-    write_file("s/new-sheets.csv", "id,cause\n1,A15\n2,A15\n3,A41\n4,A41\n5,A41\n6,A90\n")
-    write_file("s/new-counts.csv", "year,cause,deaths\n1999,A15,90\n1999,A41,15\n1999,A90,20\n")
+  study = SmallStudy {
+    ..infections,
+    new_list: infections.new_list + "\nA90,Dengue,A,\n",
+    sheets: SheetRows { ..infections.sheets, new_team: infections.sheets.new_team + "6,A90\n" },
+    new_counts: "1999,A15,90\n1999,A41,15\n1999,A90,20\n",
+  }
+
+  study.run(() => {
     expect run_command("s --only jumps --min-pairs 5").stdout == """
       Jumps from 1998 to 1999
       =======================
@@ -423,24 +392,21 @@ test "a new cause that neither the list nor a paired sheet links is marked" with
 }
 
 test "one paired sheet links a cause, and the mark comes before another caveat" with scenarios {
-  batches = [("PNE", "J12", 4), ("PNE", "J69", 1), ("MAT", "O10", 1)]
-  with_infections(batches, "1998,PNE,100\n1998,MAT,31\n", () => {
-    write_file("s/old-list.csv", "code,title,parent\nPNE,Pneumonia,\nMAT,Maternal causes,\n")
-    write_file(
-      "s/new-list.csv",
-      """
-        code,title,parent,was
-        J12,Pneumonia,,PNE
-        J69,Aspiration,,
-        O,Maternal causes,,MAT
-        O10,Hypertension,O,
-        O96,Late deaths,O,
-        """,
-    )
-    write_file(
-      "s/new-counts.csv",
-      "year,cause,deaths\n1999,J12,80\n1999,J69,25\n1999,O10,10\n1999,O96,20\n",
-    )
+  study = SmallStudy {
+    old_list: "PNE,Pneumonia,\nMAT,Maternal causes,\n",
+    new_list: """
+      J12,Pneumonia,,PNE
+      J69,Aspiration,,
+      O,Maternal causes,,MAT
+      O10,Hypertension,O,
+      O96,Late deaths,O,
+      """,
+    sheets: in_batches([("PNE", "J12", 4), ("PNE", "J69", 1), ("MAT", "O10", 1)]),
+    old_counts: "1998,PNE,100\n1998,MAT,31\n",
+    new_counts: "1999,J12,80\n1999,J69,25\n1999,O10,10\n1999,O96,20\n",
+  }
+
+  study.run(() => {
     expect run_command("s --only jumps --min-pairs 5").stdout == """
       Jumps from 1998 to 1999
       =======================
@@ -458,29 +424,11 @@ test "one paired sheet links a cause, and the mark comes before another caveat" 
   })
 }
 
-// A whole study, without the files' headings. Its batches are as in `with_infections`.
-data SmallStudy {
-  old_list: Text,
-  new_list: Text,
-  batches: List<(Str, Str, Int)>,
-  old_counts: Text,
-  new_counts: Text,
-}
-
-fn SmallStudy.run(self, scene: fn()) {
-  with_infections(@batches, @old_counts, () => {
-    write_file("s/old-list.csv", "code,title,parent\n{@old_list}")
-    write_file("s/new-list.csv", "code,title,parent,was\n{@new_list}")
-    write_file("s/new-counts.csv", "year,cause,deaths\n{@new_counts}")
-    scene()
-  })
-}
-
 test "a real change is told from chance, at the confidence that's asked for" with scenarios {
   study = SmallStudy {
     old_list: "PNE,Pneumonia,\nDEM,Dementia,\n",
     new_list: "J12,Pneumonia,,PNE\nF01,Dementia,,DEM\n",
-    batches: [("PNE", "J12", 6), ("PNE", "F01", 2), ("DEM", "F01", 8)],
+    sheets: in_batches([("PNE", "J12", 6), ("PNE", "F01", 2), ("DEM", "F01", 8)]),
     old_counts: "1997,PNE,4000\n1997,DEM,10\n1998,PNE,1000\n1998,DEM,500\n",
     new_counts: "1999,J12,700\n1999,F01,1100\n",
   }
@@ -515,7 +463,7 @@ test "a pooled category's margin allows for the rate that its pool lent it" with
   study = SmallStudy {
     old_list: "INF,Infections,\nTB,Tuberculosis,INF\nSEP,Septicemia,INF\nHEP,Hepatitis,INF\n",
     new_list: "A,Infections,,\nA15,Tuberculosis,A,TB\nA41,Sepsis,A,SEP\nB15,Hepatitis,A,HEP\n",
-    batches: [("TB", "A15", 3), ("TB", "A41", 1), ("SEP", "A41", 6)],
+    sheets: in_batches([("TB", "A15", 3), ("TB", "A41", 1), ("SEP", "A41", 6)]),
     old_counts: "1998,TB,700\n1998,SEP,200\n1998,HEP,100\n",
     new_counts: "1999,A15,300\n1999,A41,290\n1999,B15,90\n",
   }
@@ -549,7 +497,7 @@ test "a split category's margins follow the pairs, and its parts have no ratio" 
       B15,Hepatitis A,B,
       B16,Hepatitis B,B,
       """,
-    batches: [("TB", "A15", 5), ("HEP", "B15", 3), ("HEP", "B16", 2)],
+    sheets: in_batches([("TB", "A15", 5), ("HEP", "B15", 3), ("HEP", "B16", 2)]),
     old_counts: "1998,TB,100\n1998,HEP,200\n",
     new_counts: "1999,A15,140\n1999,B15,95\n1999,B16,5\n",
   }
@@ -583,7 +531,7 @@ test "unsupported deaths and unlinked causes can leave a change unclear" with sc
       B05,Measles,,MEA
       A90,Dengue,,
       """,
-    batches: [("PNE", "J12", 5), ("MAT", "O00", 1), ("TET", "J12", 1), ("", "A90", 1)],
+    sheets: in_batches([("PNE", "J12", 5), ("MAT", "O00", 1), ("TET", "J12", 1), ("", "A90", 1)]),
     old_counts: "1998,PNE,100\n1998,MAT,31\n1998,TET,200\n1998,MEA,10\n",
     new_counts: "1999,J12,20\n1999,O00,40\n1999,A33,3\n1999,B05,60\n1999,A90,500\n",
   }
@@ -613,14 +561,14 @@ test "a verdict goes by the margin as it's printed" with scenarios {
   study = SmallStudy {
     old_list: "PNE,Pneumonia,\nBRO,Bronchitis,\nDEM,Dementia,\nSTR,Stroke,\n",
     new_list: "J12,Pneumonia,,PNE\nJ40,Bronchitis,,BRO\nF01,Dementia,,DEM\nI64,Stroke,,STR\n",
-    batches: [
+    sheets: in_batches([
       ("PNE", "J12", 8),
       ("BRO", "J40", 8),
       ("DEM", "F01", 8),
       ("STR", "I64", 8),
       ("PNE", "", 2),
       ("", "J40", 1),
-    ],
+    ]),
     old_counts: "1998,PNE,1000\n1998,BRO,1000\n1998,DEM,1000\n1998,STR,1000\n",
     new_counts: "1999,J12,1207\n1999,J40,1209\n1999,F01,796\n1999,I64,795\n",
   }
@@ -643,13 +591,13 @@ test "the margins come last, and are exact for hundreds of millions of deaths" w
   study = SmallStudy {
     old_list: "PNE,Pneumonia,\nBRO,Bronchitis,\n",
     new_list: "J,Respiratory,,\nJ12,Pneumonia,J,PNE\nJ40,Bronchitis,J,BRO\n",
-    batches: [
+    sheets: in_batches([
       ("PNE", "J12", 4),
       ("PNE", "J40", 4),
       ("BRO", "J12", 2),
       ("BRO", "J40", 6),
       ("BRO", "", 1),
-    ],
+    ]),
     old_counts: "1998,PNE,600000000\n1998,BRO,0\n",
     new_counts: "1999,J12,300000000\n1999,J40,100000000\n",
   }
@@ -717,7 +665,7 @@ test "the margins come last, and are exact for hundreds of millions of deaths" w
 }
 
 test "the confidence is 90, 95 or 99, and changes no other table" with scenarios {
-  with_study(() => {
+  respiratory.run(() => {
     for level in ["80", "0.95", "95%", "095", "ninety"] {
       expect run_command("s --only margins --confidence {level}") == CommandResult {
         exit_code: 2,
@@ -733,7 +681,12 @@ test "one coder's slip is left out, if that's asked for" with scenarios {
   study = SmallStudy {
     old_list: "HRT,Heart disease,\nSTR,Stroke,\nMAL,Malaria,\n",
     new_list: "I25,Heart disease,,HRT\nI64,Stroke,,STR\nB54,Malaria,,MAL\n",
-    batches: [("HRT", "I25", 36), ("HRT", "I64", 3), ("HRT", "B54", 1), ("STR", "I64", 20)],
+    sheets: in_batches([
+      ("HRT", "I25", 36),
+      ("HRT", "I64", 3),
+      ("HRT", "B54", 1),
+      ("STR", "I64", 20),
+    ]),
     old_counts: """
       1997,HRT,19600
       1997,STR,8000
@@ -742,7 +695,6 @@ test "one coder's slip is left out, if that's asked for" with scenarios {
       1998,STR,8100
       1998,MAL,3
       """,
-    new_counts: "",
   }
 
   study.run(() => {
@@ -798,7 +750,7 @@ test "strays are picked row by row, from the pairs that moved" with scenarios {
       J12,Pneumonia,,PNE
       F01,Dementia,,
       """,
-    batches: [
+    sheets: in_batches([
       ("TB", "A15", 1),
       ("TB", "J12", 2),
       ("SEP", "A41", 3),
@@ -809,9 +761,7 @@ test "strays are picked row by row, from the pairs that moved" with scenarios {
       ("PNE", "J12", 7),
       ("PNE", "F01", 3),
       ("PNE", "A41", 2),
-    ],
-    old_counts: "",
-    new_counts: "",
+    ]),
   }
 
   study.run(() => {
@@ -845,7 +795,7 @@ test "a stray doesn't link a cause" with scenarios {
       U07,New virus,,
       O00,Maternal causes,,MAT
       """,
-    batches: [
+    sheets: in_batches([
       ("PNE", "J12", 8),
       ("PNE", "F01", 2),
       ("PNE", "U07", 1),
@@ -854,7 +804,7 @@ test "a stray doesn't link a cause" with scenarios {
       ("MAT", "J12", 1),
       ("PNE", "", 1),
       ("", "U07", 1),
-    ],
+    ]),
     old_counts: "1998,PNE,1150\n1998,FLU,350\n1998,MAT,12\n",
     new_counts: "1999,J12,900\n1999,J10,340\n1999,F01,230\n1999,U07,90\n1999,O00,10\n",
   }
@@ -895,20 +845,19 @@ test "a stray doesn't link a cause" with scenarios {
 test "without `was`, every pair has moved" with scenarios {
   study = SmallStudy {
     old_list: "HEP,Hepatitis,\nTB,Tuberculosis,\n",
+    new_list_header: "code,title,parent",
     new_list: "B15,Hepatitis A,\nB16,Hepatitis B,\nB17,Hepatitis C,\nA15,Tuberculosis,\n",
-    batches: [
+    sheets: in_batches([
       ("HEP", "B15", 4),
       ("HEP", "B16", 2),
       ("HEP", "B17", 1),
       ("TB", "A15", 5),
       ("TB", "B17", 1),
-    ],
+    ]),
     old_counts: "1998,HEP,100\n1998,TB,60\n",
-    new_counts: "",
   }
 
   study.run(() => {
-    write_file("s/new-list.csv", "code,title,parent\n{study.new_list}")
     outcome = run_command("s --only restated --csv --min-pairs 5 --min-flow 2")
     expect outcome.exit_code == 0 and outcome.stderr.lines()[1] == "Stray pairs left out: 2."
     expect outcome.stdout == """
@@ -926,13 +875,13 @@ test "four tables leave strays out and say so, and the other two still count the
   study = SmallStudy {
     old_list: "PNE,Pneumonia,\nBRO,Bronchitis,\n",
     new_list: "J12,Pneumonia,,PNE\nJ40,Bronchitis,,BRO\n",
-    batches: [
+    sheets: in_batches([
       ("PNE", "J12", 6),
       ("PNE", "J40", 2),
       ("BRO", "J40", 7),
       ("BRO", "J12", 1),
       ("PNE", "", 1),
-    ],
+    ]),
     old_counts: "1998,PNE,800\n1998,BRO,400\n",
     new_counts: "1999,J12,610\n1999,J40,590\n",
   }
@@ -1002,7 +951,7 @@ test "four tables leave strays out and say so, and the other two still count the
 
 test "the least flow is a whole number from 1, and above 1 even no strays get a note"
     with scenarios {
-  with_study(() => {
+  respiratory.run(() => {
     for wrong in ["0", "-1", "1.5", "two"] {
       outcome = run_command("s --only restated --min-flow {wrong}")
       expect outcome.exit_code == 2
@@ -1012,7 +961,7 @@ test "the least flow is a whole number from 1, and above 1 even no strays get a 
 
     expect run_command("s --min-pairs 3 --min-flow 1") == run_command("s --min-pairs 3")
     expect run_command("s --only flows --csv --min-flow 2").stderr
-      == "{pairing_note}\nStray pairs left out: 0.\n"
+      == "{respiratory_note}\nStray pairs left out: 0.\n"
   })
 }
 
@@ -1021,13 +970,13 @@ test "a category that its strays leave too thin is pooled or unsupported in ever
   study = SmallStudy {
     old_list: "INF,Infections,\nTB,Tuberculosis,INF\nSEP,Septicemia,INF\nHRT,Heart disease,\n",
     new_list: "A15,Tuberculosis,,TB\nA41,Sepsis,,SEP\nI25,Heart disease,,HRT\nB54,Malaria,,\n",
-    batches: [
+    sheets: in_batches([
       ("TB", "A15", 4),
       ("TB", "B54", 1),
       ("SEP", "A15", 1),
       ("HRT", "I25", 4),
       ("HRT", "B54", 1),
-    ],
+    ]),
     old_counts: "1998,TB,100\n1998,SEP,50\n1998,HRT,900\n",
     new_counts: "1999,A15,110\n1999,A41,40\n1999,I25,800\n1999,B54,3\n",
   }
@@ -1070,8 +1019,9 @@ test "a category that its strays leave too thin is pooled or unsupported in ever
 }
 
 test "a mistake in `was` stops `support` only if strays are left out" with scenarios {
-  with_study(() => {
-    write_file("s/new-list.csv", new_list + "\nB,Other,,Q\n")
+  study = SmallStudy { ..respiratory, new_list: respiratory.new_list + "\nB,Other,,Q\n" }
+
+  study.run(() => {
     expect run_command("s --only unpaired --min-flow 2").exit_code == 0
     expect run_command("s --only support --min-flow 1").exit_code == 0
     expect run_command("s --only support --min-flow 2")
@@ -1083,7 +1033,7 @@ test "pooling with a split category gives no verdict that the sample can't settl
   study = SmallStudy {
     old_list: "INF,Infections,\nTB,Tuberculosis,INF\nHEP,Hepatitis,INF\n",
     new_list: "T,Tuberculosis,,TB\nA,Hepatitis A,,HEP\nB,Hepatitis B,,HEP\n",
-    batches: [("TB", "T", 1), ("HEP", "A", 10), ("HEP", "B", 9)],
+    sheets: in_batches([("TB", "T", 1), ("HEP", "A", 10), ("HEP", "B", 9)]),
     old_counts: "1998,TB,1000\n1998,HEP,1000\n",
     new_counts: "1999,T,1000\n1999,A,500\n1999,B,500\n",
   }
@@ -1124,7 +1074,7 @@ test "a heading's own deaths leave its pool's unplaced, and a larger change stil
       M,Maternal causes,,MAT
       U,Suicide,,SUI
       """,
-    batches: [("TB", "T", 20), ("SEP", "S", 20), ("MAT", "M", 10), ("SUI", "U", 10)],
+    sheets: in_batches([("TB", "T", 20), ("SEP", "S", 20), ("MAT", "M", 10), ("SUI", "U", 10)]),
     old_counts: "1998,INF,1000\n1998,TB,5000\n1998,SEP,5000\n1998,MAT,30\n1998,SUI,300\n",
     new_counts: "1999,I,1000\n1999,T,5000\n1999,S,5000\n1999,M,30\n1999,U,3000\n",
   }
@@ -1146,7 +1096,7 @@ test "sheets that are coarser than the counts give no rise" with scenarios {
   study = SmallStudy {
     old_list: "TB,Tuberculosis,\nSEP,Septicemia,\n",
     new_list: under_one_heading,
-    batches: [("TB", "I", 40), ("SEP", "I", 40)],
+    sheets: in_batches([("TB", "I", 40), ("SEP", "I", 40)]),
     old_counts: "1998,TB,600\n1998,SEP,1000\n",
     new_counts: "1999,T,600\n1999,S,1000\n",
   }
@@ -1166,7 +1116,7 @@ test "a rise has to exceed the margin plus what its heading has no later count f
   study = SmallStudy {
     old_list: "TB,Tuberculosis,\nSEP,Septicemia,\n",
     new_list: under_one_heading,
-    batches: [("TB", "T", 19), ("TB", "I", 1), ("SEP", "S", 19), ("SEP", "I", 1)],
+    sheets: in_batches([("TB", "T", 19), ("TB", "I", 1), ("SEP", "S", 19), ("SEP", "I", 1)]),
     old_counts: "1998,TB,1000\n1998,SEP,1000\n",
     new_counts: "1999,I,40\n1999,T,1160\n1999,S,1161\n",
   }
@@ -1189,7 +1139,7 @@ test "a cause that moved to another chapter keeps its count" with scenarios {
       X,Other endocrine diseases,E,END
       V,HIV disease,,HIV
       """,
-    batches: [("DIA", "D", 10), ("HIV", "V", 10)],
+    sheets: in_batches([("DIA", "D", 10), ("HIV", "V", 10)]),
     old_counts: "1998,DIA,9000\n1998,HIV,1000\n",
     new_counts: "1999,D,9000\n1999,V,1000\n",
   }
@@ -1201,9 +1151,10 @@ test "a cause that moved to another chapter keeps its count" with scenarios {
       `"X","Other endocrine diseases","E","10000","0","-10000","-10000","-10000","0","0","100.0","100.0","pooled"`,
       "V,HIV disease,,1000,1000,0,0,0,0,0,,,pooled",
     ]
+  })
 
-    without_others = study.new_list.replace("X,Other endocrine diseases,E,END\n", "")
-    write_file("s/new-list.csv", "code,title,parent,was\n{without_others}")
+  without_others = study.new_list.replace("X,Other endocrine diseases,E,END\n", "")
+  SmallStudy { ..study, new_list: without_others }.run(() => {
     expect run_command("s --only restated --csv").stdout.lines()[1..3]
       == ["D,Diabetes,9000", "V,HIV disease,1000"]
   })
@@ -1215,7 +1166,7 @@ test "a cause that was only subdivided loses no pairs as strays" with scenarios 
     old_list: "DIA,Diabetes,\nHRT,Heart disease,\n",
     new_list: "H,Heart disease,,HRT\nD,Diabetes,,DIA\n"
       + parts.map(code => "{code},A type,D,\n").join(""),
-    batches: parts.map(code => ("DIA", code[..], 1)) + [("DIA", "H", 20)],
+    sheets: in_batches(parts.map(code => ("DIA", code[..], 1)) + [("DIA", "H", 20)]),
     old_counts: "1998,DIA,5000\n",
     new_counts: "1999,H,2000\n" + parts.map(code => "1999,{code},100\n").join(""),
   }
@@ -1242,7 +1193,7 @@ test "a pair is safe under its category's nearest causes, and not under its othe
       B,Hepatitis B,,HEP
       H,Heart disease,,HRT
       """,
-    batches: [
+    sheets: in_batches([
       ("DIA", "D1", 1),
       ("DIA", "D2", 1),
       ("DIA", "G", 1),
@@ -1250,9 +1201,7 @@ test "a pair is safe under its category's nearest causes, and not under its othe
       ("HEP", "A", 4),
       ("HEP", "B", 1),
       ("HEP", "H", 1),
-    ],
-    old_counts: "",
-    new_counts: "",
+    ]),
   }
 
   study.run(() => {
@@ -1270,23 +1219,17 @@ test "a pair is safe under its category's nearest causes, and not under its othe
   })
 }
 
-fn with_sources(rows: Str, scene: fn()) {
-  study = SmallStudy {
-    old_list: "TB,Tuberculosis,\nPNE,Pneumonia,\nBRO,Bronchitis,\n",
-    new_list: "T,Tuberculosis,,TB\nP,Pneumonia,,PNE\nB,Bronchitis,,BRO\n",
-    batches: [("TB", "T", 5), ("PNE", "P", 5), ("BRO", "B", 5)],
-    old_counts: "",
-    new_counts: "",
-  }
-
-  study.run(() => {
-    write_file("s/old-counts.csv", "year,cause,deaths,source\n{rows}")
-    scene()
-  })
+// The counts have a column for their source, which the program ignores.
+const sourced = SmallStudy {
+  old_list: "TB,Tuberculosis,\nPNE,Pneumonia,\nBRO,Bronchitis,\n",
+  new_list: "T,Tuberculosis,,TB\nP,Pneumonia,,PNE\nB,Bronchitis,,BRO\n",
+  sheets: in_batches([("TB", "T", 5), ("PNE", "P", 5), ("BRO", "B", 5)]),
+  old_counts_header: "year,cause,deaths,source",
 }
 
 test "ditto marks stop the run, and don't swallow a row" with scenarios {
-  with_sources("1998,TB,598,yearbook\n1998,PNE,8251,\"\n1998,BRO,4475,\"\n", () => {
+  rows = "1998,TB,598,yearbook\n1998,PNE,8251,\"\n1998,BRO,4475,\"\n"
+  SmallStudy { ..sourced, old_counts: rows }.run(() => {
     expect run_command("s --only restated --csv --min-pairs 5") == refusal(
       "old-counts.csv, line 3: a quote that looks like a ditto mark would join this row to the next"
     )
@@ -1295,7 +1238,7 @@ test "ditto marks stop the run, and don't swallow a row" with scenarios {
 
 test "other quoted cells are read, even if they span lines" with scenarios {
   rows = "1998,TB,598,\"yearbook,\ntable 4\"\n1998,PNE,8251,\"\"\"\"\n1998,BRO,4475,\",\"\n"
-  with_sources(rows, () => {
+  SmallStudy { ..sourced, old_counts: rows }.run(() => {
     expect run_command("s --only restated --csv --min-pairs 5").stdout == """
       new,title,1998
       T,Tuberculosis,598
@@ -1323,7 +1266,7 @@ test "a category that loses a stray can make a pool for its thin sibling" with s
       H,Heart disease,,HRT
       M,Malaria,,
       """,
-    batches: [
+    sheets: in_batches([
       ("TB", "T", 4),
       ("TB", "M", 1),
       ("SEP", "S", 2),
@@ -1331,9 +1274,7 @@ test "a category that loses a stray can make a pool for its thin sibling" with s
       ("PNE", "M", 1),
       ("HRT", "H", 4),
       ("HRT", "M", 1),
-    ],
-    old_counts: "",
-    new_counts: "",
+    ]),
   }
 
   study.run(() => {
@@ -1381,9 +1322,8 @@ test "a count that looks like a subtotal is still restated" with scenarios {
   study = SmallStudy {
     old_list: "RES,Respiratory,\nPNE,Pneumonia,RES\nBRO,Bronchitis,RES\n",
     new_list: "J12,Pneumonia,,PNE\nJ40,Bronchitis,,BRO\n",
-    batches: [("PNE", "J12", 3), ("BRO", "J40", 2)],
+    sheets: in_batches([("PNE", "J12", 3), ("BRO", "J40", 2)]),
     old_counts: "1998,RES,101\n1998,PNE,60\n1998,BRO,41\n",
-    new_counts: "",
   }
 
   study.run(() => {
@@ -1409,7 +1349,7 @@ test "unsupported deaths that nothing points from may belong to any cause" with 
   study = SmallStudy {
     old_list: "PNE,Pneumonia,\nSEN,Senility,\nILL,Ill-defined,\n",
     new_list: "J12,Pneumonia,,PNE\nF01,Dementia,,\n",
-    batches: [("PNE", "J12", 5), ("SEN", "F01", 4), ("SEN", "J12", 1)],
+    sheets: in_batches([("PNE", "J12", 5), ("SEN", "F01", 4), ("SEN", "J12", 1)]),
     old_counts: "1999,PNE,900\n1997,PNE,300\n1998,PNE,100\n1998,SEN,50\n1998,ILL,7\n",
     new_counts: "2000,J12,1\n1999,J12,120\n1999,F01,45\n",
   }
@@ -1432,14 +1372,6 @@ test "unsupported deaths that nothing points from may belong to any cause" with 
   })
 }
 
-const tuberculosis = SmallStudy {
-  old_list: "TB,Tuberculosis,\n",
-  new_list: "T,Tuberculosis,,TB\n",
-  batches: [("TB", "T", 5)],
-  old_counts: "1998,TB,10\n",
-  new_counts: "1999,T,12\n",
-}
-
 test "`support` is printed in full if it doesn't read the `was` that has a mistake" with scenarios {
   study = SmallStudy { ..tuberculosis, new_list: "T,Tuberculosis,,TBX\n" }
   study.run(() => {
@@ -1452,10 +1384,14 @@ test "`support` is printed in full if it doesn't read the `was` that has a mista
 }
 
 test "a missing `was` column is named only once a table needs it" with scenarios {
-  study = SmallStudy { ..tuberculosis, old_counts: "1998,TB,10\n1998,HEP,4\n" }
-  study.run(() => {
-    write_file("s/new-list.csv", "code,title,parent\nT,Tuberculosis,\n")
+  study = SmallStudy {
+    ..tuberculosis,
+    new_list_header: "code,title,parent",
+    new_list: "T,Tuberculosis,\n",
+    old_counts: "1998,TB,10\n1998,HEP,4\n",
+  }
 
+  study.run(() => {
     // `restated` comes before `jumps`, and reads the counts.
     expect run_command("s --min-pairs 5")
       == refusal("old-counts.csv, line 3: \"HEP\" isn't in the list of causes")
@@ -1465,8 +1401,13 @@ test "a missing `was` column is named only once a table needs it" with scenarios
 }
 
 test "without `was`, a header is judged by its likeliest separator" with scenarios {
-  tuberculosis.run(() => {
-    write_file("s/new-list.csv", "code;title;parent;a,b,c,d,e\nT;Tuberculosis;;1,2,3,4,5\n")
+  study = SmallStudy {
+    ..tuberculosis,
+    new_list_header: "code;title;parent;a,b,c,d,e",
+    new_list: "T;Tuberculosis;;1,2,3,4,5\n",
+  }
+
+  study.run(() => {
     expect run_command("s --only restated").exit_code == 0
     expect run_command("s --only jumps")
       == refusal("new-list.csv, line 1: there's no column called \"code\"")
