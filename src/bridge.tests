@@ -1,15 +1,7 @@
-// Builds a bridge with a minimum of 3. Each entry is an old code, and the new causes of its cases.
-// B1's successor is 5, and B2's is 6.
-fn bridge_of(cases: [(Str, [Cause])]) -> Bridge {
+// Builds a bridge with a minimum of 3. B1's successor is 5, and B2's is 6.
+fn bridge_of(sample: [(Str, [Cause])]) -> Bridge {
   list = classification.read("code,title,parent\nA,,\nB,,A\nB1,,B\nB2,,B\nC,,A\n")
-  var pairs = Map<Text, Pair>()
-  for (code, new_causes) in cases {
-    for new_cause in new_causes {
-      pairs["{pairs.size}"] = Pair { old_cause: list.resolve(code, 1), new_cause }
-    }
-  }
-
-  measure(list, [none, none, 5, 6, none], pairs, 3)
+  measure(list, [none, none, 5, 6, none], sheets.pairs_of(list, sample), 3)
 }
 
 // Describes A, B, B1, B2 and C, in that order.

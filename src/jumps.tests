@@ -1,4 +1,4 @@
-import ./sheets { Pair }
+import ./sheets
 
 fn years_numbered(numbers: [Int]) -> List<Year> {
   numbers.map(number => Year { number, deaths: [] })
@@ -12,19 +12,17 @@ test "the jump is into the first new year, from the last old year before it" {
 }
 
 // The old list is A, B and C, and the new one is the heading H, over P (was A), Q (was B) and R.
-fn jumps_of(cases: [(Cause, Cause)], before: [Size], after: [Size]) -> List<Jump> {
+fn jumps_of(sample: [(Str, [Cause])], before: [Size], after: [Size]) -> List<Jump> {
   text = "code,title,parent,was\nH,,,\nP,,H,A\nQ,,H,B\nR,,H,\n"
   new_list = classification.read(text)
   old_list = classification.read("code,title,parent\nA,,\nB,,\nC,,\n")
-  var pairs = Map<Text, Pair>()
-  for at, (old_cause, new_cause) in cases { pairs["{at}"] = Pair { old_cause, new_cause } }
   years = Changeover {
     before: Year { number: 1998, deaths: before },
     after: Year { number: 1999, deaths: after },
   }
 
   was = succession.read(text, old_list, Frozen.of(new_list))
-  measured = bridge.measure(old_list, was.successors, pairs, 2)
+  measured = bridge.measure(old_list, was.successors, sheets.pairs_of(old_list, sample), 2)
   explain(measured, old_list, new_list, was.heirs_of, years)
 }
 
@@ -34,7 +32,7 @@ fn Jump.parts(self) -> List<Int> {
 }
 
 test "a jump is split into recoding and real change, and a heading nets out moves inside it" {
-  jumps = jumps_of([(0, 1), (0, 3), (1, 2), (1, 2)], [100, 40, 0], [0, 45, 40, 58])
+  jumps = jumps_of([("A", [1, 3]), ("B", [2, 2])], [100, 40, 0], [0, 45, 40, 58])
   expect jumps[0].parts() == [3, 0, 0, 3, 3]
   expect jumps[1].parts() == [-55, -50, -50, -5, -5]
   expect jumps[2].parts() == [0, 0, 0, 0, 0]
@@ -42,13 +40,13 @@ test "a jump is split into recoding and real change, and a heading nets out move
 }
 
 test "unsupported deaths widen the answer for their heir, and where their one case went" {
-  jumps = jumps_of([(0, 1), (0, 1), (1, 3)], [100, 40, 0], [0, 100, 5, 35])
+  jumps = jumps_of([("A", [1, 1]), ("B", [3])], [100, 40, 0], [0, 100, 5, 35])
   expect jumps.map(jump => jump.unsupported) == [40, 0, 40, 40]
   expect jumps[2].parts() == [-35, -40, 0, -35, 5]
   expect jumps[3].parts() == [35, 0, 40, -5, 35]
 }
 
 test "unsupported deaths that nothing traces widen every answer" {
-  jumps = jumps_of([(0, 1), (0, 1)], [100, 0, 9], [0, 100, 0, 9])
+  jumps = jumps_of([("A", [1, 1])], [100, 0, 9], [0, 100, 0, 9])
   expect jumps.map(jump => jump.unsupported) == [9, 9, 9, 9]
 }

@@ -1,3 +1,16 @@
+// Makes up a sample for any module's tests. Each entry is an old code, and the new cause of each of
+// its pairs.
+pub fn pairs_of(old_list: Classification, entries: [(Str, [Cause])]) -> Map<Text, Pair> {
+  var pairs = Map<Text, Pair>()
+  for (code, new_causes) in entries {
+    for new_cause in new_causes {
+      pairs["{pairs.size}"] = Pair { old_cause: old_list.resolve(code, 1), new_cause }
+    }
+  }
+
+  pairs
+}
+
 fn sheets_of(rows: Str) -> Sheets {
   read("id,cause\n{rows}", classification.read("code,title,parent\nA,,\nB,,\n"))
 }

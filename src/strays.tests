@@ -1,18 +1,11 @@
-// Sifts a sample in which a pool needs 3 pairs. Each entry is an old code, and the new causes of
-// its pairs. B1's successor is 5, and B2's is 6. B's nearest cause is 1, the heading over 2 and 3.
-fn sifted(cases: [(Str, [Cause])], min_flow: MinFlow) -> Sifted {
+// Sifts a sample in which a pool needs 3 pairs. B1's successor is 5, and B2's is 6. B's nearest
+// cause is 1, the heading over 2 and 3.
+fn sifted(sample: [(Str, [Cause])], min_flow: MinFlow) -> Sifted {
   list = classification.read("code,title,parent\nA,,\nB,,A\nB1,,B\nB2,,B\nC,,\n")
-  var pairs = Map<Text, Pair>()
-  for (code, new_causes) in cases {
-    for new_cause in new_causes {
-      pairs["{pairs.size}"] = Pair { old_cause: list.resolve(code, 1), new_cause }
-    }
-  }
-
   text =
     "code,title,parent,was\n0,,,\n1,,0,B\n2,,1,\n3,,2,\n4,,0,\n5,,,B1\n6,,,B2\n7,,,\n8,,,\n9,,,\n"
   was = succession.read(text, list, Frozen.of(classification.read(text)))
-  sift(list, was, pairs, 3, min_flow)
+  sift(list, was, sheets.pairs_of(list, sample), 3, min_flow)
 }
 
 // Each row's pool, new cause and pairs.
@@ -26,12 +19,12 @@ fn Sifted.rows(self) -> List<(Int, Int, Int)> {
 }
 
 test "the pairs that moved are strays if there are fewer than the minimum" {
-  cases: List<(Str, [Cause])> = [("B1", [5, 5, 5, 7, 7, 8])]
-  expect sifted(cases, 1).left_out is none
-  expect sifted(cases, 1).rows() == [(2, 5, 3), (2, 7, 2), (2, 8, 1)]
-  expect sifted(cases, 2).left_out == 1 and sifted(cases, 2).rows() == [(2, 5, 3), (2, 7, 2)]
-  expect sifted(cases, 3).left_out == 3 and sifted(cases, 3).rows() == [(2, 5, 3)]
-  expect sifted(cases, Int.max_value()).rows() == [(2, 5, 3)]
+  sample: List<(Str, [Cause])> = [("B1", [5, 5, 5, 7, 7, 8])]
+  expect sifted(sample, 1).left_out is none
+  expect sifted(sample, 1).rows() == [(2, 5, 3), (2, 7, 2), (2, 8, 1)]
+  expect sifted(sample, 2).left_out == 1 and sifted(sample, 2).rows() == [(2, 5, 3), (2, 7, 2)]
+  expect sifted(sample, 3).left_out == 3 and sifted(sample, 3).rows() == [(2, 5, 3)]
+  expect sifted(sample, Int.max_value()).rows() == [(2, 5, 3)]
 }
 
 test "a pair that stayed is no stray, and doesn't save one in its row" {
@@ -51,10 +44,10 @@ test "a pair at or under a nearest cause is no stray, but one above or beside it
 }
 
 test "such a pair is safe only for its own category, and counts toward its row's minimum" {
-  cases: List<(Str, [Cause])> = [("B", [2]), ("B1", [5, 2]), ("B2", [6])]
-  expect sifted(cases, 2).left_out == 0
-  expect sifted(cases, 3).left_out == 1
-  expect sifted(cases, 3).rows() == [(1, 2, 1), (1, 5, 1), (1, 6, 1)]
+  sample: List<(Str, [Cause])> = [("B", [2]), ("B1", [5, 2]), ("B2", [6])]
+  expect sifted(sample, 2).left_out == 0
+  expect sifted(sample, 3).left_out == 1
+  expect sifted(sample, 3).rows() == [(1, 2, 1), (1, 5, 1), (1, 6, 1)]
 }
 
 test "an unsupported category's pairs aren't strays" {
