@@ -1,4 +1,4 @@
-// Measures how old categories flow into new ones, pooling those that have too few paired cases.
+// Measures how old categories flow into new ones, pooling those that have too few pairs.
 import ./classification { Cause, Classification }
 import ./pooling { Pooling, stays_at }
 import ./sheets { Pair, Sheets, both_coded }
@@ -8,45 +8,45 @@ part proofs/bridge
 
 pub type MinPairs = Int where it >= 1, "has to be at least 1"
 
-// `stayed` is how many of the cases have this new cause as their own old category's successor.
-pub data Flow { new_cause: Cause, cases: Size, stayed: Size }
+// `stayed` is how many of the pairs have this new cause as their own old category's successor.
+pub data Flow { new_cause: Cause, pairs: Size, stayed: Size }
 
 // Old categories that share one set of proportions: `head`, and any thin ones that were merged into
 // it. The flows are in the new list's order, so the order of the sheets can't decide a tie.
-pub type Pool { pub readonly head: Cause, pub readonly cases: Size, pub readonly flows: List<Flow> }
-  claim @cases == @flows.sum(flow => flow.cases)
-  claim every flow in @flows { flow.cases > 0 and flow.stayed <= flow.cases }
+pub type Pool { pub readonly head: Cause, pub readonly pairs: Size, pub readonly flows: List<Flow> }
+  claim @pairs == @flows.sum(flow => flow.pairs)
+  claim every flow in @flows { flow.pairs > 0 and flow.stayed <= flow.pairs }
   claim every i in 0..@flows.size {
     every j in 0..i { @flows[j].new_cause < @flows[i].new_cause }
   }
 
-spec fn cases_to(flows: [Flow], new_cause: Int) -> Int {
-  flows.sum(flow => if flow.new_cause == new_cause { flow.cases } else { 0 })
+spec fn pairs_to(flows: [Flow], new_cause: Int) -> Int {
+  flows.sum(flow => if flow.new_cause == new_cause { flow.pairs } else { 0 })
 }
 
 spec fn stayed_at(flows: [Flow], new_cause: Int) -> Int {
   flows.sum(flow => if flow.new_cause == new_cause { flow.stayed } else { 0 })
 }
 
-// How many of a pool's cases the new team coded to this cause.
-pub spec fn Pool.cases_to(self, new_cause: Int) -> Int { cases_to(@flows, new_cause) }
+// How many of a pool's pairs the new team coded to this cause.
+pub spec fn Pool.pairs_to(self, new_cause: Int) -> Int { pairs_to(@flows, new_cause) }
 
 // How many of those stayed.
 pub spec fn Pool.stayed_at(self, new_cause: Int) -> Int { stayed_at(@flows, new_cause) }
 
-// How many of a pool's cases stayed, at any cause.
+// How many of a pool's pairs stayed, at any cause.
 pub spec fn Pool.all_stayed(self) -> Int { @flows.sum(flow => flow.stayed) }
 
-// A flow has all of its pool's cases for its new cause, and a cause with no flow has none.
+// A flow has all of its pool's pairs for its new cause, and a cause with no flow has none.
 pub proof fn flow_is_whole(pool: Pool, at: Int) {
   require 0 <= at < pool.flows.size
-  claim pool.cases_to(pool.flows[at].new_cause) == pool.flows[at].cases
+  claim pool.pairs_to(pool.flows[at].new_cause) == pool.flows[at].pairs
   claim pool.stayed_at(pool.flows[at].new_cause) == pool.flows[at].stayed
 }
 
-pub proof fn no_flow_no_cases(pool: Pool, to: Int) {
+pub proof fn no_flow_no_pairs(pool: Pool, to: Int) {
   claim pool.flows.any(flow => flow.new_cause == to)
-    or (pool.cases_to(to) == 0 and pool.stayed_at(to) == 0)
+    or (pool.pairs_to(to) == 0 and pool.stayed_at(to) == 0)
 }
 
 // If no pair stayed at any other cause, those at this one are all that did.
@@ -62,22 +62,22 @@ pub proof fn stayed_at_one(pool: Pool, to: Cause) {
 // What an old category's proportions rest on, from the strongest to the weakest.
 pub type Support = own | pooled | unsupported
 
-// A category stands alone if it has all its pool's cases.
-pub fn Support.in_pool(own_cases: Int, pool_cases: Int) -> Support {
-  if own_cases == pool_cases { :own } else { :pooled }
+// A category stands alone if it has all its pool's pairs.
+pub fn Support.in_pool(own_pairs: Int, pool_pairs: Int) -> Support {
+  if own_pairs == pool_pairs { :own } else { :pooled }
 }
 
 pub type Bridge {
   pub readonly min_pairs: MinPairs,
   pub readonly successors: Successors,
   pub readonly pools: List<Pool>,
-  // For each old category, the new cause of each of its own paired cases.
+  // For each old category, the new cause of each of its own pairs.
   pub readonly seen: List<List<Cause>>,
   // For each old category, its position in `pools`, or none if it's unsupported.
   pub readonly pool_of: List<Size?>,
 }
-  // No proportion rests on too few paired cases.
-  claim every pool in @pools { pool.cases >= @min_pairs }
+  // No proportion rests on too few pairs.
+  claim every pool in @pools { pool.pairs >= @min_pairs }
 
 spec fn heads_a_pool(pools: [Pool], pool_of: [Size?], cause: Int) -> Bool {
   pool_of.get(cause) is some(some(at)) and at < pools.size and pools[at].head == cause
@@ -94,8 +94,8 @@ pub spec fn follows(pools: [Pool], pool_of: [Size?], rule: Pooling) -> Bool {
 }
 
 pub spec fn is_as_paired(pool: Pool, rule: Pooling) -> Bool {
-  pool.cases == rule.gathered(pool.head) and every to: Cause {
-    pool.cases_to(to) == rule.flow(pool.head, to)
+  pool.pairs == rule.gathered(pool.head) and every to: Cause {
+    pool.pairs_to(to) == rule.flow(pool.head, to)
       and pool.stayed_at(to) == rule.stayed(pool.head, to)
   }
 }
@@ -124,43 +124,44 @@ pub fn measure(
   // Those that stayed are the ones whose old cause has it as its successor.
   claim every pool in result.pools { is_as_paired(pool, rule) }
 
-  // A category's cases are the pairs that have it as their old cause, and no pool makes any up.
-  claim every cause, cases in result.seen {
-    cases.size == pairs.values().count(pair => pair.old_cause == cause)
+  // A category's own pairs are those that have it as their old cause, and no pool makes any up.
+  claim every cause, new_causes in result.seen {
+    new_causes.size == pairs.values().count(pair => pair.old_cause == cause)
   }
 
-  claim every cause, cases in result.seen {
+  claim every cause, new_causes in result.seen {
     every to: Cause {
-      cases.has(to) == pairs.values().any(pair => pair.old_cause == cause and pair.new_cause == to)
+      new_causes.has(to)
+        == pairs.values().any(pair => pair.old_cause == cause and pair.new_cause == to)
     }
   }
 
   claim every pair in pairs.values() { pair.old_cause < result.seen.size }
-  claim result.pools.sum(pool => pool.cases) <= pairs.size
+  claim result.pools.sum(pool => pool.pairs) <= pairs.size
 
-  // A category that has enough cases is never merged into another, or left unsupported.
+  // A category that has enough pairs is never merged into another, or left unsupported.
   claim result.seen.size == old_list.categories.size and result.pool_of.size == result.seen.size
-  claim every cause, cases in result.seen {
-    if cases.size >= min_pairs { heads_a_pool(result.pools, result.pool_of, cause) }
+  claim every cause, new_causes in result.seen {
+    if new_causes.size >= min_pairs { heads_a_pool(result.pools, result.pool_of, cause) }
   }
 
   var own = List.filled(old_list.size(), List<Pair>())
   sample = pairs.values()
   for at, pair in sample {
-    invariant own.sum(cases => cases.size) == at
-    invariant every cause, cases in own {
-      cases == sample[..at].filter(each => each.old_cause == cause)
+    invariant own.sum(group => group.size) == at
+    invariant every cause, group in own {
+      group == sample[..at].filter(each => each.old_cause == cause)
     }
 
     own[pair.old_cause].push(pair)
   }
 
-  seen = own.map(cases => cases.map(pair => pair.new_cause))
+  seen = own.map(group => group.map(pair => pair.new_cause))
   held = merge_thin(old_list, own, min_pairs, proof_only(rule))
   var pools = List<Pool>(), pool_of = List<Size?>()
   for cause, category in old_list.categories {
     invariant pool_of.size == cause
-    invariant pools.sum(pool => pool.cases) <= held[..cause].sum(cases => cases.size)
+    invariant pools.sum(pool => pool.pairs) <= held[..cause].sum(group => group.size)
 
     if held[cause].size >= min_pairs {
       pool_of.push(pools.size)
@@ -173,12 +174,12 @@ pub fn measure(
   Bridge { min_pairs, successors, pools, seen, pool_of }
 }
 
-// The pool behind an old category's proportion for a new cause, its cases that went there, those of
-// them that stayed, and all its cases.
+// The pool behind an old category's proportion for a new cause, its pairs that went there, those of
+// them that stayed, and all its pairs.
 spec fn Bridge.proportion(self, old_cause: Cause, new_cause: Cause) -> (Cause, Int, Int, Int)? {
   at = try (@pool_of.get(old_cause) else none)
   pool = try @pools.get(at)
-  (pool.head, pool.cases_to(new_cause), pool.stayed_at(new_cause), pool.cases)
+  (pool.head, pool.pairs_to(new_cause), pool.stayed_at(new_cause), pool.pairs)
 }
 
 // Take two samples that agree on the sheets that both teams coded. Whatever other sheets either
@@ -244,8 +245,8 @@ pub proof fn same_pairs_same_pools(
   }
 }
 
-// Moves each thin category's cases to its parent. Children come later in the list, so going
-// backward lets a parent gather all of its children's cases before it's judged itself.
+// Moves each thin category's pairs to its parent. Children come later in the list, so going
+// backward lets a parent gather all of its children's pairs before it's judged itself.
 fn merge_thin(
   old_list: Classification,
   take held: List<List<Pair>>,
@@ -256,11 +257,11 @@ fn merge_thin(
   proved require held.size == old_list.categories.size and holds(rule, held.size, held)
   claim is_merged(rule, result)
 
-  // No case is lost or counted twice, and a category that has enough keeps them.
+  // No pair is lost or counted twice, and a category that has enough keeps them.
   claim result.size == (old held).size
-  claim result.sum(cases => cases.size) == (old held).sum(cases => cases.size)
-  claim every cause, cases in old held {
-    if cases.size >= min_pairs { result[cause].size >= min_pairs }
+  claim result.sum(pairs => pairs.size) == (old held).sum(pairs => pairs.size)
+  claim every cause, pairs in old held {
+    if pairs.size >= min_pairs { result[cause].size >= min_pairs }
   }
 
   for cause, category in reverse old_list.categories {
@@ -280,9 +281,9 @@ fn merge_thin(
 }
 
 fn Pool.new(head: Cause, pairs: [Pair], successors: Successors) -> Pool {
-  claim result.head == head and result.cases == pairs.size
+  claim result.head == head and result.pairs == pairs.size
   claim every to: Cause {
-    result.cases_to(to) == pairs.count(pair => pair.new_cause == to)
+    result.pairs_to(to) == pairs.count(pair => pair.new_cause == to)
       and result.stayed_at(to) == pairs.count(pair => stays_at(successors, pair, to))
   }
 
@@ -290,7 +291,7 @@ fn Pool.new(head: Cause, pairs: [Pair], successors: Successors) -> Pool {
   sorted = pairs.sorted_by(pair => pair.new_cause)
   for at, pair in sorted {
     invariant every to: Cause {
-      cases_to(flows, to) == sorted[..at].count(each => each.new_cause == to)
+      pairs_to(flows, to) == sorted[..at].count(each => each.new_cause == to)
         and stayed_at(flows, to) == sorted[..at].count(each => stays_at(successors, each, to))
     }
 
@@ -302,21 +303,21 @@ fn Pool.new(head: Cause, pairs: [Pair], successors: Successors) -> Pool {
 
     stayed = if successors[pair.old_cause] == pair.new_cause { 1 } else { 0 }
     if flows.size > 0 and flows[flows.size - 1].new_cause == pair.new_cause {
-      flows[flows.size - 1].cases += 1
+      flows[flows.size - 1].pairs += 1
       flows[flows.size - 1].stayed += stayed
     } else {
-      flows.push(Flow { new_cause: pair.new_cause, cases: 1, stayed })
+      flows.push(Flow { new_cause: pair.new_cause, pairs: 1, stayed })
     }
   }
 
-  Pool { head, cases: pairs.size, flows }
+  Pool { head, pairs: pairs.size, flows }
 }
 
 pub fn Bridge.pool(self, old_cause: Cause) -> read Pool? { @pools[try @pool_of[old_cause]] }
 
 pub fn Bridge.support(self, old_cause: Cause) -> Support {
   pool = @pool(old_cause) else return :unsupported
-  Support.in_pool(@seen[old_cause].size, pool.cases)
+  Support.in_pool(@seen[old_cause].size, pool.pairs)
 }
 
 pub spec fn Bridge.members_of(self, at: Int) -> [Int] {

@@ -16,7 +16,7 @@ spec fn is_pointed_to(list: Classification, heirs: Set<Cause>, seen: [Cause], ca
 }
 
 // Whether a new cause may have deaths of an old category, which `heirs` continue, and whose paired
-// cases went to `seen`.
+// pairs went to `seen`.
 spec fn may_belong(list: Classification, heirs: Set<Cause>, seen: [Cause], cause: Int) -> Bool {
   (heirs.size == 0 and seen.size == 0) or is_pointed_to(list, heirs, seen, cause)
 }
@@ -157,7 +157,7 @@ fn candidates(
   found
 }
 
-// Returns where the list, or its paired cases, suggest that an old category belongs.
+// Returns where the list, or its pairs, suggest that an old category belongs.
 fn pointed_to(
   new_list: Classification,
   under: [List<Cause>],

@@ -88,8 +88,8 @@ spec fn is_linked(
   heirs_of: Heirs,
   cause: Cause,
 ) -> Bool {
-  (any heirs in heirs_of { heirs.has(cause) }) or any cases in measured.seen {
-    any to in cases { new_list.is_within(to, cause) }
+  (any heirs in heirs_of { heirs.has(cause) }) or any new_causes in measured.seen {
+    any to in new_causes { new_list.is_within(to, cause) }
   }
 }
 
@@ -176,12 +176,12 @@ fn linked_causes(measured: Bridge, new_list: Classification, heirs_of: Heirs) ->
   }
 
   var coded_to = Set<Cause>()
-  for at, cases in measured.seen {
+  for at, new_causes in measured.seen {
     invariant every to: Cause {
       coded_to.has(to) == any done in measured.seen[..at] { done.has(to) }
     }
 
-    coded_to.extend(cases)
+    coded_to.extend(new_causes)
   }
 
   var linked = new_list.with_headings(coded_to.keys())

@@ -39,7 +39,7 @@ test "a jump is split into recoding and real change, and a heading nets out move
   expect jumps[3].parts() == [58, 50, 50, 8, 8]
 }
 
-test "unsupported deaths widen the answer for their heir, and where their one case went" {
+test "unsupported deaths widen the answer for their heir, and where their one pair went" {
   jumps = jumps_of([("A", [1, 1]), ("B", [3])], [100, 40, 0], [0, 100, 5, 35])
   expect jumps.map(jump => jump.unsupported) == [40, 0, 40, 40]
   expect jumps[2].parts() == [-35, -40, 0, -35, 5]

@@ -87,30 +87,30 @@ fn World.deaths(self) -> List<Death> {
   deaths
 }
 
-// The new code of each paired case of an old category.
-fn World.own_cases(self, code: Int) -> List<Int> {
+// The new code of each pair of an old category.
+fn World.own_pairs(self, code: Int) -> List<Int> {
   @deaths().filter(death => death.old_team.code() == code).filter_map(each => each.new_team.code())
 }
 
 // The same, with those of its thin children.
 fn World.gathered(self, code: Int) -> List<Int> {
-  var cases = @own_cases(code)
+  var pairs = @own_pairs(code)
   for child in codes.filter(each => @old_list.parent(each) == code) {
     below = @gathered(child)
-    if below.size < @minimum { cases.append(below) }
+    if below.size < @minimum { pairs.append(below) }
   }
 
-  cases
+  pairs
 }
 
 fn World.pool(self, code: Int) -> Int? {
   if @gathered(code).size >= @minimum { code } else { @pool(try @old_list.parent(code)) }
 }
 
-// A category stands alone if its proportions come from its own cases and no others.
+// A category stands alone if its proportions come from its own pairs and no others.
 fn World.support(self, code: Int) -> Str {
   pool = @pool(code) else return "unsupported"
-  if pool == code and @gathered(code) == @own_cases(code) { "own" } else { "pooled" }
+  if pool == code and @gathered(code) == @own_pairs(code) { "own" } else { "pooled" }
 }
 
 fn World.counts(self, year: Int) -> Yearly {
@@ -131,7 +131,7 @@ fn World.destinations(self, code: Int, pool: Int) -> List<Int> {
   successor = @successor(code) else return @gathered(pool)
   if @support(code) == "own" { return @gathered(pool) }
   codes.filter(member => @pool(member) == pool).flat_map(member => {
-    @own_cases(member).map(to => if @successor(member) == to { successor } else { to })
+    @own_pairs(member).map(to => if @successor(member) == to { successor } else { to })
   })
 }
 
@@ -143,8 +143,8 @@ fn World.exact(self, year: Int) -> (List<i128>, i128) {
   var shares = List.filled(5, i128(0))
   for code in codes {
     pool = @pool(code) else continue
-    cases = @destinations(code, pool)
-    for to in cases { shares[to] += whole / cases.size * @counts(year)[code] }
+    pairs = @destinations(code, pool)
+    for to in pairs { shares[to] += whole / pairs.size * @counts(year)[code] }
   }
 
   (shares, whole)
@@ -239,7 +239,7 @@ fn World.successor(self, code: Int) -> Int? {
 fn World.stayed(self, pool: Int) -> List<Int> {
   codes
     .filter(code => @pool(code) == pool)
-    .flat_map(code => @own_cases(code).filter(to => @successor(code) == to))
+    .flat_map(code => @own_pairs(code).filter(to => @successor(code) == to))
 }
 
 fn World.is_stray(self, death: Death, min_flow: Int) -> Bool {
@@ -258,7 +258,7 @@ fn World.without_strays(self, min_flow: Int) -> World {
 fn World.points_to(self, code: Int, to: Int) -> Bool {
   @continues(to, code)
     or @lowest_heirs(code).any(heir => @new_list.is_within(to, heir))
-    or @own_cases(code).has(to)
+    or @own_pairs(code).has(to)
 }
 
 fn World.may_belong(self, code: Int, heading: Int) -> Bool {
@@ -280,7 +280,7 @@ fn World.unplaced(self, row: Int) -> Int {
   var unplaced = 0
   for pool in codes {
     members = codes.filter(code => {
-      @pool(code) == pool and (counts[code] > 0 or not @own_cases(code).is_empty())
+      @pool(code) == pool and (counts[code] > 0 or not @own_pairs(code).is_empty())
     })
 
     if members.any(code => counts[code] > 0 and within.any(to => @pools_into(code, to)))
@@ -297,7 +297,7 @@ fn World.unplaced(self, row: Int) -> Int {
 fn World.is_unlinked(self, heading: Int) -> Bool {
   codes.all(code => {
     not @continues(heading, code)
-      and not @own_cases(code).any(to => @new_list.is_within(to, heading))
+      and not @own_pairs(code).any(to => @new_list.is_within(to, heading))
   })
 }
 
@@ -342,7 +342,7 @@ fn World.values(self, pool: Int, row: Int) -> List<Int> {
   members = codes.filter(code => @pool(code) == pool)
   var values = List<Int>()
   for code in members {
-    for to in @own_cases(code) {
+    for to in @own_pairs(code) {
       has_stayed = @successor(code) == to
       sent = members.filter(member => {
         destination = if has_stayed { @successor(member) else to } else { to }
@@ -534,17 +534,17 @@ test "the support and flows tables are the model's" (drawn: World) with scenario
     pool = world.pool(code)
     support.push(
       labels + [
-        "{world.own_cases(code).size}",
+        "{world.own_pairs(code).size}",
         world.support(code),
         named("O", pool),
         pool.map(head => "{world.gathered(head).size}") else "",
       ]
     )
     if pool != code { continue }
-    cases = world.gathered(code)
-    for to in world.new_list.order().filter(each => cases.has(each)) {
-      count = cases.count(each => each == to)
-      share = percent(count, cases.size)
+    pairs = world.gathered(code)
+    for to in world.new_list.order().filter(each => pairs.has(each)) {
+      count = pairs.count(each => each == to)
+      share = percent(count, pairs.size)
       stayed = world.stayed(code).count(each => each == to)
       flows.push(labels + [world.support(code), "N{to}", "New {to}", "{count}", share, "{stayed}"])
     }
@@ -805,10 +805,10 @@ test "support counts strays, and changes only if they leave a pool too thin" (
   rest = world.without_strays(min_flow)
   var rows = List<List<Text>>()
   for code in world.old_list.order() {
-    own = world.own_cases(code).size
+    own = world.own_pairs(code).size
     var row: List<Text> = ["O{code}", "Old {code}", "{own}"]
     if rest.pool(code) is some(pool) {
-      pairs = codes.filter(each => rest.pool(each) == pool).sum(each => world.own_cases(each).size)
+      pairs = codes.filter(each => rest.pool(each) == pool).sum(each => world.own_pairs(each).size)
       row.extend([if pairs == own { "own" } else { "pooled" }, "O{pool}", "{pairs}"])
     } else {
       row.extend(["unsupported", "", ""])
@@ -846,7 +846,7 @@ test "no printed proportion rests on too few pairs, once strays are left out" (
 fn World.unchanged(self) -> World {
   var before: Yearly = [0; 5], after: Yearly = [0; 5]
   for code in codes {
-    var targets = @own_cases(code)
+    var targets = @own_pairs(code)
     if targets.is_empty() and (@successor(code) else @lowest_heirs(code).first()) is some(heir) {
       targets.push(heir)
     }
@@ -890,7 +890,7 @@ test "if nothing changed, sheets that are coded to headings report no change" (
 ) with scenarios {
   // Every category with deaths has pairs and stands alone, so nothing else could mislead.
   var world = World { ..each(drawn, drawn.matched()), others: [], minimum: 1 }
-  for code in codes.filter(each => world.own_cases(each).is_empty()) {
+  for code in codes.filter(each => world.own_pairs(each).is_empty()) {
     world.old_counts[0][code] = 0
   }
 
@@ -952,7 +952,7 @@ test "every pair that kept to its category's nearest causes is still in the flow
     for pool in codes {
       members =
         codes.filter(code => support.any(row => row[0] == "O{code}" and row[4] == "O{pool}"))
-      kept = members.flat_map(code => world.own_cases(code).filter(to => world.is_near(code, to)))
+      kept = members.flat_map(code => world.own_pairs(code).filter(to => world.is_near(code, to)))
       for to in codes {
         into = flows.filter(row => row[3] == "N{to}")
         expect figure(into, "O{pool}", 5) >= kept.count(each => each == to)

@@ -6,7 +6,7 @@ import ./succession { Succession }
 
 pub spec data Pooling { list: Classification, successors: [Cause?], pairs: [Pair], min_pairs: Int }
 
-// Whether a category's cases count toward a heading, because all on the way up to it are thin.
+// Whether a category's pairs count toward a heading, because all on the way up to it are thin.
 pub spec fn Pooling.climbs(self, cause: Int, heading: Int) -> Bool {
   decreases (@list.categories.size - heading, 0, cause)
 
@@ -14,14 +14,14 @@ pub spec fn Pooling.climbs(self, cause: Int, heading: Int) -> Bool {
   @list.parent(cause) is some(parent) and @gathered(cause) < @min_pairs and @climbs(parent, heading)
 }
 
-// A category's own cases, and those that its thin children pass up to it.
+// A category's own pairs, and those that its thin children pass up to it.
 pub spec fn Pooling.gathered(self, heading: Int) -> Int {
   decreases (@list.categories.size - heading, 1, 0)
 
   @pairs.count(pair => @climbs(pair.old_cause, heading))
 }
 
-// The nearest category, from this one up, that gathers enough cases.
+// The nearest category, from this one up, that gathers enough pairs.
 pub spec fn Pooling.head(self, cause: Cause) -> Cause? {
   decreases cause
   claim if result is some(head) { head <= cause }
@@ -70,7 +70,7 @@ pub proof fn members_climb(rule: Pooling, cause: Cause, head: Cause) {
   if rule.list.parent(cause) is some(parent) { members_climb(rule, parent, head) }
 }
 
-// If one category has all of its pool's cases, the flows are its own, and only those to its
+// If one category has all of its pool's pairs, the flows are its own, and only those to its
 // successor stayed.
 pub proof fn alone_has_own_flows(rule: Pooling, cause: Cause, head: Cause, to: Cause) {
   require rule.head(cause) == head
@@ -116,7 +116,7 @@ proof fn unsupported_climbs(rule: Pooling, cause: Cause, heading: Cause) {
 }
 
 // No category is given up on while a pool could be made for it. Everything above an unsupported
-// category is unsupported too, and has too few cases under it that aren't in some other pool.
+// category is unsupported too, and has too few pairs under it that aren't in some other pool.
 pub proof fn no_pool_is_missed(rule: Pooling, cause: Cause, heading: Cause) {
   require rule.head(cause) is none, rule.list.is_within(cause, heading)
   claim rule.head(heading) is none

@@ -84,8 +84,8 @@ pub fn flows(sample: Study, sifted: Sifted, style: Style) -> Table {
         measured.support(pool.head).name,
         target.code,
         target.title,
-        style.count(flow.cases),
-        "{percent(flow.cases, pool.cases)}",
+        style.count(flow.pairs),
+        "{percent(flow.pairs, pool.pairs)}",
         style.count(flow.stayed),
       ])
     }

@@ -15,11 +15,11 @@ pub data Restated { deaths: List<Int>, unsupported: Int }
 // The claims have their own unit, so that coarser arithmetic in the code can't loosen them.
 const billion = 1_000_000_000
 
-// A category's proportion for a new cause is this over all its pool's cases. If it has a successor,
+// A category's proportion for a new cause is this over all its pool's pairs. If it has a successor,
 // the pool lends it only its rate of recoding. If not, it takes the pool's plain mix.
-spec fn cases_for(pool: Pool, successor: Cause?, to: Int) -> Int {
-  own = successor else return pool.cases_to(to)
-  moved = pool.cases_to(to) - pool.stayed_at(to)
+spec fn pairs_for(pool: Pool, successor: Cause?, to: Int) -> Int {
+  own = successor else return pool.pairs_to(to)
+  moved = pool.pairs_to(to) - pool.stayed_at(to)
   if to == own { moved + pool.all_stayed() } else { moved }
 }
 
@@ -32,12 +32,12 @@ spec fn successor_of(measured: Bridge, cause: Int) -> Cause? {
 }
 
 // A new cause's exact share of an old category's deaths, if that's in the pool at this position, is
-// this over all the pool's cases.
+// this over all the pool's pairs.
 spec fn weight_from(measured: Bridge, deaths: [Size], at: Int, cause: Int, to: Int) -> Int {
   if is_in_pool(measured, cause, at)
       and measured.pools.get(at) is some(pool)
       and deaths.get(cause) is some(count) {
-    count * cases_for(pool, successor_of(measured, cause), to)
+    count * pairs_for(pool, successor_of(measured, cause), to)
   } else {
     0
   }
@@ -50,11 +50,11 @@ spec fn weight(measured: Bridge, deaths: [Size], at: Int, to: Int) -> Int {
 
 // That share in billionths, rounded down and up.
 spec fn share_below(pool: Pool, weight: Int) -> Int {
-  (weight * billion).floor_div(max(pool.cases, 1))
+  (weight * billion).floor_div(max(pool.pairs, 1))
 }
 
 spec fn share_above(pool: Pool, weight: Int) -> Int {
-  (weight * billion).ceil_div(max(pool.cases, 1))
+  (weight * billion).ceil_div(max(pool.pairs, 1))
 }
 
 // A new cause's share of all the pools' deaths is between these, which are at most a billionth
@@ -95,7 +95,7 @@ spec fn is_reached(measured: Bridge, deaths: [Size], to: Int) -> Bool {
     any cause, count in deaths {
       count > 0
         and is_in_pool(measured, cause, at)
-        and (pool.cases_to(to) > 0 or successor_of(measured, cause) == to)
+        and (pool.pairs_to(to) > 0 or successor_of(measured, cause) == to)
     }
   }
 }
@@ -105,7 +105,7 @@ spec fn is_reached(measured: Bridge, deaths: [Size], to: Int) -> Bool {
 spec fn kept_from(measured: Bridge, deaths: [Size], at: Int, cause: Int, to: Int) -> Int {
   if is_in_pool(measured, cause, at)
       and measured.pools.get(at) is some(pool)
-      and pool.all_stayed() == pool.cases
+      and pool.all_stayed() == pool.pairs
       and successor_of(measured, cause) is some(successor)
       and successor == to {
     deaths.get(cause) else 0
@@ -220,15 +220,15 @@ pub proof fn own_shares_are_plain(
   claim if bridge.measure(old_list, successors, pairs, min_pairs) returns measured
       and measured.pool_of.get(cause) is some(some(at))
       and measured.pools.get(at) is some(pool)
-      and pool.cases == pairs.values().count(pair => pair.old_cause == cause) {
-    cases_for(pool, successor_of(measured, cause), to)
+      and pool.pairs == pairs.values().count(pair => pair.old_cause == cause) {
+    pairs_for(pool, successor_of(measured, cause), to)
       == pairs.values().count(pair => pair.old_cause == cause and pair.new_cause == to)
   }
 
   if bridge.measure(old_list, successors, pairs, min_pairs) returns measured
       and measured.pool_of.get(cause) is some(some(at))
       and measured.pools.get(at) is some(pool)
-      and pool.cases == pairs.values().count(pair => pair.old_cause == cause) {
+      and pool.pairs == pairs.values().count(pair => pair.old_cause == cause) {
     rule = Pooling { list: old_list, successors, pairs: pairs.values(), min_pairs }
     pooling.alone_has_own_flows(rule, cause, pool.head, to)
     if successor_of(measured, cause) is some(successor) {
@@ -245,7 +245,7 @@ fn PoolDeaths.add(edit self, count: Size, successor: Cause?) {
   claim @total == old @total + count
   claim every pool: Pool {
     every to: Cause {
-      @weight(pool, to) == (old self).weight(pool, to) + count * cases_for(pool, successor, to)
+      @weight(pool, to) == (old self).weight(pool, to) + count * pairs_for(pool, successor, to)
     }
   }
 
@@ -289,8 +289,8 @@ fn add_shares(edit parts: List<Int>, pool: Pool, deaths: PoolDeaths) {
   shares = decimal.split_by_weights(
     deaths.total * parts_per_death,
     weights.map(entry => entry.value),
-  ) else panic("the pool has cases and deaths")
-  prove weights.map(entry => entry.value).sum() == deaths.total * pool.cases
+  ) else panic("the pool has pairs and deaths")
+  prove weights.map(entry => entry.value).sum() == deaths.total * pool.pairs
   prove every entry in weights { entry.value == deaths.weight(pool, entry.key) }
   prove every index, entry in weights { is_share(pool, entry.value, shares[index]) } by {
     share_is_rounded(pool, deaths.total, entry.value, shares[index])
@@ -317,12 +317,12 @@ fn add_shares(edit parts: List<Int>, pool: Pool, deaths: PoolDeaths) {
   }
 }
 
-// Returns each new cause's share of these deaths, times the pool's cases so that it's whole.
+// Returns each new cause's share of these deaths, times the pool's pairs so that it's whole.
 fn PoolDeaths.weights(self, pool: Pool) -> Map<Cause, Int> {
   claim every to: Cause { (result.get(to) else 0) == @weight(pool, to) }
-  claim result.values().sum() == @total * pool.cases
+  claim result.values().sum() == @total * pool.pairs
 
-  // Deaths that have a successor don't follow the cases that stayed, but stay at their rate.
+  // Deaths that have a successor don't follow the pairs that stayed, but stay at their rate.
   with_successor = @by_successor.values().sum()
   stayed = pool.flows.sum(flow => flow.stayed)
   var weights = Map<Cause, Int>()
@@ -332,21 +332,21 @@ fn PoolDeaths.weights(self, pool: Pool) -> Map<Cause, Int> {
     }
 
     invariant every to, weight in weights {
-      weight == @total * pool.cases_to(to) - with_successor * pool.stayed_at(to)
+      weight == @total * pool.pairs_to(to) - with_successor * pool.stayed_at(to)
     }
 
     invariant weights.values().sum()
-      == @total * pool.flows[..at].sum(done => done.cases)
+      == @total * pool.flows[..at].sum(done => done.pairs)
         - with_successor * pool.flows[..at].sum(done => done.stayed)
 
     proof bridge.flow_is_whole(pool, at)
-    weights[flow.new_cause] = @total * flow.cases - with_successor * flow.stayed
+    weights[flow.new_cause] = @total * flow.pairs - with_successor * flow.stayed
   }
 
   prove every to: Cause {
-    (weights.get(to) else 0) == @total * pool.cases_to(to) - with_successor * pool.stayed_at(to)
+    (weights.get(to) else 0) == @total * pool.pairs_to(to) - with_successor * pool.stayed_at(to)
   } by {
-    bridge.no_flow_no_cases(pool, to)
+    bridge.no_flow_no_pairs(pool, to)
   }
 
   spec start = weights
@@ -358,7 +358,7 @@ fn PoolDeaths.weights(self, pool: Pool) -> Map<Cause, Int> {
     }
 
     invariant weights.values().sum() + _rest.entry_list().sum(entry => entry.value) * stayed
-      == @total * pool.cases
+      == @total * pool.pairs
 
     weights.get_or_insert(successor, 0) += count * stayed
   }

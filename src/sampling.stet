@@ -50,7 +50,7 @@ spec fn value(
 // Adds up a function of each pair's new cause, and of whether it stayed.
 spec fn over_pairs(flows: [Flow], f: fn(Cause, Bool) -> Int) -> Int {
   flows.sum(flow => {
-    (flow.cases - flow.stayed) * f(flow.new_cause, false) + flow.stayed * f(flow.new_cause, true)
+    (flow.pairs - flow.stayed) * f(flow.new_cause, false) + flow.stayed * f(flow.new_cause, true)
   })
 }
 
@@ -65,7 +65,7 @@ spec fn from_pool(pool: Pool, sources: [Source], list: Classification, row: Caus
   if sent == 0 { return 0 }
 
   deaths = sources.sum(source => source.deaths)
-  count = pool.cases + 2
+  count = pool.pairs + 2
   total = sent + deaths
   made_up = deviation(0, count, total) + deviation(deaths, count, total)
   paired = over_pairs(pool.flows, (to, has_stayed) => {
@@ -161,7 +161,7 @@ fn add_variances(
         and (stayed.get(row) else 0) == stayed_in(pool.flows[..at], new_list, row)
     }
 
-    add_upward(edit moved, new_list, flow.new_cause, flow.cases - flow.stayed)
+    add_upward(edit moved, new_list, flow.new_cause, flow.pairs - flow.stayed)
     add_upward(edit stayed, new_list, flow.new_cause, flow.stayed)
     all_stayed += flow.stayed
   }
@@ -205,7 +205,7 @@ fn add_variances(
       Group { pairs: stayed_here, value: to_successors + without_successor },
       Group { pairs: all_stayed - stayed_here, value: to_successors },
     ]
-    totals[row] += pool_variance(groups, pool.cases, deaths)
+    totals[row] += pool_variance(groups, pool.pairs, deaths)
   }
 }
 

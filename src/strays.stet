@@ -47,7 +47,7 @@ pub fn sift(
   }
 
   // However many strays there are, no proportion rests on too few pairs.
-  claim every pool in result.measured.pools { pool.cases >= min_pairs }
+  claim every pool in result.measured.pools { pool.pairs >= min_pairs }
 
   claim result.measured.successors == was.successors
   claim result.all_pairs.size == old_list.categories.size
@@ -56,7 +56,7 @@ pub fn sift(
   }
 
   whole = bridge.measure(old_list, was.successors, pairs, min_pairs)
-  all_pairs: List<Size> = whole.seen.map(cases => cases.size)
+  all_pairs: List<Size> = whole.seen.map(new_causes => new_causes.size)
   if min_flow == 1 {
     return Sifted { measured: whole, left_out: none, all_pairs, thinned: Set() }
   }
@@ -128,7 +128,7 @@ spec fn is_stray_in(whole: Bridge, was: Succession, pair: Pair, min_flow: Int) -
     and whole.pools.get(at) is some(pool)
     and not stays_at(whole.successors, pair, pair.new_cause)
     and not is_near(was, pair)
-    and pool.cases_to(pair.new_cause) - pool.stayed_at(pair.new_cause) < min_flow
+    and pool.pairs_to(pair.new_cause) - pool.stayed_at(pair.new_cause) < min_flow
 }
 
 proof fn strays_follow_rule(whole: Bridge, was: Succession, rule: Pooling, min_flow: Int) {
@@ -203,12 +203,12 @@ fn without_strays(
 // Returns the new causes that enough of a pool's pairs moved to.
 fn common_flows(pool: Pool, min_flow: MinFlow) -> Set<Cause> {
   claim every to: Cause {
-    result.has(to) == (pool.cases_to(to) - pool.stayed_at(to) >= min_flow)
+    result.has(to) == (pool.pairs_to(to) - pool.stayed_at(to) >= min_flow)
   }
 
   var causes = Set<Cause>()
   for flow in pool.flows {
-    if flow.cases - flow.stayed >= min_flow { causes.add(flow.new_cause) }
+    if flow.pairs - flow.stayed >= min_flow { causes.add(flow.new_cause) }
   }
 
   causes

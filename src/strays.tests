@@ -12,7 +12,7 @@ fn sifted(sample: [(Str, [Cause])], min_flow: MinFlow) -> Sifted {
 fn Sifted.rows(self) -> List<(Int, Int, Int)> {
   var rows = List<(Int, Int, Int)>()
   for pool in @measured.pools {
-    for flow in pool.flows { rows.push((pool.head, flow.new_cause, flow.cases)) }
+    for flow in pool.flows { rows.push((pool.head, flow.new_cause, flow.pairs)) }
   }
 
   rows

@@ -13,8 +13,8 @@ pub data FromPools {
 spec fn borrows(measured: Bridge, deaths: [Size], pool: Pool, source: Int) -> Bool {
   deaths.get(source) is some(count)
     and count > 0
-    and measured.seen.get(source) is some(cases)
-    and cases.size != pool.cases
+    and measured.seen.get(source) is some(new_causes)
+    and new_causes.size != pool.pairs
 }
 
 // Whether a cause continues such a category, or the pool has one and flows into the cause.
@@ -44,7 +44,7 @@ pub spec fn marks(
 spec fn is_adrift(measured: Bridge, deaths: [Size], source: Int) -> Bool {
   measured.successors.get(source) is some(none)
     and ((deaths.get(source) is some(count) and count > 0)
-      or (measured.seen.get(source) is some(cases) and cases.size > 0))
+      or (measured.seen.get(source) is some(new_causes) and new_causes.size > 0))
 }
 
 // What the pool at this position adds to a row's unplaced deaths.

@@ -21,7 +21,7 @@ test "an unsupported category that was split isn't taken for a real rise in its 
   })
 }
 
-test "an unsupported heading's deaths may belong where the cases under it went" with scenarios {
+test "an unsupported heading's deaths may belong where the pairs under it went" with scenarios {
   // R1 has enough pairs to stand alone, so R has too few. One of R1's went to F.
   old_team = respiratory.sheets.old_team.replace("5,R2\n6,R2\n7,R3\n", "")
   study = SmallStudy {

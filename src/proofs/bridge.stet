@@ -12,10 +12,10 @@ spec fn is_wanted(rule: Pooling, pair: Pair, wanted: Wanted) -> Bool {
   }
 }
 
-spec fn tally(rule: Pooling, cases: [Pair], wanted: Wanted) -> Int {
-  claim if wanted is :all { result == cases.size }
+spec fn tally(rule: Pooling, pairs: [Pair], wanted: Wanted) -> Int {
+  claim if wanted is :all { result == pairs.size }
 
-  cases.count(pair => is_wanted(rule, pair, wanted))
+  pairs.count(pair => is_wanted(rule, pair, wanted))
 }
 
 spec fn moves_up(rule: Pooling, cause: Int) -> Bool {
@@ -45,9 +45,9 @@ spec fn due(rule: Pooling, done: Int, heading: Int, wanted: Wanted) -> Int {
 }
 
 spec fn holds(rule: Pooling, done: Int, held: [List<Pair>]) -> Bool {
-  every heading, cases in held {
+  every heading, pairs in held {
     every wanted: Wanted {
-      tally(rule, cases, wanted) == due(rule, done, heading, wanted)
+      tally(rule, pairs, wanted) == due(rule, done, heading, wanted)
     }
   }
 }
@@ -63,7 +63,7 @@ proof fn step_moves_cause(rule: Pooling, at: Int, cause: Int, heading: Int) {
   if rule.list.parent(cause) is some(parent) { step_moves_cause(rule, at, parent, heading) }
 }
 
-proof fn step_moves_cases(rule: Pooling, at: Int, heading: Int, wanted: Wanted) {
+proof fn step_moves_pairs(rule: Pooling, at: Int, heading: Int, wanted: Wanted) {
   spec is_target = moves_up(rule, at) and rule.list.parent(at) is some(parent) and parent == heading
   claim arrived(rule, at, heading, wanted)
     == arrived(rule, at + 1, heading, wanted)
@@ -113,7 +113,7 @@ proof fn step_moves_all(rule: Pooling, at: Int) {
           }
     }
   } by {
-    step_moves_cases(rule, at, heading, wanted)
+    step_moves_pairs(rule, at, heading, wanted)
   }
 }
 
@@ -124,17 +124,17 @@ proof fn is_judged_on_all(rule: Pooling, at: Int, held: [List<Pair>]) {
   all_have_arrived(rule, at + 1, at)
 }
 
-spec fn has_flow(rule: Pooling, head: Cause, cases: [Pair], to: Cause) -> Bool {
-  cases.count(pair => pair.new_cause == to) == rule.flow(head, to)
-    and cases.count(pair => stays_at(rule.successors, pair, to)) == rule.stayed(head, to)
+spec fn has_flow(rule: Pooling, head: Cause, pairs: [Pair], to: Cause) -> Bool {
+  pairs.count(pair => pair.new_cause == to) == rule.flow(head, to)
+    and pairs.count(pair => stays_at(rule.successors, pair, to)) == rule.stayed(head, to)
 }
 
 spec fn is_merged(rule: Pooling, held: [List<Pair>]) -> Bool {
-  every cause, cases in held {
+  every cause, pairs in held {
     if rule.gathered(cause) >= rule.min_pairs {
-      cases.size == rule.gathered(cause) and every to: Cause { has_flow(rule, cause, cases, to) }
+      pairs.size == rule.gathered(cause) and every to: Cause { has_flow(rule, cause, pairs, to) }
     } else {
-      cases.size < rule.min_pairs
+      pairs.size < rule.min_pairs
     }
   }
 }
@@ -143,21 +143,21 @@ proof fn all_is_gathered(rule: Pooling, held: [List<Pair>]) {
   require holds(rule, 0, held), rule.min_pairs >= 1, held.size == rule.list.categories.size
   claim is_merged(rule, held)
 
-  prove every cause, cases in held {
-    tally(rule, cases, :all) == if moves_up(rule, cause) { 0 } else { rule.gathered(cause) }
+  prove every cause, pairs in held {
+    tally(rule, pairs, :all) == if moves_up(rule, cause) { 0 } else { rule.gathered(cause) }
   } by {
     all_have_arrived(rule, 0, cause)
   }
 
-  prove every cause, cases in held {
+  prove every cause, pairs in held {
     every to: Cause {
-      if rule.gathered(cause) >= rule.min_pairs { has_flow(rule, cause, cases, to) }
+      if rule.gathered(cause) >= rule.min_pairs { has_flow(rule, cause, pairs, to) }
     }
   } by {
     flows_have_arrived(rule, cause, to)
-    prove tally(rule, cases, :coded_to(to)) == cases.count(pair => pair.new_cause == to)
-    prove tally(rule, cases, :staying_at(to))
-      == cases.count(pair => stays_at(rule.successors, pair, to))
+    prove tally(rule, pairs, :coded_to(to)) == pairs.count(pair => pair.new_cause == to)
+    prove tally(rule, pairs, :staying_at(to))
+      == pairs.count(pair => stays_at(rule.successors, pair, to))
   }
 }
 
@@ -179,7 +179,7 @@ proof fn pools_alike(a: Pooling, b: Pooling, one: Pool, other: Pool) {
   claim identical(one, other)
 
   prove every to: Cause {
-    one.cases_to(to) == other.cases_to(to) and one.stayed_at(to) == other.stayed_at(to)
+    one.pairs_to(to) == other.pairs_to(to) and one.stayed_at(to) == other.stayed_at(to)
   } by {
     pooling.order_is_ignored(a, b, one.head, to)
   }
@@ -195,7 +195,7 @@ proof fn flow_is_shared(one: Pool, other: Pool, at: Int) {
 
   spec to = one.flows[at].new_cause
 
-  require one.cases_to(to) == other.cases_to(to), one.stayed_at(to) == other.stayed_at(to)
+  require one.pairs_to(to) == other.pairs_to(to), one.stayed_at(to) == other.stayed_at(to)
 
   claim other.flows.has(one.flows[at])
 }

@@ -2,7 +2,7 @@
 part of restate
 
 spec fn PoolDeaths.weight(self, pool: Pool, to: Cause) -> Int {
-  @total * pool.cases_to(to)
+  @total * pool.pairs_to(to)
     - @by_successor.values().sum() * pool.stayed_at(to)
     + (@by_successor.get(to) else 0) * pool.all_stayed()
 }
@@ -22,13 +22,13 @@ spec fn is_due(pools: [Pool], by_pool: [PoolDeaths], done: Int, to: Cause, part:
 }
 
 proof fn share_is_rounded(pool: Pool, deaths: Int, weight: Int, part: Int) {
-  require pool.cases >= 1, deaths >= 1, weight >= 0
-  require (part - 1) * (deaths * pool.cases)
+  require pool.pairs >= 1, deaths >= 1, weight >= 0
+  require (part - 1) * (deaths * pool.pairs)
     < deaths * billion * weight
-    < (part + 1) * (deaths * pool.cases)
+    < (part + 1) * (deaths * pool.pairs)
   claim is_share(pool, weight, part)
 
-  prove (part - 1) * pool.cases < billion * weight < (part + 1) * pool.cases
+  prove (part - 1) * pool.pairs < billion * weight < (part + 1) * pool.pairs
 }
 
 proof fn no_deaths_no_weight(deaths: PoolDeaths, pool: Pool) {
@@ -67,14 +67,14 @@ proof fn kept_in_pool_is_due(measured: Bridge, deaths: [Size], at: Int, to: Caus
 
   sum_le(
     causes,
-    cause => pool.cases * kept_from(measured, deaths, at, cause, to),
+    cause => pool.pairs * kept_from(measured, deaths, at, cause, to),
     cause => weight_from(measured, deaths, at, cause, to),
   )
   sum_scaled(
     causes,
-    pool.cases,
+    pool.pairs,
     cause => kept_from(measured, deaths, at, cause, to),
-    cause => pool.cases * kept_from(measured, deaths, at, cause, to),
+    cause => pool.pairs * kept_from(measured, deaths, at, cause, to),
   )
 }
 

@@ -2,7 +2,7 @@
 part of sampling
 
 spec fn moved_into(flows: [Flow], list: Classification, row: Cause) -> Int {
-  flows.sum(flow => if list.is_within(flow.new_cause, row) { flow.cases - flow.stayed } else { 0 })
+  flows.sum(flow => if list.is_within(flow.new_cause, row) { flow.pairs - flow.stayed } else { 0 })
 }
 
 spec fn stayed_in(flows: [Flow], list: Classification, row: Cause) -> Int {
@@ -36,9 +36,9 @@ proof fn is_by_groups(pool: Pool, sources: [Source], list: Classification, row: 
   spec high = low + with_no_successor(sources)
   spec sum = moved * deaths + here * high + elsewhere * low
   spec squares = moved * deaths * deaths + here * high * high + elsewhere * low * low
-  claim from_pool(pool, sources, list, row) == from_sums(sum, squares, pool.cases, deaths)
+  claim from_pool(pool, sources, list, row) == from_sums(sum, squares, pool.pairs, deaths)
 
-  count = pool.cases + 2
+  count = pool.pairs + 2
   total = sum + deaths
   sum_of_four(
     pool.flows,
@@ -86,7 +86,7 @@ proof fn sum_of_four(
   spec stayed = flows.sum(flow => flow.stayed)
   claim over_pairs(flows, f)
     == moved_into(flows, list, row) * moved_in
-      + (flows.sum(flow => flow.cases) - stayed - moved_into(flows, list, row)) * moved_out
+      + (flows.sum(flow => flow.pairs) - stayed - moved_into(flows, list, row)) * moved_out
       + stayed_in(flows, list, row) * stayed_here
       + (stayed - stayed_in(flows, list, row)) * stayed_out
 
