@@ -2,7 +2,7 @@
 import ./bridge { Bridge }
 import ./classification { Cause, Classification, add_to_each }
 import ./counts { Year }
-import ./doubt { doubtful, doubtful_deaths }
+import ./ranges { range_width, range_widths }
 import ./restate { is_fair_within, restate }
 import ./succession { Heirs }
 import ./unplaced
@@ -33,26 +33,29 @@ pub fn changeover(old_years: [Year], new_years: [Year]) -> Changeover? {
 pub data Jump {
   before: Int,        // The published deaths of the old categories that it continues.
   restated: Int,      // What that year would have shown under the new list.
-  unsupported: Size,  // The deaths that couldn't be restated, and may belong in `restated`.
-  unplaced: Size,     // The deaths that were restated, but that `restated` may be off by.
+  range_width: Size,  // The unsupported deaths that may belong in `restated`.
+  unplaced: Size,     // Restated deaths that the sample can't place. `restated` may be off by more.
   after: Int,
   uses_pool: Bool,  // Whether a pooled category is behind `before` or `restated`.
   is_linked: Bool,  // Whether the list or the sample ties it to any old category.
 }
 
-pub data Span { low: Int, high: Int }
+// Both ends are included.
+pub data Range { low: Int, high: Int }
 
 pub fn Jump.size(self) -> Int { @after - @before }
 
 // The low end is if none of the unsupported deaths belong here, and the high end if they all do.
-pub fn Jump.restated_range(self) -> Span { Span { low: @restated, high: @restated + @unsupported } }
-
-pub fn Jump.recoding(self) -> Span {
-  Span { low: @restated - @before, high: @restated + @unsupported - @before }
+pub fn Jump.restated_range(self) -> Range {
+  Range { low: @restated, high: @restated + @range_width }
 }
 
-pub fn Jump.real_change(self) -> Span {
-  Span { low: @after - @restated - @unsupported, high: @after - @restated }
+pub fn Jump.recoding(self) -> Range {
+  Range { low: @restated - @before, high: @restated + @range_width - @before }
+}
+
+pub fn Jump.real_change(self) -> Range {
+  Range { low: @after - @restated - @range_width, high: @after - @restated }
 }
 
 // However many of the unsupported deaths belong to a cause, the two parts add up to its jump. So
@@ -61,7 +64,7 @@ pub proof fn parts_add_up(jump: Jump) {
   claim jump.size() == jump.after - jump.before
   claim jump.recoding().low + jump.real_change().high == jump.after - jump.before
   claim jump.recoding().high + jump.real_change().low == jump.after - jump.before
-  claim jump.real_change().high - jump.real_change().low == jump.unsupported
+  claim jump.real_change().high - jump.real_change().low == jump.range_width
 }
 
 // A range is exactly the answers for every number of the unsupported deaths that could belong here.
@@ -69,9 +72,9 @@ pub proof fn range_is_exact(jump: Jump, belonging: Int) {
   spec recoding = jump.restated + belonging - jump.before
   spec real_change = jump.after - (jump.restated + belonging)
   claim (jump.recoding().low <= recoding <= jump.recoding().high)
-    == (0 <= belonging <= jump.unsupported)
+    == (0 <= belonging <= jump.range_width)
   claim (jump.real_change().low <= real_change <= jump.real_change().high)
-    == (0 <= belonging <= jump.unsupported)
+    == (0 <= belonging <= jump.range_width)
 }
 
 // The deaths of the old categories that a new cause continues.
@@ -105,8 +108,8 @@ pub fn explain(
   claim every cause, jump in result {
     jump.before == continued(heirs_of, years.before.deaths, cause)
       and jump.after == new_list.total_within(years.after.deaths.map(count => Int(count)), cause)
-      and jump.unsupported
-        == doubtful(measured, old_list, new_list, heirs_of, years.before.deaths, cause)
+      and jump.range_width
+        == range_width(measured, old_list, new_list, heirs_of, years.before.deaths, cause)
   }
 
   claim every cause, jump in result {
@@ -144,7 +147,7 @@ pub fn explain(
   before = continued_deaths(heirs_of, deaths, new_list.size())
   own_restated = restate(measured, deaths, new_list).deaths
   restated = new_list.roll_up(own_restated)
-  unsupported = doubtful_deaths(measured, old_list, new_list, heirs_of, deaths)
+  widths = range_widths(measured, old_list, new_list, heirs_of, deaths)
   after = new_list.roll_up(years.after.deaths.map(count => Int(count)))
   pooled = unplaced.from_pools(measured, new_list, heirs_of, deaths)
   in_headings = unplaced.from_headings(new_list, own_restated, years.after.deaths)
@@ -152,7 +155,7 @@ pub fn explain(
   List.filled_by(new_list.size(), cause => Jump {
     before: before[cause],
     restated: restated[cause],
-    unsupported: unsupported[cause],
+    range_width: widths[cause],
     unplaced: pooled.unplaced[cause] + in_headings[cause],
     after: after[cause],
     uses_pool: pooled.marked.has(cause),

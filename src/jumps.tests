@@ -41,12 +41,12 @@ test "a jump is split into recoding and real change, and a heading nets out move
 
 test "unsupported deaths widen the answer for their heir, and where their one pair went" {
   jumps = jumps_of([("A", [1, 1]), ("B", [3])], [100, 40, 0], [0, 100, 5, 35])
-  expect jumps.map(jump => jump.unsupported) == [40, 0, 40, 40]
+  expect jumps.map(jump => jump.range_width) == [40, 0, 40, 40]
   expect jumps[2].parts() == [-35, -40, 0, -35, 5]
   expect jumps[3].parts() == [35, 0, 40, -5, 35]
 }
 
 test "unsupported deaths that nothing traces widen every answer" {
   jumps = jumps_of([("A", [1, 1])], [100, 0, 9], [0, 100, 0, 9])
-  expect jumps.map(jump => jump.unsupported) == [9, 9, 9, 9]
+  expect jumps.map(jump => jump.range_width) == [9, 9, 9, 9]
 }

@@ -34,14 +34,14 @@ pub fn Style.change(self, change: Int) -> Text {
 }
 
 // A value that may only be known to lie between two ends takes one column, or two in CSV.
-pub fn Style.span_columns(self, heading: Str) -> List<Column> {
+pub fn Style.range_columns(self, heading: Str) -> List<Column> {
   match self {
     :terminal => [numbers(heading)]
     :csv => [numbers("{heading} low"), numbers("{heading} high")]
   }
 }
 
-pub fn Style.span_cells(self, low: Str, high: Str) -> List<Text> {
+pub fn Style.range_cells(self, low: Str, high: Str) -> List<Text> {
   match self {
     :terminal => if low == high { [low] } else { ["{low} to {high}"] }
     :csv => [low, high]

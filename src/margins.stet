@@ -1,6 +1,6 @@
 // Tells a real change from what chance could explain.
 import cli
-import ./jumps { Jump, Span }
+import ./jumps { Jump, Range }
 import ./sampling { Variance, variance_unit }
 
 // The multiplier is in thousandths.
@@ -16,9 +16,9 @@ pub type Verdict = rise | fall | unclear
 
 // What chance does to a row of the jumps. The margins and the interval are in deaths.
 pub data Margins {
-  sampling: Int,   // For the restated count.
-  interval: Span,  // The restated count, give or take that margin.
-  change: Int,     // For the real change, which also has the chance in the two years' counts.
+  sampling: Int,    // For the restated count.
+  interval: Range,  // The restated count, give or take that margin.
+  change: Int,      // For the real change, which also has the chance in the two years' counts.
   verdict: Verdict,
 }
 
@@ -40,7 +40,7 @@ spec fn is_margin(margin: Int, variance: Int, confidence: Confidence) -> Bool {
 }
 
 pub fn assess(jump: Jump, variance: Variance, confidence: Confidence) -> Margins {
-  spec most = jump.restated + jump.unsupported
+  spec most = jump.restated + jump.range_width
   claim is_margin(result.sampling, variance, confidence)
   claim is_margin(result.change, variance + (most + jump.after) * trillion, confidence)
   claim result.interval.low == max(jump.restated - result.sampling, 0)
@@ -54,7 +54,7 @@ pub fn assess(jump: Jump, variance: Variance, confidence: Confidence) -> Margins
   // No verdict could be undone by learning where the unsupported and unplaced deaths belong, and
   // none is given for a cause whose earlier deaths nothing measured.
   claim result.verdict is :unclear or jump.is_linked
-  claim result.verdict is :unclear or every belonging in 0..=jump.unsupported {
+  claim result.verdict is :unclear or every belonging in 0..=jump.range_width {
     (jump.after - (jump.restated + belonging)).abs() > result.change + jump.unplaced
   }
 
@@ -63,7 +63,7 @@ pub fn assess(jump: Jump, variance: Variance, confidence: Confidence) -> Margins
   change = margin(variance + Variance(restated.high + jump.after) * variance_unit, confidence)
   Margins {
     sampling,
-    interval: Span { low: max(restated.low - sampling, 0), high: restated.high + sampling },
+    interval: Range { low: max(restated.low - sampling, 0), high: restated.high + sampling },
     change,
     verdict: verdict(jump, change),
   }

@@ -1,8 +1,8 @@
-fn linked_jump(restated: Int, unsupported: Size, after: Int) -> Jump {
+fn linked_jump(restated: Int, range_width: Size, after: Int) -> Jump {
   Jump {
     before: 1000,
     restated,
-    unsupported,
+    range_width,
     unplaced: 0,
     after,
     uses_pool: false,
@@ -28,13 +28,13 @@ test "the largest variance that a billion deaths could have still has a margin" 
 test "the interval covers the unsupported deaths, and stops at 0" {
   expect assess(linked_jump(100, 200, 20), 2_500 * variance_unit, :ninety_five) == Margins {
     sampling: 98,
-    interval: Span { low: 2, high: 398 },
+    interval: Range { low: 2, high: 398 },
     change: 104,
     verdict: :unclear,
   }
 
   expect assess(linked_jump(90, 0, 90), 2_500 * variance_unit, :ninety_five).interval
-    == Span { low: 0, high: 188 }
+    == Range { low: 0, high: 188 }
 }
 
 test "a verdict needs the whole of the real change to be outside the margin" {

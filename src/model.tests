@@ -312,10 +312,10 @@ fn World.jump_row(self, code: Int) -> List<Text>? {
   after = within.sum(each => Int(@after[each]))
   low = within.sum(each => restated[each])
   if before == 0 and after == 0 and low == 0 { return none }
-  doubtful = sources
+  range_width = sources
     .filter(source => @pool(source) is none and @may_belong(source, code))
     .sum(source => Int(counts[source]))
-  high = low + doubtful
+  high = low + range_width
 
   var row: List<Text> = ["N{code}", "New {code}", named("N", @new_list.parent(code))]
   jump = after - before
@@ -330,7 +330,7 @@ fn World.jump_row(self, code: Int) -> List<Text>? {
   var caveats = List<Text>()
   if @is_unlinked(code) { caveats.push("unlinked") }
   if sources.any(source => within.any(to => @pools_into(source, to))) { caveats.push("pooled") }
-  if doubtful > 0 { caveats.push("{doubtful} unsupported") }
+  if range_width > 0 { caveats.push("{range_width} unsupported") }
   if @unplaced(code) > 0 { caveats.push("{@unplaced(code)} unplaced") }
   row.push(caveats.join(" and "))
   row

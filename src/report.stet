@@ -2,7 +2,7 @@
 import ./bridge { Bridge, Support }
 import ./classification { Cause, Classification }
 import ./counts { Year }
-import ./jumps { Changeover, Jump, Span }
+import ./jumps { Changeover, Jump, Range }
 import ./layout { Column, Percent, Ratio, Style, Table, numbers, words }
 import ./margins { Confidence, Margins }
 import ./restate { restate }
@@ -168,7 +168,7 @@ pub fn explained_jumps(sample: Study, compared: Comparison, style: Style) -> Tab
   var columns: List<Column> = [words("new"), words("title"), words("parent")]
   columns.extend([numbers("before"), numbers("after"), numbers("jump")])
   for heading in ["recoding", "real change", "explained %"] {
-    columns.append(style.span_columns(heading))
+    columns.append(style.range_columns(heading))
   }
 
   columns.push(words("caveat"))
@@ -191,17 +191,17 @@ fn label_cells(list: Classification, cause: Cause) -> List<Text> {
 fn jump_cells(jump: Jump, style: Style) -> List<Text> {
   var cells: List<Text> = [style.count(jump.before), style.count(jump.after)]
   cells.push(style.change(jump.size()))
-  for span in [jump.recoding(), jump.real_change()] {
-    cells.append(style.span_cells(style.change(span.low), style.change(span.high)))
+  for range in [jump.recoding(), jump.real_change()] {
+    cells.append(style.range_cells(style.change(range.low), style.change(range.high)))
   }
 
   if jump.size() == 0 {
-    cells.append(style.span_cells("", ""))
+    cells.append(style.range_cells("", ""))
   } else {
     // For a fall, the low end of the recoding is the high end of its share.
     first = percent(jump.recoding().low, jump.size())
     second = percent(jump.recoding().high, jump.size())
-    cells.append(style.span_cells("{min(first, second)}", "{max(first, second)}"))
+    cells.append(style.range_cells("{min(first, second)}", "{max(first, second)}"))
   }
 
   cells + [caveat(jump, style)]
@@ -219,11 +219,11 @@ pub fn margins_of_error(
     title: "Margins from {compared.years.before.number} to {compared.years.after.number}",
     notes: compared.notes + ["Margins are at {confidence.percent}% confidence."],
     columns: [words("new"), words("title"), words("parent")]
-      + style.span_columns("restated")
+      + style.range_columns("restated")
       + [numbers("sampling margin")]
-      + style.span_columns("ratio")
-      + style.span_columns("interval")
-      + style.span_columns("real change")
+      + style.range_columns("ratio")
+      + style.range_columns("interval")
+      + style.range_columns("real change")
       + [numbers("change margin"), words("verdict"), words("caveat")],
     rows: compared.rows.map(((cause, jump)) => {
       found = margins.assess(jump, variances[cause], confidence)
@@ -235,24 +235,24 @@ pub fn margins_of_error(
 fn margin_cells(jump: Jump, found: Margins, style: Style) -> List<Text> {
   restated = jump.restated_range()
   real_change = jump.real_change()
-  style.span_cells(style.count(restated.low), style.count(restated.high))
+  style.range_cells(style.count(restated.low), style.count(restated.high))
     + [style.count(found.sampling)]
     + ratio_cells(restated, jump.before, style)
     + ratio_cells(found.interval, jump.before, style)
-    + style.span_cells(style.change(real_change.low), style.change(real_change.high))
+    + style.range_cells(style.change(real_change.low), style.change(real_change.high))
     + [style.count(found.change), found.verdict.name, caveat(jump, style)]
 }
 
-fn ratio_cells(deaths: Span, before: Int, style: Style) -> List<Text> {
-  if before == 0 { return style.span_cells("", "") }
-  style.span_cells("{ratio(deaths.low, before)}", "{ratio(deaths.high, before)}")
+fn ratio_cells(deaths: Range, before: Int, style: Style) -> List<Text> {
+  if before == 0 { return style.range_cells("", "") }
+  style.range_cells("{ratio(deaths.low, before)}", "{ratio(deaths.high, before)}")
 }
 
 fn caveat(jump: Jump, style: Style) -> Text {
   var caveats = List<Text>()
   if not jump.is_linked { caveats.push("unlinked") }
   if jump.uses_pool { caveats.push("pooled") }
-  if jump.unsupported > 0 { caveats.push("{style.count(jump.unsupported)} unsupported") }
+  if jump.range_width > 0 { caveats.push("{style.count(jump.range_width)} unsupported") }
   if jump.unplaced > 0 { caveats.push("{style.count(jump.unplaced)} unplaced") }
   caveats.join(" and ")
 }

@@ -1,18 +1,20 @@
-// Which new causes may have the deaths that couldn't be restated.
+// Gives each new cause its range: how many of the deaths that couldn't be restated may be its own.
 import ./bridge { Bridge }
 import ./classification { Cause, Classification, add_to_each }
 import ./succession { Heirs }
 
 // Whether nothing under a heading continues the old category, so the list doesn't say which of its
 // causes that went to.
-spec fn is_lowest(list: Classification, heirs: Set<Cause>, heading: Cause) -> Bool {
+spec fn has_no_heir_below(list: Classification, heirs: Set<Cause>, heading: Cause) -> Bool {
   every heir in heirs { heir == heading or not list.is_within(heir, heading) }
 }
 
 spec fn is_pointed_to(list: Classification, heirs: Set<Cause>, seen: [Cause], cause: Int) -> Bool {
   (any heir in heirs { list.is_within(heir, cause) })
     or (any target in seen { list.is_within(target, cause) })
-    or any heir in heirs { list.is_within(cause, heir) and is_lowest(list, heirs, heir) }
+    or any heir in heirs {
+      list.is_within(cause, heir) and has_no_heir_below(list, heirs, heir)
+    }
 }
 
 // Whether a new cause may have deaths of an old category, which `heirs` continue, and whose paired
@@ -56,7 +58,7 @@ spec fn is_lead(
 }
 
 // Deaths that were counted under a heading may be of any category under it.
-spec fn is_in_doubt(
+spec fn is_in_range(
   measured: Bridge,
   old_list: Classification,
   new_list: Classification,
@@ -70,7 +72,7 @@ spec fn is_in_doubt(
 }
 
 // The deaths of the unsupported categories that may belong to a new cause.
-pub spec fn doubtful(
+pub spec fn range_width(
   measured: Bridge,
   old_list: Classification,
   new_list: Classification,
@@ -79,7 +81,7 @@ pub spec fn doubtful(
   cause: Cause,
 ) -> Int {
   range_list(0, deaths.size).sum(source => {
-    if is_in_doubt(measured, old_list, new_list, heirs_of, source, cause) {
+    if is_in_range(measured, old_list, new_list, heirs_of, source, cause) {
       deaths[source]
     } else {
       0
@@ -87,7 +89,7 @@ pub spec fn doubtful(
   })
 }
 
-pub fn doubtful_deaths(
+pub fn range_widths(
   measured: Bridge,
   old_list: Classification,
   new_list: Classification,
@@ -96,7 +98,7 @@ pub fn doubtful_deaths(
 ) -> List<Int> {
   claim result.size == new_list.categories.size
   claim every cause, total in result {
-    total == doubtful(measured, old_list, new_list, heirs_of, deaths, cause)
+    total == range_width(measured, old_list, new_list, heirs_of, deaths, cause)
   }
 
   old_under = old_list.descendants()
@@ -105,7 +107,7 @@ pub fn doubtful_deaths(
   for source, count in deaths {
     invariant every cause, total in totals {
       total + untraced == range_list(0, source).sum(each => {
-        if is_in_doubt(measured, old_list, new_list, heirs_of, each, cause) {
+        if is_in_range(measured, old_list, new_list, heirs_of, each, cause) {
           deaths[each]
         } else {
           0
@@ -179,7 +181,7 @@ fn pointed_to(
         == (start.has(cause) or any done in heirs {
           not _rest.has(done)
             and new_list.is_within(cause, done)
-            and is_lowest(new_list, heirs, done)
+            and has_no_heir_below(new_list, heirs, done)
         })
     }
 
