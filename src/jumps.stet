@@ -2,6 +2,7 @@
 import ./bridge { Bridge }
 import ./classification { Cause, Classification, add_to_each }
 import ./counts { Year }
+import ./pooled { find_pooled, is_pooled_by }
 import ./ranges { range_width, range_widths }
 import ./restate { is_fair_within, restate }
 import ./succession { Heirs }
@@ -36,7 +37,7 @@ pub data Jump {
   range_width: Size,  // The unsupported deaths that may belong in `restated`.
   unplaced: Size,     // Restated deaths that the sample can't place. `restated` may be off by more.
   after: Int,
-  uses_pool: Bool,  // Whether a pooled category is behind `before` or `restated`.
+  is_pooled: Bool,  // Whether a pooled category is behind `before` or `restated`.
   is_linked: Bool,  // Whether the list or the sample ties it to any old category.
 }
 
@@ -122,8 +123,8 @@ pub fn explain(
   }
 
   claim every cause, jump in result {
-    jump.uses_pool == any at in 0..measured.pools.size {
-      unplaced.marks(measured, new_list, heirs_of, years.before.deaths, at, cause)
+    jump.is_pooled == any at in 0..measured.pools.size {
+      is_pooled_by(measured, new_list, heirs_of, years.before.deaths, at, cause)
     }
   }
 
@@ -149,16 +150,17 @@ pub fn explain(
   restated = new_list.roll_up(own_restated)
   widths = range_widths(measured, old_list, new_list, heirs_of, deaths)
   after = new_list.roll_up(years.after.deaths.map(count => Int(count)))
-  pooled = unplaced.from_pools(measured, new_list, heirs_of, deaths)
+  pooled = find_pooled(measured, new_list, heirs_of, deaths)
+  in_pools = unplaced.from_pools(measured, new_list, heirs_of, deaths, pooled)
   in_headings = unplaced.from_headings(new_list, own_restated, years.after.deaths)
   linked = linked_causes(measured, new_list, heirs_of)
   List.filled_by(new_list.size(), cause => Jump {
     before: before[cause],
     restated: restated[cause],
     range_width: widths[cause],
-    unplaced: pooled.unplaced[cause] + in_headings[cause],
+    unplaced: in_pools[cause] + in_headings[cause],
     after: after[cause],
-    uses_pool: pooled.marked.has(cause),
+    is_pooled: pooled.rows.has(cause),
     is_linked: linked.has(cause),
   })
 }

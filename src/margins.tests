@@ -5,7 +5,7 @@ fn linked_jump(restated: Int, range_width: Size, after: Int) -> Jump {
     range_width,
     unplaced: 0,
     after,
-    uses_pool: false,
+    is_pooled: false,
     is_linked: true,
   }
 }

@@ -251,7 +251,7 @@ fn ratio_cells(deaths: Range, before: Int, style: Style) -> List<Text> {
 fn caveat(jump: Jump, style: Style) -> Text {
   var caveats = List<Text>()
   if not jump.is_linked { caveats.push("unlinked") }
-  if jump.uses_pool { caveats.push("pooled") }
+  if jump.is_pooled { caveats.push("pooled") }
   if jump.range_width > 0 { caveats.push("{style.count(jump.range_width)} unsupported") }
   if jump.unplaced > 0 { caveats.push("{style.count(jump.unplaced)} unplaced") }
   caveats.join(" and ")
