@@ -2,6 +2,7 @@ import cli
 import io
 import system
 import ./bridge
+import ./findings
 import ./layout { Style }
 import ./margins { Confidence }
 import ./report
@@ -42,26 +43,29 @@ fn Options.reads_was(self) -> Bool {
 
 // Prints nothing until all the input has been read and found sound.
 fn run(options: Options) {
-  sample = Study.load(options.folder.path(), options.reads_was())
-  sifted = strays.sift(
-    sample.old_list, sample.was, sample.pairing.pairs, options.min_pairs, options.min_flow,
-  )
+  study = Study.load(options.folder.path(), options.reads_was())
+  sifted =
+    strays.sift(study.old_list, study.was, study.pairing.pairs, options.min_pairs, options.min_flow)
   style: Style = if options.csv { :csv } else { :terminal }
   var tables = List<layout.Table>()
-  if options.shows(:unpaired) { tables.push(report.unpaired(sample)) }
-  if options.shows(:support) { tables.push(report.support(sample, sifted, style)) }
-  if options.shows(:flows) { tables.push(report.flows(sample, sifted, style)) }
+  if options.shows(:unpaired) { tables.push(report.unpaired(study)) }
+  if options.shows(:support) { tables.push(report.support(study, sifted, style)) }
+  if options.shows(:flows) { tables.push(report.flows(study, sifted, style)) }
   if options.shows(:restated) {
-    tables.push(report.restated(sample, sifted, sample.old_years(), style))
+    restatement = findings.restate_years(study, sifted, study.old_years())
+    tables.push(report.restated(study, sifted, restatement, style))
   }
 
   if options.shows(:jumps) or options.shows(:margins) {
-    compared = report.compare(sample, sifted, sample.changeover())
-    if options.shows(:jumps) { tables.push(report.explained_jumps(sample, compared, style)) }
+    compared = findings.compare(study, sifted, study.changeover())
+    notes = report.comparison_notes(study, sifted, compared)
+    if options.shows(:jumps) {
+      tables.push(report.explained_jumps(study, compared, notes, style))
+    }
+
     if options.shows(:margins) {
-      tables.push(
-        report.margins_of_error(sample, sifted.measured, compared, options.confidence, style)
-      )
+      assessed = findings.assess(study, sifted, compared, options.confidence)
+      tables.push(report.margins_of_error(study, compared, assessed, notes, style))
     }
   }
 

@@ -1,27 +1,25 @@
-// The tables that the command prints.
-import ./bridge { Bridge, Support }
+// Puts what was worked out into the tables that the command prints.
+import ./bridge { Support }
 import ./classification { Cause, Classification }
-import ./counts { Year }
-import ./jumps { Changeover, Jump, Range }
+import ./findings { Assessment, Comparison, Restatement }
+import ./jumps { Jump, Range }
 import ./layout { Column, Percent, Ratio, Style, Table, numbers, words }
-import ./margins { Confidence, Margins }
-import ./restate { restate }
-import ./sampling
+import ./margins { Margins }
 import ./sheets { Unpaired }
 import ./strays { Sifted }
 import ./study { Study }
 
-pub fn unpaired(sample: Study) -> Table {
+pub fn unpaired(study: Study) -> Table {
   var rows = List<List<Text>>()
-  for id, sheet in sample.pairing.unpaired {
-    old_code = code_or_blank(sample.old_list, sheet.old_cause)
-    new_code = code_or_blank(sample.new_list, sheet.new_cause)
+  for id, sheet in study.pairing.unpaired {
+    old_code = code_or_blank(study.old_list, sheet.old_cause)
+    new_code = code_or_blank(study.new_list, sheet.new_cause)
     rows.push([id, coded_by(sheet), old_code, new_code])
   }
 
   Table {
     title: "Unpaired sheets",
-    notes: [pairing_note(sample)],
+    notes: [pairing_note(study)],
     columns: [words("id"), words("coded by"), words("old"), words("new")],
     rows,
   }
@@ -33,18 +31,14 @@ fn coded_by(sheet: Unpaired) -> Str {
 }
 
 // Says what each old category's proportions rest on. Its counts of pairs include strays.
-pub fn support(sample: Study, sifted: Sifted, style: Style) -> Table {
+pub fn support(study: Study, sifted: Sifted, style: Style) -> Table {
   measured = sifted.measured
-  var pool_pairs = List.filled(measured.pools.size, 0)
-  for cause, pairs in sifted.all_pairs {
-    if measured.pool_of[cause] is some(at) { pool_pairs[at] += pairs }
-  }
-
+  pool_pairs = sifted.all_pool_pairs()
   var rows = List<List<Text>>()
-  for cause, category in sample.old_list.categories {
+  for cause, category in study.old_list.categories {
     pairs = sifted.all_pairs[cause]
     pool_cells: List<Text> = if measured.pool_of[cause] is some(at) {
-      head = sample.old_list.categories[measured.pools[at].head]
+      head = study.old_list.categories[measured.pools[at].head]
       [Support.in_pool(pairs, pool_pairs[at]).name, head.code, style.count(pool_pairs[at])]
     } else {
       [Support.unsupported.name, "", ""]
@@ -58,7 +52,7 @@ pub fn support(sample: Study, sifted: Sifted, style: Style) -> Table {
     notes: [
       "A category with fewer than {measured.min_pairs.with_noun("pair", "pairs")} is pooled with "
         + "its parent. If no pool gets that many, it's unsupported.",
-    ] + thinned_notes(sample, sifted),
+    ] + thinned_notes(study, sifted),
     columns: [
       words("old"),
       words("title"),
@@ -71,13 +65,13 @@ pub fn support(sample: Study, sifted: Sifted, style: Style) -> Table {
   }
 }
 
-pub fn flows(sample: Study, sifted: Sifted, style: Style) -> Table {
+pub fn flows(study: Study, sifted: Sifted, style: Style) -> Table {
   measured = sifted.measured
   var rows = List<List<Text>>()
   for pool in measured.pools {
-    source = sample.old_list.categories[pool.head]
+    source = study.old_list.categories[pool.head]
     for flow in pool.flows {
-      target = sample.new_list.categories[flow.new_cause]
+      target = study.new_list.categories[flow.new_cause]
       rows.push([
         source.code,
         source.title,
@@ -93,7 +87,7 @@ pub fn flows(sample: Study, sifted: Sifted, style: Style) -> Table {
 
   Table {
     title: "Flows from old categories to new ones",
-    notes: sample_notes(sample, sifted),
+    notes: sample_notes(study, sifted),
     columns: [
       words("old"),
       words("old title"),
@@ -109,12 +103,11 @@ pub fn flows(sample: Study, sifted: Sifted, style: Style) -> Table {
 }
 
 // Has a column for each year, and a row for each new category that gets any deaths.
-pub fn restated(sample: Study, sifted: Sifted, years: [Year], style: Style) -> Table {
-  measured = sifted.measured
-  results = years.map(year => restate(measured, year.deaths, sample.new_list))
+pub fn restated(study: Study, sifted: Sifted, found: Restatement, style: Style) -> Table {
+  years = found.years
   var rows = List<List<Text>>()
-  for cause, category in sample.new_list.categories {
-    deaths = results.map(each => each.deaths[cause])
+  for cause, category in study.new_list.categories {
+    deaths = years.map(year => year.counts.deaths[cause])
     if deaths.any(count => count > 0) {
       rows.push(yearly_row(category.code, category.title, deaths, style))
     }
@@ -122,17 +115,16 @@ pub fn restated(sample: Study, sifted: Sifted, years: [Year], style: Style) -> T
 
   // No category has a blank code, so these rows can't be mistaken for one. CSV has no total, which
   // would double the sum of a column.
-  rows.push(yearly_row("", "(unsupported)", results.map(each => each.unsupported), style))
+  rows.push(yearly_row("", "(unsupported)", years.map(year => year.counts.unsupported), style))
   if style is :terminal {
-    totals = results.map(each => each.deaths.sum() + each.unsupported)
-    rows.push(yearly_row("", "(total)", totals, style))
+    rows.push(yearly_row("", "(total)", years.map(year => year.counts.total()), style))
   }
 
   Table {
     title: "Earlier counts, restated under the new list",
-    notes: sample_notes(sample, sifted)
-      + unsupported_notes(sample, measured, years)
-      + subtotal_notes("old", sample.old_list, years),
+    notes: sample_notes(study, sifted)
+      + unsupported_notes(study, found.unsupported)
+      + subtotal_notes("old", study.old_list, found.old_subtotals),
     columns: [words("new"), words("title")] + years.map(year => numbers("{year.number}")),
     rows,
   }
@@ -143,28 +135,22 @@ fn yearly_row(code: Str, title: Str, deaths: [Int], style: Style) -> List<Text> 
   labels + deaths.map(count => style.count(count))
 }
 
-// The years on each side of the change, with the rows and notes of any table that compares them.
-pub data Comparison { years: Changeover, rows: List<(Cause, Jump)>, notes: List<Text> }
-
-// Has a row for each new category that has deaths in either year, under either list.
-pub fn compare(sample: Study, sifted: Sifted, years: Changeover) -> Comparison {
-  measured = sifted.measured
-  var rows = List<(Cause, Jump)>()
-  for cause, jump in jumps.explain(
-    measured, sample.old_list, sample.new_list, sample.was.heirs_of, years,
-  ) {
-    if jump.before > 0 or jump.restated > 0 or jump.after > 0 { rows.push((cause, jump)) }
-  }
-
-  notes = sample_notes(sample, sifted)
-    + unsupported_notes(sample, measured, [years.before])
-    + dropped_notes(sample, years.before)
-    + subtotal_notes("old", sample.old_list, [years.before])
-    + subtotal_notes("new", sample.new_list, [years.after])
-  Comparison { years, rows, notes }
+// The notes that the tables of jumps and of margins share.
+pub fn comparison_notes(study: Study, sifted: Sifted, compared: Comparison) -> List<Text> {
+  dropped_lead = "Old categories with deaths that no new one continues"
+  sample_notes(study, sifted)
+    + unsupported_notes(study, compared.unsupported)
+    + codes_note(dropped_lead, study.old_list, compared.dropped)
+    + subtotal_notes("old", study.old_list, compared.old_subtotals)
+    + subtotal_notes("new", study.new_list, compared.new_subtotals)
 }
 
-pub fn explained_jumps(sample: Study, compared: Comparison, style: Style) -> Table {
+pub fn explained_jumps(
+  study: Study,
+  compared: Comparison,
+  notes: List<Text>,
+  style: Style,
+) -> Table {
   var columns: List<Column> = [words("new"), words("title"), words("parent")]
   columns.extend([numbers("before"), numbers("after"), numbers("jump")])
   for heading in ["recoding", "real change", "explained %"] {
@@ -175,10 +161,10 @@ pub fn explained_jumps(sample: Study, compared: Comparison, style: Style) -> Tab
 
   Table {
     title: "Jumps from {compared.years.before.number} to {compared.years.after.number}",
-    notes: compared.notes,
+    notes,
     columns,
     rows: compared.rows.map(((cause, jump)) => {
-      label_cells(sample.new_list, cause) + jump_cells(jump, style)
+      label_cells(study.new_list, cause) + jump_cells(jump, style)
     }),
   }
 }
@@ -208,16 +194,20 @@ fn jump_cells(jump: Jump, style: Style) -> List<Text> {
 }
 
 pub fn margins_of_error(
-  sample: Study,
-  measured: Bridge,
+  study: Study,
   compared: Comparison,
-  confidence: Confidence,
+  assessed: Assessment,
+  notes: List<Text>,
   style: Style,
 ) -> Table {
-  variances = sampling.variances(measured, compared.years.before.deaths, sample.new_list)
+  var rows = List<List<Text>>()
+  for at, (cause, jump) in compared.rows {
+    rows.push(label_cells(study.new_list, cause) + margin_cells(jump, assessed.margins[at], style))
+  }
+
   Table {
     title: "Margins from {compared.years.before.number} to {compared.years.after.number}",
-    notes: compared.notes + ["Margins are at {confidence.percent}% confidence."],
+    notes: notes + ["Margins are at {assessed.confidence.percent}% confidence."],
     columns: [words("new"), words("title"), words("parent")]
       + style.range_columns("restated")
       + [numbers("sampling margin")]
@@ -225,10 +215,7 @@ pub fn margins_of_error(
       + style.range_columns("interval")
       + style.range_columns("real change")
       + [numbers("change margin"), words("verdict"), words("caveat")],
-    rows: compared.rows.map(((cause, jump)) => {
-      found = margins.assess(jump, variances[cause], confidence)
-      label_cells(sample.new_list, cause) + margin_cells(jump, found, style)
-    }),
+    rows,
   }
 }
 
@@ -257,40 +244,26 @@ fn caveat(jump: Jump, style: Style) -> Text {
   caveats.join(" and ")
 }
 
-// A code that was forgotten in the `was` column would show as a jump that recoding explains.
-fn dropped_notes(sample: Study, year: Year) -> List<Text> {
-  codes_note("Old categories with deaths that no new one continues", sample.old_list, cause => {
-    year.deaths[cause] > 0 and sample.was.heirs_of[cause].is_empty()
-  })
-}
-
-fn unsupported_notes(sample: Study, measured: Bridge, years: [Year]) -> List<Text> {
+fn unsupported_notes(study: Study, unsupported: Set<Cause>) -> List<Text> {
   lead = "Old categories whose deaths are unsupported, and not restated"
-  codes_note(lead, sample.old_list, cause => {
-    measured.support(cause) is :unsupported and years.any(year => year.deaths[cause] > 0)
-  })
+  codes_note(lead, study.old_list, unsupported)
 }
 
 // Without this, a category could seem to have enough pairs, and yet not head a pool.
-fn thinned_notes(sample: Study, sifted: Sifted) -> List<Text> {
+fn thinned_notes(study: Study, sifted: Sifted) -> List<Text> {
   lead = "Old categories with too few pairs once strays are left out"
-  codes_note(lead, sample.old_list, cause => sifted.thinned.has(cause))
+  codes_note(lead, study.old_list, sifted.thinned)
 }
 
-fn subtotal_notes(side: Str, list: Classification, years: [Year]) -> List<Text> {
-  headings = counts.likely_subtotals(list, years)
+fn subtotal_notes(side: Str, list: Classification, headings: Set<Cause>) -> List<Text> {
   lead =
     "Warning: {side} headings whose counts look like subtotals, but are taken as their own deaths"
-  codes_note(lead, list, cause => headings.has(cause))
+  codes_note(lead, list, headings)
 }
 
-// Returns a note that names the categories it applies to, or no note if there are none.
-fn codes_note(lead: Str, list: Classification, applies: fn(Cause) -> Bool) -> List<Text> {
-  var codes = List<Text>()
-  for cause, category in list.categories {
-    if applies(cause) { codes.push(category.code) }
-  }
-
+// Returns a note that names these categories in their list's order, or no note if there are none.
+fn codes_note(lead: Str, list: Classification, causes: Set<Cause>) -> List<Text> {
+  codes = causes.keys().sorted().map(cause => list.categories[cause].code[..])
   if codes.is_empty() { [] } else { ["{lead}: {codes.join(", ")}."] }
 }
 
@@ -307,15 +280,15 @@ fn ratio(part: Int, whole: Int) -> Ratio {
 }
 
 // Says which sheets a table of figures rests on.
-fn sample_notes(sample: Study, sifted: Sifted) -> List<Text> {
-  var notes: List<Text> = [pairing_note(sample)]
+fn sample_notes(study: Study, sifted: Sifted) -> List<Text> {
+  var notes: List<Text> = [pairing_note(study)]
   if sifted.left_out is some(count) { notes.push("Stray pairs left out: {count.with_commas()}.") }
   notes
 }
 
-fn pairing_note(sample: Study) -> Text {
-  paired = sample.pairing.pairs.size.with_commas()
-  left_out = sample.pairing.unpaired.size.with_commas()
+fn pairing_note(study: Study) -> Text {
+  paired = study.pairing.pairs.size.with_commas()
+  left_out = study.pairing.unpaired.size.with_commas()
   "Sheets coded by both teams: {paired}. Unpaired, and left out of all proportions: {left_out}."
 }
 

@@ -12,6 +12,8 @@ part proofs/restate
 // `deaths` has a count for each new category. `unsupported` is those that couldn't be restated.
 pub data Restated { deaths: List<Int>, unsupported: Int }
 
+pub fn Restated.total(self) -> Int { @deaths.sum() + @unsupported }
+
 // The claims have their own unit, so that coarser arithmetic in the code can't loosen them.
 const billion = 1_000_000_000
 

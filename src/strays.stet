@@ -14,6 +14,16 @@ pub data Sifted {
   thinned: Set<Cause>,    // The categories that would head a pool, but for losing strays.
 }
 
+// For each pool, how many pairs its categories have, with their strays.
+pub fn Sifted.all_pool_pairs(self) -> List<Int> {
+  var totals = List.filled(@measured.pools.size, 0)
+  for cause, pairs in @all_pairs {
+    if @measured.pool_of[cause] is some(at) { totals[at] += pairs }
+  }
+
+  totals
+}
+
 // The pairs that remain are pooled afresh, since a pool may have too few without its strays.
 pub fn sift(
   old_list: Classification,

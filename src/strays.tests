@@ -31,6 +31,7 @@ test "a pair that stayed is no stray, and doesn't save one in its row" {
   found = sifted([("B1", [5, 6]), ("B2", [6, 6])], 2)
   expect found.left_out == 1 and found.rows() == [(1, 5, 1), (1, 6, 2)]
   expect found.all_pairs == [0, 0, 2, 2, 0] and found.thinned.is_empty()
+  expect found.all_pool_pairs() == [4]
 }
 
 test "a pool's row is judged as a whole" {
