@@ -485,21 +485,43 @@ fn World.write(self) {
   write_file("s/new-counts.csv", new_counts)
 }
 
-// Returns a table's rows, without its headings.
-fn World.printed(self, section: Str) -> List<List<Text>> {
-  outcome = run_command("s --min-pairs {@minimum} --only {section} --csv")
+// A row that the command printed, with its table's headings.
+data Row { headings: List<Text>, cells: List<Text> }
+
+fn Row.text(self, column: Str) -> Text {
+  @cells[@headings.find_where(heading => heading == column) else panic("the table has that column")]
+}
+
+fn Row.number(self, column: Str) -> Int {
+  @text(column).to_int() else panic("a count is a whole number")
+}
+
+// A table that the command printed as CSV.
+data Printed { rows: List<Row>, notes: Text }
+
+// `section` is a table's name, and then any other options.
+fn printed(world: World, section: Str) -> Printed {
+  outcome = run_command("s --min-pairs {world.minimum} --only {section} --csv")
   expect outcome.exit_code == 0
-  copy csv.rows(outcome.stdout, ',')[1..]
+  lines = csv.rows(outcome.stdout, ',')
+  Printed {
+    rows: lines[1..].map(cells => Row { headings: lines[0], cells }),
+    notes: outcome.stderr,
+  }
 }
 
-fn World.printed_notes(self, section: Str) -> Text {
-  run_command("s --min-pairs {@minimum} --only {section} --csv").stderr
+fn Printed.cells(self) -> List<List<Text>> { @rows.map(row => copy row.cells) }
+
+// The same, with just these columns.
+fn Printed.columns(self, names: [Str]) -> List<List<Text>> {
+  @rows.map(row => names.map(name => row.text(name)))
 }
 
-// A table has no row for a cause whose figures are all 0.
-fn figure(rows: [List<Text>], code: Str, column: Int) -> Int {
-  row = rows.first_where(cells => cells[0] == code) else return 0
-  row[column].to_int() else panic("a count is a whole number")
+// Returns a figure of a new cause, or with none of the unsupported deaths. A table has no row for a
+// cause whose figures are all 0.
+fn Printed.figure(self, code: Int?, column: Str) -> Int {
+  row = @rows.first_where(each => each.text("new") == named("N", code)) else return 0
+  row.number(column)
 }
 
 fn with_world(world: World, scene: fn()) {
@@ -523,7 +545,9 @@ test "every sheet that isn't paired is listed, with what each team gave" (world:
     rows.push(["{id}", team, named("O", death.old_team.code()), named("N", death.new_team.code())])
   }
 
-  with_world(world, () => { expect world.printed("unpaired").sorted() == rows.sorted() })
+  with_world(world, () => {
+    expect printed(world, "unpaired").cells().sorted() == rows.sorted()
+  })
 }
 
 test "the support and flows tables are the model's" (drawn: World) with scenarios {
@@ -551,8 +575,8 @@ test "the support and flows tables are the model's" (drawn: World) with scenario
   }
 
   with_world(world, () => {
-    expect world.printed("support") == support
-    expect world.printed("flows") == flows
+    expect printed(world, "support").cells() == support
+    expect printed(world, "flows").cells() == flows
   })
 }
 
@@ -560,12 +584,13 @@ test "restated counts are the exact ones rounded, and keep the total" (drawn: Wo
     with scenarios {
   world = each(drawn, drawn.matched())
   with_world(world, () => {
-    rows = world.printed("restated")
-    for at, year in old_years.sorted() {
-      counts = codes.map(code => figure(rows, "N{code}", 2 + at))
+    shown = printed(world, "restated")
+    for year in old_years {
+      counts = codes.map(code => shown.figure(code, "{year}"))
       (shares, whole) = world.exact(year)
       expect codes.all(to => shares[to] - whole < whole * counts[to] < shares[to] + whole)
-      expect counts.sum() + figure(rows, "", 2 + at) == world.counts(year).sum(each => Int(each))
+      expect counts.sum() + shown.figure(none, "{year}")
+        == world.counts(year).sum(each => Int(each))
     }
   })
 }
@@ -589,10 +614,9 @@ test "if every pair in a pool stayed, its categories go wholly to their successo
     }
   }
 
-  column = 2 + old_years.count(year => year < old_years[0])
   with_world(world, () => {
-    rows = world.printed("restated")
-    expect codes.map(code => figure(rows, "N{code}", column)) == expected
+    shown = printed(world, "restated")
+    expect codes.map(code => shown.figure(code, "{old_years[0]}")) == expected
   })
 }
 
@@ -601,10 +625,10 @@ test "rounding moves no row of the jumps by a whole death, even a heading's" (dr
   world = each(drawn, drawn.matched())
   (shares, whole) = world.exact(world.year_before())
   with_world(world, () => {
-    rows = world.printed("jumps")
+    shown = printed(world, "jumps")
     for heading in codes {
       share = codes.filter(to => world.new_list.is_within(to, heading)).sum(to => shares[to])
-      before_and_recoding = figure(rows, "N{heading}", 3) + figure(rows, "N{heading}", 6)
+      before_and_recoding = shown.figure(heading, "before") + shown.figure(heading, "recoding low")
       expect share - whole < whole * before_and_recoding < share + whole
     }
   })
@@ -622,13 +646,13 @@ test "the restated table is the model's, by largest remainder" (drawn: World) wi
 
   last_labels: List<Text> = ["", "(unsupported)"]
   rows.push(last_labels + years.map(year => "{world.unsupported(year)}"))
-  with_world(world, () => { expect world.printed("restated") == rows })
+  with_world(world, () => { expect printed(world, "restated").cells() == rows })
 }
 
 test "the jumps table is the model's" (drawn: World) with scenarios {
   world = each(drawn, drawn.matched())
   rows = world.new_list.order().filter_map(code => world.jump_row(code))
-  with_world(world, () => { expect world.printed("jumps") == rows })
+  with_world(world, () => { expect printed(world, "jumps").cells() == rows })
 }
 
 test "a row is marked unlinked just if neither the list nor the sample links it" (
@@ -641,8 +665,9 @@ test "a row is marked unlinked just if neither the list nor the sample links it"
   world.batches.retain(batch => batch.new_code != new_cause)
   world.others.retain(death => not death.is_paired())
   with_world(world, () => {
-    marked = world.printed("jumps").filter(row => row[12].starts_with("unlinked"))
-    expect marked.map(row => row[0])
+    unlinked =
+      printed(world, "jumps").rows.filter(row => row.text("caveat").starts_with("unlinked"))
+    expect unlinked.map(row => row.text("new"))
       == world.new_list.order().filter(code => world.is_unlinked(code)).map(code => "N{code}")
   })
 }
@@ -651,17 +676,17 @@ test "the margins table is the model's" (drawn: World) with scenarios {
   world = each(drawn, drawn.matched())
   (confidence, multiplier) = each((90, 1.645), (95, 1.96), (99, 2.576))
   with_world(world, () => {
-    rows = world.printed("margins --confidence {confidence}")
+    shown = printed(world, "margins --confidence {confidence}")
     var expected = List<List<Text>>()
     for code in world.new_list.order() {
       jump = world.jump_row(code) else continue
-      number = [3, 4, 6, 7].map(column => figure([jump], "N{code}", column))
+      number = [3, 4, 6, 7].map(column => jump[column].to_int() else panic("it's a count"))
       (before, after) = (number[0], number[1])
       (low, high) = (before + number[2], before + number[3])
 
       // Within a thousandth of a half either way will do, and the rest goes by what was printed.
-      sampling = figure(rows, "N{code}", 5)
-      change = figure(rows, "N{code}", 12)
+      sampling = shown.figure(code, "sampling margin")
+      change = shown.figure(code, "change margin")
       variance = world.variance(code)
       expect (F64(sampling) - multiplier * variance.sqrt()).abs() <= 0.501
       expect (F64(change) - multiplier * (variance + F64(high + after)).sqrt()).abs() <= 0.501
@@ -678,33 +703,33 @@ test "the margins table is the model's" (drawn: World) with scenarios {
       expected.push(row)
     }
 
-    expect rows == expected
+    expect shown.cells() == expected
   })
 }
 
 test "the margins agree with the restated counts and the jumps, as printed" (drawn: World)
     with scenarios {
   world = each(drawn, drawn.matched())
-  column = 2 + old_years.count(year => year < world.year_before())
+  year = "{world.year_before()}"
+  in_both = ["new", "title", "parent", "real change low", "real change high", "caveat"]
   with_world(world, () => {
-    rows = world.printed("margins")
-    expect rows.map(row => row[..3] + row[10..12] + row[14..])
-      == world.printed("jumps").map(row => row[..3] + row[8..10] + row[12..])
+    shown = printed(world, "margins")
+    expect shown.columns(in_both) == printed(world, "jumps").columns(in_both)
 
-    restated = world.printed("restated")
+    restated = printed(world, "restated")
     for heading in codes {
       within = codes.filter(code => world.new_list.is_within(code, heading))
-      expect figure(rows, "N{heading}", 3) == within.sum(to => figure(restated, "N{to}", column))
+      expect shown.figure(heading, "restated low") == within.sum(to => restated.figure(to, year))
     }
   })
 }
 
 // Returns the two ends of what each new category would have shown in the year before the change.
-fn World.printed_ranges(self) -> List<(Int, Int)> {
-  rows = @printed("jumps")
+fn printed_ranges(world: World) -> List<(Int, Int)> {
+  shown = printed(world, "jumps")
   codes.map(code => {
-    before = figure(rows, "N{code}", 3)
-    (before + figure(rows, "N{code}", 6), before + figure(rows, "N{code}", 7))
+    before = shown.figure(code, "before")
+    (before + shown.figure(code, "recoding low"), before + shown.figure(code, "recoding high"))
   })
 }
 
@@ -715,7 +740,7 @@ test "counts published by an unsupported heading give ranges that hold the detai
   world = World { ..drawn, after: [1; 5] }
   year = world.year_before()
   with_world(world, () => {
-    detailed = world.printed_ranges()
+    detailed = printed_ranges(world)
     for heading in codes.filter(code => world.pool(code) is none) {
       merged = codes.filter(code => world.old_list.is_within(code, heading))
       var counts = "year,cause,deaths\n"
@@ -725,7 +750,7 @@ test "counts published by an unsupported heading give ranges that hold the detai
       }
 
       write_file("s/old-counts.csv", counts)
-      for code, (low, high) in world.printed_ranges() {
+      for code, (low, high) in printed_ranges(world) {
         // The two tables are rounded apart, so they may differ by one death.
         expect low <= detailed[code].0 + 1 and detailed[code].1 - 1 <= high
       }
@@ -748,18 +773,18 @@ test "the notes name each category that a reader should know about" (world: Worl
   })
 
   with_world(world, () => {
-    expect world.printed_notes("restated")
+    expect printed(world, "restated").notes
       == world.pairing_note()
         + world.unsupported_note(old_years)
         + world.old_subtotal_note(old_years)
-    expect world.printed_notes("jumps")
+    expect printed(world, "jumps").notes
       == world.pairing_note()
         + world.unsupported_note([year])
         + dropped
         + world.old_subtotal_note([year])
         + new_subtotals
-    expect world.printed_notes("margins")
-      == world.printed_notes("jumps") + "Margins are at 95% confidence.\n"
+    expect printed(world, "margins").notes
+      == printed(world, "jumps").notes + "Margins are at 95% confidence.\n"
   })
 }
 
@@ -768,9 +793,9 @@ test "neither unpaired sheets nor the order of sheets changes a figure" (world: 
   others = world.others.filter(death => death.is_paired())
   sections = ["support", "flows", "restated", "jumps", "margins"]
   with_world(world, () => {
-    tables = sections.map(section => world.printed(section))
+    tables = sections.map(section => printed(world, section).cells())
     World { ..world, batches: world.batches.reversed(), others: others.reversed() }.write()
-    expect sections.map(section => world.printed(section)) == tables
+    expect sections.map(section => printed(world, section).cells()) == tables
   })
 }
 
@@ -783,17 +808,17 @@ test "leaving strays out is like deleting their sheets, and the note counts them
   note = "Stray pairs left out: {world.deaths().size - rest.deaths().size}.\n"
   sections = ["flows", "restated", "jumps", "margins"]
   with_world(rest, () => {
-    tables = sections.map(section => rest.printed(section))
-    notes =
-      sections.map(section => rest.printed_notes(section).trim_prefix(rest.pairing_note()) + "")
+    tables = sections.map(section => printed(rest, section))
     world.write()
     for at, section in sections {
-      expect world.printed("{section} --min-flow {min_flow}") == tables[at]
-      expect world.printed_notes("{section} --min-flow {min_flow}")
-        == world.pairing_note() + note + notes[at]
+      shown = printed(world, "{section} --min-flow {min_flow}")
+      expect shown.rows == tables[at].rows
+      expect shown.notes
+        == world.pairing_note() + note + tables[at].notes.trim_prefix(rest.pairing_note())
     }
 
-    expect world.printed("unpaired --min-flow {min_flow}") == world.printed("unpaired")
+    expect printed(world, "unpaired --min-flow {min_flow}").cells()
+      == printed(world, "unpaired").cells()
   })
 }
 
@@ -822,9 +847,10 @@ test "support counts strays, and changes only if they leave a pool too thin" (
     world.old_list.note(lead, "O", code => world.pool(code) == code and rest.pool(code) != code)
   section = "support --min-flow {min_flow}"
   with_world(world, () => {
-    expect world.printed(section) == rows
-    expect world.printed_notes(section) == world.printed_notes("support") + note
-    if note.is_empty() { expect rows == world.printed("support") }
+    (shown, plain) = (printed(world, section), printed(world, "support"))
+    expect shown.cells() == rows
+    expect shown.notes == plain.notes + note
+    if note.is_empty() { expect rows == plain.cells() }
   })
 }
 
@@ -834,8 +860,9 @@ test "no printed proportion rests on too few pairs, once strays are left out" (
 ) with scenarios {
   world = each(drawn, drawn.matched())
   with_world(world, () => {
-    for pool, rows in world.printed("flows --min-flow {min_flow}").group_by(row => copy row[0]) {
-      expect rows.sum(row => figure([row], pool, 5)) >= world.minimum
+    flows = printed(world, "flows --min-flow {min_flow}")
+    for _, rows in flows.rows.group_by(row => row.text("old")) {
+      expect rows.sum(row => row.number("pairs")) >= world.minimum
     }
   })
 }
@@ -862,8 +889,9 @@ fn World.unchanged(self) -> World {
 }
 
 // Returns the new categories that are called a rise or a fall.
-fn World.printed_changes(self) -> List<Text> {
-  @printed("margins").filter(row => row[13] != "unclear").map(row => copy row[0])
+fn printed_changes(world: World) -> List<Text> {
+  changes = printed(world, "margins").rows.filter(row => row.text("verdict") != "unclear")
+  changes.map(row => row.text("new"))
 }
 
 test "if nothing changed, pooling with a category that has no successor reports no change" (
@@ -881,7 +909,7 @@ test "if nothing changed, pooling with a category that has no successor reports 
   })
 
   study = world.unchanged()
-  with_world(study, () => { expect study.printed_changes() == [] })
+  with_world(study, () => { expect printed_changes(study) == [] })
 }
 
 test "if nothing changed, sheets that are coded to headings report no change" (
@@ -902,7 +930,7 @@ test "if nothing changed, sheets that are coded to headings report no change" (
     }
   }
 
-  with_world(study, () => { expect study.printed_changes() == [] })
+  with_world(study, () => { expect printed_changes(study) == [] })
 }
 
 test "a category whose pairs all went to the one cause that names it keeps its count" (
@@ -934,10 +962,9 @@ test "a category whose pairs all went to the one cause that names it keeps its c
     expected[homes[code]] += world.old_counts[0][code]
   }
 
-  column = 2 + old_years.count(year => year < old_years[0])
   with_world(world, () => {
-    rows = world.printed("restated")
-    expect codes.map(code => figure(rows, "N{code}", column)) == expected
+    shown = printed(world, "restated")
+    expect codes.map(code => shown.figure(code, "{old_years[0]}")) == expected
   })
 }
 
@@ -947,15 +974,15 @@ test "every pair that kept to its category's nearest causes is still in the flow
 ) with scenarios {
   world = each(drawn, drawn.matched())
   with_world(world, () => {
-    support = world.printed("support --min-flow {min_flow}")
-    flows = world.printed("flows --min-flow {min_flow}")
+    support = printed(world, "support --min-flow {min_flow}").rows
+    flows = printed(world, "flows --min-flow {min_flow}").rows
     for pool in codes {
-      members =
-        codes.filter(code => support.any(row => row[0] == "O{code}" and row[4] == "O{pool}"))
+      in_pool = support.filter(row => row.text("pool") == "O{pool}")
+      members = codes.filter(code => in_pool.any(row => row.text("old") == "O{code}"))
       kept = members.flat_map(code => world.own_pairs(code).filter(to => world.is_near(code, to)))
       for to in codes {
-        into = flows.filter(row => row[3] == "N{to}")
-        expect figure(into, "O{pool}", 5) >= kept.count(each => each == to)
+        flow = flows.first_where(row => row.text("old") == "O{pool}" and row.text("new") == "N{to}")
+        expect (flow?.number("pairs") else 0) >= kept.count(each => each == to)
       }
     }
   })
