@@ -301,8 +301,20 @@ fn World.is_unlinked(self, heading: Int) -> Bool {
   })
 }
 
-// Returns a new category's row in the table of jumps, if it has one.
-fn World.jump_row(self, code: Int) -> List<Text>? {
+// A new category's figures, with all that's under it. `low` and `high` are the ends of its restated
+// count.
+data Figures {
+  before: Int,
+  after: Int,
+  low: Int,
+  high: Int,
+  unplaced: Int,
+  is_pooled: Bool,
+  is_unlinked: Bool,
+}
+
+// Returns none if the category has no row in the table of jumps.
+fn World.figures(self, code: Int) -> Figures? {
   counts = @counts(@year_before())
   sources = codes.filter(source => counts[source] > 0)
   within = codes.filter(each => @new_list.is_within(each, code))
@@ -315,25 +327,22 @@ fn World.jump_row(self, code: Int) -> List<Text>? {
   range_width = sources
     .filter(source => @pool(source) is none and @may_belong(source, code))
     .sum(source => Int(counts[source]))
-  high = low + range_width
 
-  var row: List<Text> = ["N{code}", "New {code}", named("N", @new_list.parent(code))]
-  jump = after - before
-  for number in [before, after, jump, low - before, high - before, after - high, after - low] {
-    row.push("{number}")
+  Figures {
+    before,
+    after,
+    low,
+    high: low + range_width,
+    unplaced: @unplaced(code),
+    is_pooled: sources.any(source => within.any(to => @pools_into(source, to))),
+    is_unlinked: @is_unlinked(code),
   }
+}
 
-  for end in if jump > 0 { [low, high] } else { [high, low] } {
-    row.push(if jump == 0 { "" } else { percent(end - before, jump) })
-  }
-
-  var caveats = List<Text>()
-  if @is_unlinked(code) { caveats.push("unlinked") }
-  if sources.any(source => within.any(to => @pools_into(source, to))) { caveats.push("pooled") }
-  if range_width > 0 { caveats.push("{range_width} unsupported") }
-  if @unplaced(code) > 0 { caveats.push("{@unplaced(code)} unplaced") }
-  row.push(caveats.join(" and "))
-  row
+fn Figures.verdict(self, change_margin: Int) -> Str {
+  if @is_unlinked { return "unclear" }
+  if @after - @high > change_margin + @unplaced { return "rise" }
+  if @after - @low < -change_margin - @unplaced { "fall" } else { "unclear" }
 }
 
 // For each of a pool's pairs, how many of its deaths a row would get if all were like that one.
@@ -393,6 +402,46 @@ fn World.matched(self) -> World {
   }
 
   world
+}
+
+fn jump_row(world: World, code: Int, figures: Figures) -> List<Text> {
+  Figures { before, after, low, high, .. } = figures
+  jump = after - before
+  var row = labels_of(world, code)
+  for number in [before, after, jump, low - before, high - before, after - high, after - low] {
+    row.push("{number}")
+  }
+
+  for end in if jump > 0 { [low, high] } else { [high, low] } {
+    row.push(if jump == 0 { "" } else { percent(end - before, jump) })
+  }
+
+  row.push(caveat(figures))
+  row
+}
+
+// `sampling` and `change` are the two margins.
+fn margin_row(world: World, code: Int, figures: Figures, sampling: Int, change: Int) -> List<Text> {
+  Figures { before, after, low, high, .. } = figures
+  var row = labels_of(world, code)
+  row.append([low, high, sampling].map(count => "{count}"))
+  row.append([low, high, max(low - sampling, 0), high + sampling].map(end => ratio(end, before)))
+  row.append([after - high, after - low, change].map(count => "{count}"))
+  row.extend([figures.verdict(change), caveat(figures)])
+  row
+}
+
+fn labels_of(world: World, code: Int) -> List<Text> {
+  ["N{code}", "New {code}", named("N", world.new_list.parent(code))]
+}
+
+fn caveat(figures: Figures) -> Text {
+  var caveats = List<Text>()
+  if figures.is_unlinked { caveats.push("unlinked") }
+  if figures.is_pooled { caveats.push("pooled") }
+  if figures.high > figures.low { caveats.push("{figures.high - figures.low} unsupported") }
+  if figures.unplaced > 0 { caveats.push("{figures.unplaced} unplaced") }
+  caveats.join(" and ")
 }
 
 fn Outline.looks_like_subtotal(self, counts: Yearly, heading: Int) -> Bool {
@@ -651,7 +700,7 @@ test "the restated table is the model's, by largest remainder" (drawn: World) wi
 
 test "the jumps table is the model's" (drawn: World) with scenarios {
   world = each(drawn, drawn.matched())
-  rows = world.new_list.order().filter_map(code => world.jump_row(code))
+  rows = world.new_list.order().filter_map(code => jump_row(world, code, try world.figures(code)))
   with_world(world, () => { expect printed(world, "jumps").cells() == rows })
 }
 
@@ -679,28 +728,16 @@ test "the margins table is the model's" (drawn: World) with scenarios {
     shown = printed(world, "margins --confidence {confidence}")
     var expected = List<List<Text>>()
     for code in world.new_list.order() {
-      jump = world.jump_row(code) else continue
-      number = [3, 4, 6, 7].map(column => jump[column].to_int() else panic("it's a count"))
-      (before, after) = (number[0], number[1])
-      (low, high) = (before + number[2], before + number[3])
+      figures = world.figures(code) else continue
 
       // Within a thousandth of a half either way will do, and the rest goes by what was printed.
       sampling = shown.figure(code, "sampling margin")
       change = shown.figure(code, "change margin")
       variance = world.variance(code)
+      counted = F64(figures.high + figures.after)
       expect (F64(sampling) - multiplier * variance.sqrt()).abs() <= 0.501
-      expect (F64(change) - multiplier * (variance + F64(high + after)).sqrt()).abs() <= 0.501
-
-      var verdict = "unclear"
-      if after - high > change + world.unplaced(code) { verdict = "rise" }
-      if after - low < -change - world.unplaced(code) { verdict = "fall" }
-      if world.is_unlinked(code) { verdict = "unclear" }
-
-      var row = copy jump[..3]
-      row.append([low, high, sampling].map(count => "{count}"))
-      row.append([low, high, max(low - sampling, 0), high + sampling].map(n => ratio(n, before)))
-      row.extend([jump[8], jump[9], "{change}", verdict, jump[12]])
-      expected.push(row)
+      expect (F64(change) - multiplier * (variance + counted).sqrt()).abs() <= 0.501
+      expected.push(margin_row(world, code, figures, sampling, change))
     }
 
     expect shown.cells() == expected
