@@ -1,116 +1,13 @@
 // Runs the whole command on generated studies, and compares it with the model.
-import csv
-import server/scenarios { run_command, write_file }
-import ./main
+import server/scenarios
+import ./model/running { files_of, printed }
+import ./model/shapes { matched, unchanged }
 import ./model/wording {
   codes_note, jump_row, margin_row, named, old_subtotal_note, pairing_note, percent, subtotal_words,
   unsupported_note,
 }
-import ./model/world { Batch, Code, MinFlow, World, Yearly, codes, old_years }
-
-// Few drawn studies pool categories that have successors. This one has the same outline on both
-// sides, all under one heading, and a small sample. Each Nn was On, unless that's a heading.
-fn World.matched(self) -> World {
-  var world = World { ..self, batches: copy @batches.first_items(3), minimum: max(@minimum, 3) }
-  for code in codes {
-    if @old_list.parent(code) is none { world.old_list.parents[code] = 4 }
-  }
-
-  world.new_list = world.old_list
-  for code in codes {
-    is_heading = codes.any(each => world.old_list.parent(each) == code)
-    world.was[code] = if is_heading { [] } else { [Code(code)] }
-  }
-
-  world
-}
-
-// A count of 0 is left out, apart from the first, without which the year might have no row.
-fn count_rows(year: Int, side: Str, counts: Yearly) -> Text {
-  listed = codes.filter(code => code == 0 or counts[code] > 0)
-  listed.map(code => "{year},{side}{code},{counts[code]}\n").join("")
-}
-
-fn World.write(self) {
-  var old_list = "code,title,parent\n", new_list = "code,title,parent,was\n"
-  for code in codes {
-    old_list.add("O{code},Old {code},{named("O", @old_list.parent(code))}\n")
-    was = @was[code].map(source => "O{source}").join(";")
-    new_list.add("N{code},New {code},{named("N", @new_list.parent(code))},{was}\n")
-  }
-
-  var old_counts = "year,cause,deaths\n"
-  for year in old_years { old_counts.add(count_rows(year, "O", @counts(year))) }
-  new_counts = "year,cause,deaths\n"
-    + count_rows(@first_new_year + 1, "N", @later)
-    + count_rows(@first_new_year, "N", @after)
-
-  var old_sheets = "id,cause\n", new_sheets = "id,cause\n"
-  for id, death in @deaths() {
-    if death.old_team is not :no_sheet {
-      old_sheets.add("{id},{named("O", death.old_team.code())}\n")
-    }
-  }
-
-  for id, death in reverse @deaths() {
-    if death.new_team is not :no_sheet {
-      new_sheets.add("{id},{named("N", death.new_team.code())}\n")
-    }
-  }
-
-  write_file("s/old-list.csv", old_list)
-  write_file("s/new-list.csv", new_list)
-  write_file("s/old-sheets.csv", old_sheets)
-  write_file("s/new-sheets.csv", new_sheets)
-  write_file("s/old-counts.csv", old_counts)
-  write_file("s/new-counts.csv", new_counts)
-}
-
-// A row that the command printed, with its table's headings.
-data Row { headings: List<Text>, cells: List<Text> }
-
-fn Row.text(self, column: Str) -> Text {
-  @cells[@headings.find_where(heading => heading == column) else panic("the table has that column")]
-}
-
-fn Row.number(self, column: Str) -> Int {
-  @text(column).to_int() else panic("a count is a whole number")
-}
-
-// A table that the command printed as CSV.
-data Printed { rows: List<Row>, notes: Text }
-
-// `section` is a table's name, and then any other options.
-fn printed(world: World, section: Str) -> Printed {
-  outcome = run_command("s --min-pairs {world.minimum} --only {section} --csv")
-  expect outcome.exit_code == 0
-  lines = csv.rows(outcome.stdout, ',')
-  Printed {
-    rows: lines[1..].map(cells => Row { headings: lines[0], cells }),
-    notes: outcome.stderr,
-  }
-}
-
-fn Printed.cells(self) -> List<List<Text>> { @rows.map(row => copy row.cells) }
-
-// The same, with just these columns.
-fn Printed.columns(self, names: [Str]) -> List<List<Text>> {
-  @rows.map(row => names.map(name => row.text(name)))
-}
-
-// Returns a figure of a new cause, or with none of the unsupported deaths. A table has no row for a
-// cause whose figures are all 0.
-fn Printed.figure(self, code: Int?, column: Str) -> Int {
-  row = @rows.first_where(each => each.text("new") == named("N", code)) else return 0
-  row.number(column)
-}
-
-fn with_world(world: World, scene: fn()) {
-  scenarios.run(main.main, autostart: false, () => {
-    world.write()
-    scene()
-  })
-}
+import ./model/world { Batch, Code, MinFlow, World, codes, old_years }
+import ./small_study { SmallStudy }
 
 test "every sheet that isn't paired is listed, with what each team gave" (world: World)
     with scenarios {
@@ -126,13 +23,13 @@ test "every sheet that isn't paired is listed, with what each team gave" (world:
     rows.push(["{id}", team, named("O", death.old_team.code()), named("N", death.new_team.code())])
   }
 
-  with_world(world, () => {
+  files_of(world).run(() => {
     expect printed(world, "unpaired").cells().sorted() == rows.sorted()
   })
 }
 
 test "the support and flows tables are the model's" (drawn: World) with scenarios {
-  world = each(drawn, drawn.matched())
+  world = each(drawn, matched(drawn))
   var support = List<List<Text>>(), flows = List<List<Text>>()
   for code in world.old_list.order() {
     labels: List<Text> = ["O{code}", "Old {code}"]
@@ -155,7 +52,7 @@ test "the support and flows tables are the model's" (drawn: World) with scenario
     }
   }
 
-  with_world(world, () => {
+  files_of(world).run(() => {
     expect printed(world, "support").cells() == support
     expect printed(world, "flows").cells() == flows
   })
@@ -163,8 +60,8 @@ test "the support and flows tables are the model's" (drawn: World) with scenario
 
 test "restated counts are the exact ones rounded, and keep the total" (drawn: World)
     with scenarios {
-  world = each(drawn, drawn.matched())
-  with_world(world, () => {
+  world = each(drawn, matched(drawn))
+  files_of(world).run(() => {
     shown = printed(world, "restated")
     for year in old_years {
       counts = codes.map(code => shown.figure(code, "{year}"))
@@ -178,7 +75,7 @@ test "restated counts are the exact ones rounded, and keep the total" (drawn: Wo
 
 test "if every pair in a pool stayed, its categories go wholly to their successors" (drawn: World)
     with scenarios {
-  var world = World { ..each(drawn, drawn.matched()), others: [] }
+  var world = World { ..each(drawn, matched(drawn)), others: [] }
   world.batches = world.batches.filter_map(batch => {
     Batch { ..batch, new_code: Code(try world.successor(batch.old_code)) }
   })
@@ -195,7 +92,7 @@ test "if every pair in a pool stayed, its categories go wholly to their successo
     }
   }
 
-  with_world(world, () => {
+  files_of(world).run(() => {
     shown = printed(world, "restated")
     expect codes.map(code => shown.figure(code, "{old_years[0]}")) == expected
   })
@@ -203,9 +100,9 @@ test "if every pair in a pool stayed, its categories go wholly to their successo
 
 test "rounding moves no row of the jumps by a whole death, even a heading's" (drawn: World)
     with scenarios {
-  world = each(drawn, drawn.matched())
+  world = each(drawn, matched(drawn))
   (shares, whole) = world.exact(world.year_before())
-  with_world(world, () => {
+  files_of(world).run(() => {
     shown = printed(world, "jumps")
     for heading in codes {
       share = codes.filter(to => world.new_list.is_within(to, heading)).sum(to => shares[to])
@@ -216,7 +113,7 @@ test "rounding moves no row of the jumps by a whole death, even a heading's" (dr
 }
 
 test "the restated table is the model's, by largest remainder" (drawn: World) with scenarios {
-  world = each(drawn, drawn.matched())
+  world = each(drawn, matched(drawn))
   years = old_years.sorted()
   restated = years.map(year => world.restated(year))
   var rows = List<List<Text>>()
@@ -227,13 +124,13 @@ test "the restated table is the model's, by largest remainder" (drawn: World) wi
 
   last_labels: List<Text> = ["", "(unsupported)"]
   rows.push(last_labels + years.map(year => "{world.unsupported(year)}"))
-  with_world(world, () => { expect printed(world, "restated").cells() == rows })
+  files_of(world).run(() => { expect printed(world, "restated").cells() == rows })
 }
 
 test "the jumps table is the model's" (drawn: World) with scenarios {
-  world = each(drawn, drawn.matched())
+  world = each(drawn, matched(drawn))
   rows = world.new_list.order().filter_map(code => jump_row(world, code, try world.figures(code)))
-  with_world(world, () => { expect printed(world, "jumps").cells() == rows })
+  files_of(world).run(() => { expect printed(world, "jumps").cells() == rows })
 }
 
 test "a row is marked unlinked just if neither the list nor the sample links it" (
@@ -245,7 +142,7 @@ test "a row is marked unlinked just if neither the list nor the sample links it"
   world.was[new_cause] = []
   world.batches.retain(batch => batch.new_code != new_cause)
   world.others.retain(death => not death.is_paired())
-  with_world(world, () => {
+  files_of(world).run(() => {
     unlinked =
       printed(world, "jumps").rows.filter(row => row.text("caveat").starts_with("unlinked"))
     expect unlinked.map(row => row.text("new"))
@@ -254,9 +151,9 @@ test "a row is marked unlinked just if neither the list nor the sample links it"
 }
 
 test "the margins table is the model's" (drawn: World) with scenarios {
-  world = each(drawn, drawn.matched())
+  world = each(drawn, matched(drawn))
   (confidence, multiplier) = each((90, 1.645), (95, 1.96), (99, 2.576))
-  with_world(world, () => {
+  files_of(world).run(() => {
     shown = printed(world, "margins --confidence {confidence}")
     var expected = List<List<Text>>()
     for code in world.new_list.order() {
@@ -278,10 +175,10 @@ test "the margins table is the model's" (drawn: World) with scenarios {
 
 test "the margins agree with the restated counts and the jumps, as printed" (drawn: World)
     with scenarios {
-  world = each(drawn, drawn.matched())
+  world = each(drawn, matched(drawn))
   year = "{world.year_before()}"
   in_both = ["new", "title", "parent", "real change low", "real change high", "caveat"]
-  with_world(world, () => {
+  files_of(world).run(() => {
     shown = printed(world, "margins")
     expect shown.columns(in_both) == printed(world, "jumps").columns(in_both)
 
@@ -308,17 +205,16 @@ test "counts published by an unsupported heading give ranges that hold the detai
   // Every new cause has a death afterward, so each has a row in both tables.
   world = World { ..drawn, after: [1; 5] }
   year = world.year_before()
-  with_world(world, () => {
+  files_of(world).run(() => {
     detailed = printed_ranges(world)
     for heading in codes.filter(code => world.pool(code) is none) {
       merged = codes.filter(code => world.old_list.is_within(code, heading))
-      var counts = "year,cause,deaths\n"
-      counts.add("{year},O{heading},{merged.sum(code => Int(world.counts(year)[code]))}\n")
+      var counts = "{year},O{heading},{merged.sum(code => Int(world.counts(year)[code]))}\n"
       for code in codes.filter(each => not merged.has(each)) {
         counts.add("{year},O{code},{world.counts(year)[code]}\n")
       }
 
-      write_file("s/old-counts.csv", counts)
+      SmallStudy { ..files_of(world), old_counts: counts }.write()
       for code, (low, high) in printed_ranges(world) {
         // The two tables are rounded apart, so they may differ by one death.
         expect low <= detailed[code].0 + 1 and detailed[code].1 - 1 <= high
@@ -342,7 +238,7 @@ test "the notes name each category that a reader should know about" (world: Worl
     world.new_list.looks_like_subtotal(world.after, code)
   })
 
-  with_world(world, () => {
+  files_of(world).run(() => {
     expect printed(world, "restated").notes
       == pairing_note(world)
         + unsupported_note(world, old_years)
@@ -362,9 +258,10 @@ test "neither unpaired sheets nor the order of sheets changes a figure" (world: 
     with scenarios {
   others = world.others.filter(death => death.is_paired())
   sections = ["support", "flows", "restated", "jumps", "margins"]
-  with_world(world, () => {
+  files_of(world).run(() => {
     tables = sections.map(section => printed(world, section).cells())
-    World { ..world, batches: world.batches.reversed(), others: others.reversed() }.write()
+    files_of(World { ..world, batches: world.batches.reversed(), others: others.reversed() })
+      .write()
     expect sections.map(section => printed(world, section).cells()) == tables
   })
 }
@@ -373,13 +270,13 @@ test "leaving strays out is like deleting their sheets, and the note counts them
   drawn: World,
   min_flow: MinFlow,
 ) with scenarios {
-  world = each(drawn, drawn.matched())
+  world = each(drawn, matched(drawn))
   rest = world.without_strays(min_flow)
   note = "Stray pairs left out: {world.deaths().size - rest.deaths().size}.\n"
   sections = ["flows", "restated", "jumps", "margins"]
-  with_world(rest, () => {
+  files_of(rest).run(() => {
     tables = sections.map(section => printed(rest, section))
-    world.write()
+    files_of(world).write()
     for at, section in sections {
       shown = printed(world, "{section} --min-flow {min_flow}")
       expect shown.rows == tables[at].rows
@@ -396,7 +293,7 @@ test "support counts strays, and changes only if they leave a pool too thin" (
   drawn: World,
   min_flow: MinFlow,
 ) with scenarios {
-  world = each(drawn, drawn.matched())
+  world = each(drawn, matched(drawn))
   rest = world.without_strays(min_flow)
   var rows = List<List<Text>>()
   for code in world.old_list.order() {
@@ -420,7 +317,7 @@ test "support counts strays, and changes only if they leave a pool too thin" (
     code => world.pool(code) == code and rest.pool(code) != code,
   )
   section = "support --min-flow {min_flow}"
-  with_world(world, () => {
+  files_of(world).run(() => {
     (shown, plain) = (printed(world, section), printed(world, "support"))
     expect shown.cells() == rows
     expect shown.notes == plain.notes + note
@@ -432,34 +329,13 @@ test "no printed proportion rests on too few pairs, once strays are left out" (
   drawn: World,
   min_flow: MinFlow,
 ) with scenarios {
-  world = each(drawn, drawn.matched())
-  with_world(world, () => {
+  world = each(drawn, matched(drawn))
+  files_of(world).run(() => {
     flows = printed(world, "flows --min-flow {min_flow}")
     for _, rows in flows.rows.group_by(row => row.text("old")) {
       expect rows.sum(row => row.number("pairs")) >= world.minimum
     }
   })
-}
-
-// The same study, but nothing really changed, and the sample is an exact miniature. Each of a
-// category's pairs stands for as many deaths, which the later year has under that pair's new cause.
-// A category with no pairs has them under a cause that continues it.
-fn World.unchanged(self) -> World {
-  var before: Yearly = [0; 5], after: Yearly = [0; 5]
-  for code in codes {
-    var targets = @own_pairs(code)
-    if targets.is_empty() and (@successor(code) else @lowest_heirs(code).first()) is some(heir) {
-      targets.push(heir)
-    }
-
-    for to in targets {
-      deaths = @old_counts[0][code] / (5 * targets.size)
-      before[code] += deaths
-      after[to] += deaths
-    }
-  }
-
-  World { ..self, old_counts: [before; 3], after }
 }
 
 // Returns the new categories that are called a rise or a fall.
@@ -472,7 +348,7 @@ test "if nothing changed, pooling with a category that has no successor reports 
   drawn: World,
   split: Code,
 ) with scenarios {
-  var world = World { ..drawn.matched(), others: [] }
+  var world = World { ..matched(drawn), others: [] }
   if each(false, true) { world = World { ..drawn, others: [] } }
   world.was[0] = [split]
   world.was[1] = [split]
@@ -482,8 +358,8 @@ test "if nothing changed, pooling with a category that has no successor reports 
     Batch { ..batch, new_code: Code(world.successor(batch.old_code) else batch.new_code) }
   })
 
-  study = world.unchanged()
-  with_world(study, () => { expect printed_changes(study) == [] })
+  study = unchanged(world)
+  files_of(study).run(() => { expect printed_changes(study) == [] })
 }
 
 test "if nothing changed, sheets that are coded to headings report no change" (
@@ -491,12 +367,12 @@ test "if nothing changed, sheets that are coded to headings report no change" (
   steps_up: [Code; 5],
 ) with scenarios {
   // Every category with deaths has pairs and stands alone, so nothing else could mislead.
-  var world = World { ..each(drawn, drawn.matched()), others: [], minimum: 1 }
+  var world = World { ..each(drawn, matched(drawn)), others: [], minimum: 1 }
   for code in codes.filter(each => world.own_pairs(each).is_empty()) {
     world.old_counts[0][code] = 0
   }
 
-  var study = world.unchanged()
+  var study = unchanged(world)
   for at in 0..study.batches.size {
     edit batch = study.batches[at]
     for _ in 0..steps_up[at % 5] {
@@ -504,7 +380,7 @@ test "if nothing changed, sheets that are coded to headings report no change" (
     }
   }
 
-  with_world(study, () => { expect printed_changes(study) == [] })
+  files_of(study).run(() => { expect printed_changes(study) == [] })
 }
 
 test "a category whose pairs all went to the one cause that names it keeps its count" (
@@ -512,7 +388,7 @@ test "a category whose pairs all went to the one cause that names it keeps its c
   homes: [Code; 5],
 ) with scenarios {
   // Any cause may also name old headings, which have no deaths or pairs of their own.
-  var world = World { ..drawn, old_list: drawn.matched().old_list, batches: [], others: [] }
+  var world = World { ..drawn, old_list: matched(drawn).old_list, batches: [], others: [] }
   old_headings = codes.filter_map(code => world.old_list.parent(code))
   new_headings = codes.filter_map(code => world.new_list.parent(code))
   for to in codes {
@@ -536,7 +412,7 @@ test "a category whose pairs all went to the one cause that names it keeps its c
     expected[homes[code]] += world.old_counts[0][code]
   }
 
-  with_world(world, () => {
+  files_of(world).run(() => {
     shown = printed(world, "restated")
     expect codes.map(code => shown.figure(code, "{old_years[0]}")) == expected
   })
@@ -546,8 +422,8 @@ test "every pair that kept to its category's nearest causes is still in the flow
   drawn: World,
   min_flow: MinFlow,
 ) with scenarios {
-  world = each(drawn, drawn.matched())
-  with_world(world, () => {
+  world = each(drawn, matched(drawn))
+  files_of(world).run(() => {
     support = printed(world, "support --min-flow {min_flow}").rows
     flows = printed(world, "flows --min-flow {min_flow}").rows
     for pool in codes {

@@ -33,17 +33,21 @@ pub fn in_batches(batches: [(Str, Str, Int)]) -> SheetRows {
 // Runs a scene on a machine that has this study in the folder s.
 pub fn SmallStudy.run(self, scene: fn()) {
   scenarios.run(main.main, autostart: false, () => {
-    write_file("s/old-list.csv", "code,title,parent\n{@old_list}")
-    write_file("s/new-list.csv", "{@new_list_header}\n{@new_list}")
-    write_file("s/old-sheets.csv", "id,cause\n{@sheets.old_team}")
-    write_file("s/new-sheets.csv", "id,cause\n{@sheets.new_team}")
-    if @old_counts is some(rows) {
-      write_file("s/old-counts.csv", "{@old_counts_header}\n{rows}")
-    }
-
-    if @new_counts is some(rows) { write_file("s/new-counts.csv", "year,cause,deaths\n{rows}") }
+    @write()
     scene()
   })
+}
+
+pub fn SmallStudy.write(self) {
+  write_file("s/old-list.csv", "code,title,parent\n{@old_list}")
+  write_file("s/new-list.csv", "{@new_list_header}\n{@new_list}")
+  write_file("s/old-sheets.csv", "id,cause\n{@sheets.old_team}")
+  write_file("s/new-sheets.csv", "id,cause\n{@sheets.new_team}")
+  if @old_counts is some(rows) {
+    write_file("s/old-counts.csv", "{@old_counts_header}\n{rows}")
+  }
+
+  if @new_counts is some(rows) { write_file("s/new-counts.csv", "year,cause,deaths\n{rows}") }
 }
 
 pub fn refusal(message: Str) -> CommandResult {
