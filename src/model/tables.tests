@@ -156,14 +156,10 @@ test "the margins table is the model's" (drawn: World) with scenarios {
 
 test "the notes name each category that a reader should know about" (world: World) with scenarios {
   year = world.year_before()
-  dropped = codes_note(
-    world.old_list,
-    "Old categories with deaths that no new one continues",
-    "O",
-    code => {
-      world.counts(year)[code] > 0 and not codes.any(to => world.continues(to, code))
-    },
-  )
+  lead = "Old categories with deaths that no new one continues"
+  dropped = codes_note(world.old_list, lead, "O", code => {
+    world.counts(year)[code] > 0 and not codes.any(to => world.continues(to, code))
+  })
 
   new_subtotals = codes_note(world.new_list, "Warning: new {subtotal_words}", "N", code => {
     world.new_list.looks_like_subtotal(world.after, code)

@@ -62,14 +62,10 @@ pub fn pairing_note(world: World) -> Text {
 }
 
 pub fn unsupported_note(world: World, years: [Int]) -> Text {
-  codes_note(
-    world.old_list,
-    "Old categories whose deaths are unsupported, and not restated",
-    "O",
-    code => {
-      world.pool(code) is none and years.any(year => world.counts(year)[code] > 0)
-    },
-  )
+  lead = "Old categories whose deaths are unsupported, and not restated"
+  codes_note(world.old_list, lead, "O", code => {
+    world.pool(code) is none and years.any(year => world.counts(year)[code] > 0)
+  })
 }
 
 pub fn old_subtotal_note(world: World, years: [Int]) -> Text {
