@@ -34,36 +34,25 @@
   first in its file.
 - The spaces that may follow a ditto mark are any that cells are trimmed of, such as a no-break
   space, or a tab that isn't the separator.
-- A mistake in `was` stops every table but `unpaired` and `support`. With `--min-flow` above 1 it
-  stops `support` too, since `was` decides the strays, and they can change the pools.
-- `support` shows the pools that the other tables use, but counts strays in `pairs` and `pool pairs`,
-  and tells *own* from *pooled* by those two. So it's the same with `--min-flow` as without, unless
-  a pool is left with too few pairs. Then a note names that pool's head.
-- A sheet that neither team coded is listed with the unpaired ones.
+- A line with only spaces on it is refused for its number of cells, though an empty one is skipped.
+- The message on a circle of parents may name a category that's only under the circle.
+- A mistake in `was` stops just the tables that read it. A missing column is named only when `jumps`
+  or `margins` comes to need it, so in a full run a mistake in old-counts.csv is named first.
+- `support` tells *own* from *pooled* by `pairs` and `pool pairs`, which both count strays. Its note
+  on strays names the head of each pool that they left with too few pairs.
 - A year is from 0 to 9999, and has at most a billion deaths. A blank or suppressed count, such as
   `<5`, is refused.
-- A count for a heading is deaths coded to the heading itself. If it's at least as large as all
-  that's under it, a warning says that it looks like a subtotal. Of subtotals inside one another,
-  only the lowest are named.
-- A pool leaves out its head's well-sampled children. So a lone thin category among well-sampled
-  siblings moves further up, and may end as unsupported.
+- A count for a heading is deaths coded to the heading itself. Of subtotals inside one another, the
+  warning names only the lowest.
 - Each pool's shares are worked out in billionths of a death, and then added up. The totals at the
   top of the new list are rounded first, and each heading's is then divided between itself and its
   children. Of those with the same number of billionths left over, the first in the outline is
   rounded up first. So 2/3 (0.666666667) beats 1/3 + 1/3 (0.666666666) wherever it is in the list.
-- Unsupported deaths may belong to the causes that continue their category, to those where its few
-  pairs went, and to the headings above those. If a heading continues the category and
-  nothing under it does, they may belong to anything under it too. If nothing points anywhere, they
-  may belong to any cause. Those of an old heading may also belong wherever that rule would put the
-  deaths of a category under it.
-- A jump is marked `pooled` if the cause continues a pooled category that had deaths, or such a
-  category's pool flows into it. So are the headings above it.
 - A cause with no deaths has no row in `restated`, `jumps` or `margins`, and a jump of 0 has no
   percentage.
-- Each pool's variance is rounded down to a trillionth before it's added to the row's.
 - A range whose two ends print alike is shown as one number, even if it's an interval. Ratios have
   no commas.
 - `--confidence` is checked whichever tables are printed.
 - An old category with deaths that no new one continues has no jump, and is named in a note.
-- CSV has no total row, has two columns for each range, and puts `'` before a cell that a spreadsheet
-  would run as a formula.
+- CSV has no total row, has two columns for each range, and puts `'` before a cell that a
+  spreadsheet would run as a formula.
