@@ -25,9 +25,18 @@ pub data Succession {
 
 // What a blank column would say: that nothing continues any old category.
 pub fn Succession.blank(old_list: Classification, new_list: Frozen<Classification>) -> Succession {
-  heirs_of: Heirs = List.filled(old_list.size(), Set())
-  nearest: Nearest = List.filled(old_list.size(), Frozen.of(Set()))
-  Succession { new_list, heirs_of, nearest, successors: successors(nearest, new_list) }
+  claim every source, successor in result.successors {
+    every cause: Cause {
+      (successor == cause) == is_successor(new_list, result.nearest[source].value, cause)
+    }
+  }
+
+  Succession {
+    new_list,
+    heirs_of: List.filled(old_list.size(), Set()),
+    nearest: List.filled(old_list.size(), Frozen.of(Set())),
+    successors: List.filled(old_list.size(), none),
+  }
 }
 
 // Whether a pair was coded to one of its own category's nearest causes, or to anything under one.
